@@ -1,0 +1,26 @@
+#!/bin/sh
+# Tests the built program, $PROGRAM, against the system's own tools. It runs in an empty folder.
+set -eu
+
+# Runs the program on a file, with the length and checksum that cksum gives for `original`. It saves
+# what's printed in `out`, and checks the exit code.
+explain() {
+  expected_code=$1
+  shift
+  cksum < original > sum
+  read -r checksum length < sum
+  code=0
+  "$PROGRAM" "$@" -a cksum -c "$checksum" -l "$length" > out 2>&1 || code=$?
+  [ "$code" = "$expected_code" ] || { echo "$*: exit code $code: $(cat out)"; exit 1; }
+}
+
+expect_text() {
+  grep -qF -- "$1" out || { echo "expected '$1', but got: $(cat out)"; exit 1; }
+}
+
+for line in $(seq 100); do echo "Résumé of Zoë, line $line — “quoted”"; done > original
+explain 0 original
+expect_text 'has the expected length and checksum'
+
+echo 'something else' > other
+explain 1 other
