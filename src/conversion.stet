@@ -1,0 +1,147 @@
+// The mishaps that rewrite a file from end to end.
+//
+// A conversion replaces each piece of the original with other bytes, here called a token. Undoing
+// it is strict: bytes that the conversion couldn't have written stop the undo. So whatever is
+// undone converts back to exactly the same file.
+
+// Every `original` was replaced with `damaged`. Each of those has exactly one `key` byte, and no
+// key is found outside one, so counting keys counts the endings.
+pub table LineEndings | original: Str | damaged: Str | key: u8 | description: Str {
+  lf_to_crlf          | "\n"          | "\r\n"       | '\n'    | "from LF to CRLF"
+  crlf_to_lf          | "\r\n"        | "\n"         | '\n'    | "from CRLF to LF"
+  lf_to_cr            | "\n"          | "\r"         | '\r'    | "from LF to CR"
+  cr_to_lf            | "\r"          | "\n"         | '\n'    | "from CR to LF"
+  crlf_to_cr          | "\r\n"        | "\r"         | '\r'    | "from CRLF to CR"
+  cr_to_crlf          | "\r"          | "\r\n"       | '\r'    | "from CR to CRLF"
+  lf_to_crcrlf        | "\n"          | "\r\r\n"     | '\n'    | "from LF to CRLF twice over"
+}
+
+pub data Conversion { line_endings: LineEndings? = none }
+
+// `width` damaged bytes stand for the original's byte `first`, and `second` if it's a CRLF.
+pub data Token { width: Size, first: u8, second: u8? = none }
+
+// How far an undo got. If it's stuck, no token starts at `consumed`.
+pub data Progress { consumed: Size, produced: Size, is_stuck: Bool }
+
+// How many times each byte value occurs in a file.
+pub type Histogram = [Int; 256]
+
+const vector_size = 32
+
+pub fn Conversion.all() -> List<Conversion> {
+  [Conversion {}] + LineEndings.all.map(line_endings => Conversion { line_endings })
+}
+
+pub fn Conversion.mishap_count(self) -> Int { Int(@line_endings is not none) }
+
+// Returns how much this byte of a damaged file adds to the size of the original. That's how a
+// candidate's size is known without reading the file again. It's only meaningful in total, and
+// for bytes that can be undone.
+pub fn Conversion.weight(self, byte: u8) -> Int {
+  if @line_endings is some(endings) and byte == endings.key {
+    return 1 + endings.original.size - endings.damaged.size
+  }
+
+  1
+}
+
+pub fn Conversion.restored_size(self, counts: Histogram) -> Int {
+  var size = 0
+  for byte, count in counts { size += count * @weight(u8(byte)) }
+  size
+}
+
+// Whether each of the conversion's mishaps would have left a trace in a file with these bytes.
+pub fn Conversion.has_traces(self, counts: Histogram) -> Bool {
+  if @line_endings is some(endings) { counts[endings.key] > 0 } else { true }
+}
+
+// Returns the token that starts at `at`, or none if the conversion couldn't have written this.
+pub inline fn Conversion.token_at(self, bytes: [u8], at: Size) -> Token? {
+  require at < bytes.size
+
+  byte = bytes[at]
+  if @line_endings is some(endings) {
+    original = endings.original.bytes
+    if starts_at(bytes, at, endings.damaged) {
+      return Token { width: endings.damaged.size, first: original[0], second: original.get(1) }
+    }
+
+    if original.size == 1 and byte == original[0] { return none }
+  }
+
+  Token { width: 1, first: byte }
+}
+
+// For so few bytes, a loop is quicker than `starts_with`.
+inline fn starts_at(bytes: [u8], at: Size, pattern: [u8]) -> Bool {
+  if pattern.size > bytes.size - at { return false }
+  for i, byte in pattern {
+    if bytes[at + i] != byte { return false }
+  }
+
+  true
+}
+
+// The room that `undo` needs for its output, given its limit.
+pub fn output_room(limit: Size) -> Int { 2 * limit + vector_size }
+
+// Undoes the tokens that start before `limit`. The last of them may run past it.
+pub simd fn Conversion.undo(self, input: [u8], limit: Size, edit output: [u8]) -> Progress {
+  require limit <= input.size, output.size >= output_room(limit)
+
+  (first, second) = @marker_bytes()
+  var at: Size = 0, produced: Size = 0
+  while at < limit {
+    if at + vector_size <= limit {
+      // Copy a whole vector, and keep as much of it as comes before the first marker.
+      window = input[at..at + vector_size]
+      output[produced..produced + vector_size].copy_from(window)
+      var markers: u32 = 0
+      for k in 0..vector_size {
+        markers |= if (window[k] == first) | (window[k] == second) { u32(1) << k } else { 0 }
+      }
+
+      at += markers.trailing_zeros()
+      produced += markers.trailing_zeros()
+      if markers == 0 { continue }
+    }
+
+    token = @token_at(input, at) else return Progress { consumed: at, produced, is_stuck: true }
+    at += token.width
+    output[produced] = token.first
+    produced += 1
+    if token.second is some(byte) {
+      output[produced] = byte
+      produced += 1
+    }
+  }
+
+  Progress { consumed: at, produced, is_stuck: false }
+}
+
+// Every byte but these two stands for itself.
+fn Conversion.marker_bytes(self) -> (u8, u8) {
+  endings = @line_endings else return (0x80, 0x80)
+  (endings.damaged[0], endings.original[0])
+}
+
+pub fn histogram(bytes: [u8]) -> Histogram {
+  // With one table, a run of equal bytes would wait for each count to be stored.
+  var tables = [[0; 256]; 4]
+  whole = bytes.size - bytes.size % 4
+  for at in 0..whole by 4 {
+    word = bytes.load_le32(at)
+    for k in 0..4 { tables[k][u8.wrap(word >> (8 * k))] += 1 }
+  }
+
+  for byte in bytes[whole..] { tables[0][byte] += 1 }
+
+  var counts = [0; 256]
+  for table in tables {
+    for byte in 0..256 { counts[byte] += table[byte] }
+  }
+
+  counts
+}

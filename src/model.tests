@@ -1,0 +1,46 @@
+// The mishaps as they happen, written plainly and with none of the code that undoes them.
+import ./conversion { Conversion, LineEndings }
+
+// Generated files are made of these, so that they're dense in the bytes that matter.
+pub table Piece | bytes: [u8] {
+  letter        | "a"
+  words         | "some words that fill more than one vector"
+  lf            | "\n"
+  cr            | "\r"
+  crlf          | "\r\n"
+  star          | "*"  // This is one bit from LF.
+  dash          | "-"  // This is one bit from CR.
+}
+
+pub fn join(pieces: [Piece]) -> List<u8> { pieces.flat_map(piece => copy piece.bytes) }
+
+pub fn convert_line_endings(bytes: [u8], endings: LineEndings) -> List<u8> {
+  match endings {
+    :lf_to_crlf => bytes.replace("\n", "\r\n")
+    :crlf_to_lf => bytes.replace("\r\n", "\n")
+    :lf_to_cr => bytes.replace("\n", "\r")
+    :cr_to_lf => bytes.replace("\r", "\n")
+    :crlf_to_cr => bytes.replace("\r\n", "\r")
+    :cr_to_crlf => bytes.replace("\r", "\r\n")
+    :lf_to_crcrlf => bytes.replace("\n", "\r\n").replace("\n", "\r\n")
+  }
+}
+
+// A conversion destroys information if some lines already have the ending that it writes.
+pub fn is_reversible(bytes: [u8], endings: LineEndings) -> Bool {
+  match endings {
+    :lf_to_crlf | :cr_to_crlf | :lf_to_crcrlf => true
+    :crlf_to_lf => not bytes.replace("\r\n", "").has('\n')
+    :crlf_to_cr => not bytes.replace("\r\n", "").has('\r')
+    :lf_to_cr => not bytes.has('\r')
+    :cr_to_lf => not bytes.has('\n')
+  }
+}
+
+pub fn convert(bytes: [u8], conversion: Conversion) -> List<u8> {
+  if conversion.line_endings is some(endings) {
+    convert_line_endings(bytes, endings)
+  } else {
+    copy bytes
+  }
+}
