@@ -2,6 +2,8 @@
 import cli
 import io
 import ./checksum { Algorithm, Expected }
+import ./report
+import ./search { search }
 
 // Works out which mishaps made FILE fail its checksum, and undoes them when it can.
 data Options {
@@ -27,12 +29,13 @@ table Outcome | exit_code: u8 {
 fn run(options: Options, expected: Expected) -> Outcome {
   file = io.read(options.file.path())
   if expected.matches(file) {
-    io.write_stdout("The file has the expected length and checksum.\n")
+    io.write_stdout(report.intact(expected))
     return :settled
   }
 
-  io.write_stdout("The file doesn't have the expected length and checksum.\n")
-  :unexplained
+  restorations = search(file, expected)
+  io.write_stdout(report.mismatch(file, expected, restorations))
+  if restorations.is_empty() { :unexplained } else { :settled }
 }
 
 fn main() -> u8 {

@@ -8,10 +8,38 @@ fn with_file(contents: [u8], scene: fn()) {
 
 test "a file that matches needs no explanation" with scenarios {
   with_file("123456789", () => {
-    intact = CommandResult { stdout: "The file has the expected length and checksum.\n" }
-    expect run_command("in --length 9 --checksum cbf43926") == intact
-    expect run_command("in -l 9 -c 930766865 -a cksum") == intact
+    expect run_command("in --length 9 --checksum cbf43926")
+      == CommandResult { stdout: "The file is intact: 9 bytes, CRC-32 cbf43926.\n" }
+    expect run_command("in -l 9 -c 930766865 -a cksum")
+      == CommandResult { stdout: "The file is intact: 9 bytes, cksum 930766865.\n" }
     expect run_command("in -l 8 -c cbf43926").exit_code == 1
+  })
+}
+
+test "converted line endings are explained" with scenarios {
+  with_file("a\r\nb\r\n", () => {
+    stdout = """
+      Expected: 4 bytes, CRC-32 18572a97
+      Found:    6 bytes, CRC-32 fb6fd194
+
+      Explained: one restoration has the expected length and checksum.
+
+      Restoration 1, after 1 mishap:
+        - Line endings were converted from LF to CRLF.
+        If the file is plain text, no words changed. Any other kind may be broken until it's restored.
+
+      """
+    expect run_command("in -l 4 -c 18572a97") == CommandResult { stdout }
+  })
+}
+
+test "a file that can't be explained exits with 1, and gets a hint" with scenarios {
+  with_file("abc", () => {
+    for (length, hint) in [(5, "2 bytes shorter"), (2, "1 byte longer"), (3, "length is right")] {
+      result = run_command("in -l {length} -c 0")
+      expect result.exit_code == 1
+      expect result.stdout.contains("Unexplained") and result.stdout.contains(hint)
+    }
   })
 }
 

@@ -20,7 +20,11 @@ expect_text() {
 
 for line in $(seq 100); do echo "Résumé of Zoë, line $line — “quoted”"; done > original
 explain 0 original
-expect_text 'has the expected length and checksum'
+expect_text 'The file is intact'
+
+sed 's/$/\r/' original > windows
+explain 0 windows
+expect_text 'from LF to CRLF'
 
 echo 'something else' > other
 explain 1 other

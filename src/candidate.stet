@@ -1,0 +1,15 @@
+// A guess at what happened to a file. It holds none of the file's bytes.
+import ./conversion { Conversion, LineEndings }
+
+pub data Candidate { conversion: Conversion = Conversion {} }
+
+pub type Mishap = line_endings(LineEndings)
+
+// Returns the mishaps in an order that turns the restoration into the damaged file.
+pub fn Candidate.mishaps(self) -> List<Mishap> {
+  var mishaps = List<Mishap>()
+  if @conversion.line_endings is some(endings) { mishaps.push(:line_endings(endings)) }
+  mishaps
+}
+
+pub fn Candidate.mishap_count(self) -> Int { @conversion.mishap_count() }

@@ -1,0 +1,53 @@
+// Puts the results into words.
+import ./candidate { Candidate, Mishap }
+import ./checksum { Expected }
+
+pub fn intact(expected: Expected) -> Text { "The file is intact: {summary(expected)}.\n" }
+
+pub fn mismatch(file: [u8], expected: Expected, restorations: [Candidate]) -> Text {
+  actual = Expected { ..expected, size: file.size, checksum: expected.algorithm.checksum(file) }
+  var text = "Expected: {summary(expected)}\nFound:    {summary(actual)}\n\n"
+  if restorations.is_empty() { return text + unexplained(file.size, expected.size) }
+
+  text.add("Explained: one restoration has the expected length and checksum.\n")
+  for i, candidate in restorations {
+    text.add(
+      "\nRestoration {i + 1}, after {candidate.mishap_count().with_noun("mishap", "mishaps")}:\n"
+    )
+    for mishap in candidate.mishaps() { text.add("  - {describe(mishap)}\n") }
+    text.add("  {impact(candidate)}\n")
+  }
+
+  text
+}
+
+fn summary(file: Expected) -> Text {
+  "{byte_count(file.size)}, {file.algorithm.title} {file.algorithm.format(file.checksum)}"
+}
+
+fn byte_count(count: Int) -> Text {
+  if count == 1 { "1 byte" } else { "{count.with_commas()} bytes" }
+}
+
+fn unexplained(size: Size, expected_size: Size) -> Text {
+  hint = if size < expected_size {
+    "It's {byte_count(expected_size - size)} shorter, so it may have been cut off or edited."
+  } else if size > expected_size {
+    "It's {byte_count(size - expected_size)} longer, so it may have been edited."
+  } else {
+    "Its length is right, so it may have been edited, or the checksum may be of another --algorithm."
+  }
+
+  "Unexplained: no short chain of the known mishaps fits this file.\n{hint}\n"
+}
+
+fn describe(mishap: Mishap) -> Text {
+  match mishap {
+    :line_endings(endings) => "Line endings were converted {endings.description}."
+  }
+}
+
+// Answers the owner's question: did anything important change?
+fn impact(_candidate: Candidate) -> Str {
+  "If the file is plain text, no words changed. Any other kind may be broken until it's restored."
+}

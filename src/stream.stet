@@ -1,0 +1,81 @@
+// Produces a candidate's restoration a piece at a time, in a buffer whose size doesn't depend on
+// the file's.
+import ./candidate { Candidate }
+import ./checksum { Algorithm }
+import ./conversion { output_room }
+
+// The file has bytes, at this offset, that the candidate's mishaps couldn't have written.
+pub data Stuck { offset: Size }
+
+// A block and its output fit in the processor's cache, where the checksum then finds them.
+const default_block_size = 16 * 1024
+
+pub type Stream {
+  file: [u8],
+  candidate: Candidate,
+  block_size: Size,
+  at: Size = 0,
+  buffer: List<u8>,
+  current: Source = :buffered(0),
+}
+
+type Source = borrowed([u8]) | buffered(Size)
+
+pub fn Stream.new(
+  file: [u8],
+  candidate: Candidate,
+  block_size: Size = default_block_size,
+) -> Stream {
+  from file
+  require block_size > 0
+
+  Stream { file, candidate, block_size, buffer: List.filled(output_room(block_size), u8(0)) }
+}
+
+// Moves to the next piece, which is never empty. Returns false at the end.
+pub fn Stream.advance(edit self) -> Bool {
+  if @at == @file.size { return false }
+  rest = @file[@at..]
+  limit = min(@block_size, rest.size)
+  if @candidate.conversion.mishap_count() == 0 {
+    @current = :borrowed(rest[..limit])
+    @at += limit
+    return true
+  }
+
+  progress = @candidate.conversion.undo(rest, limit, edit @buffer)
+  @current = :buffered(progress.produced)
+  @at += progress.consumed
+  if progress.is_stuck { fail Stuck { offset: @at } }
+  true
+}
+
+pub fn Stream.piece(self) -> [u8] {
+  match @current {
+    :borrowed(bytes) => bytes
+    :buffered(size) => @buffer[..size]
+  }
+}
+
+// A restoration's size, and its checksum's register before the last step.
+pub data Tally { size: Size, register: u64 }
+
+pub fn tally(file: [u8], candidate: Candidate, algorithm: Algorithm) -> Tally {
+  var stream = Stream(file, candidate), size: Size = 0, register = algorithm.start()
+  while stream.advance() {
+    size += stream.piece().size
+    register = algorithm.update(register, stream.piece())
+  }
+
+  Tally { size, register }
+}
+
+pub fn collect(
+  file: [u8],
+  candidate: Candidate,
+  block_size: Size = default_block_size,
+) -> List<u8> {
+  var stream = Stream(file, candidate, block_size), bytes = List<u8>()
+  while stream.advance() { bytes.extend(stream.piece()) }
+  bytes
+}
