@@ -13,3 +13,6 @@ pub fn Candidate.mishaps(self) -> List<Mishap> {
 }
 
 pub fn Candidate.mishap_count(self) -> Int { @conversion.mishap_count() }
+
+// Simpler candidates have lower numbers.
+pub fn Candidate.complexity(self) -> Int { @mishap_count() }

@@ -24,6 +24,7 @@ table Outcome | exit_code: u8 {
   settled     | 0
   unexplained | 1
   failed      | 2
+  ambiguous   | 3
 }
 
 fn run(options: Options, expected: Expected) -> Outcome {
@@ -35,7 +36,11 @@ fn run(options: Options, expected: Expected) -> Outcome {
 
   restorations = search(file, expected)
   io.write_stdout(report.mismatch(file, expected, restorations))
-  if restorations.is_empty() { :unexplained } else { :settled }
+  match restorations.size {
+    0 => :unexplained
+    1 => :settled
+    else => :ambiguous
+  }
 }
 
 fn main() -> u8 {

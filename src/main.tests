@@ -1,5 +1,6 @@
 // These tests run the real main on a simulated machine.
 import server/scenarios { CommandResult, run_command }
+import ./model
 
 // Runs a test's commands on a machine that has one file, named "in".
 fn with_file(contents: [u8], scene: fn()) {
@@ -51,5 +52,18 @@ test "a bad command line or a missing file exits with 2" with scenarios {
     for arguments in ["in -l 0 -c 123456789", "in -l -1 -c 0", "in -c 0", "in -l 0 -c 0 -a md5"] {
       expect run_command(arguments).exit_code == 2
     }
+  })
+}
+
+const ambiguous_arguments = "in -l 33 -c 261cebcb"
+
+fn ambiguous_file() -> List<u8> { model.colliding_text('\n').replace("\n", "\r\n") }
+
+test "two restorations are both shown, and called ambiguous" with scenarios {
+  with_file(ambiguous_file(), () => {
+    result = run_command(ambiguous_arguments)
+    expect result.exit_code == 3
+    expect result.stdout.contains("Ambiguous: 2 different restorations")
+    expect result.stdout.contains("from LF to CRLF") and result.stdout.contains("from CR to CRLF")
   })
 }

@@ -44,3 +44,9 @@ pub fn convert(bytes: [u8], conversion: Conversion) -> List<u8> {
     copy bytes
   }
 }
+
+// Returns a text whose CRC-32 is the same whether its lines end in LF or in CR. That's so because
+// the endings stand where the polynomial has its terms.
+pub fn colliding_text(ending: u8) -> List<u8> {
+  List.filled_by(33, i => if (0x1_04c1_1db7 >> (32 - i)) & 1 == 1 { ending } else { 'a' })
+}

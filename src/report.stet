@@ -9,7 +9,7 @@ pub fn mismatch(file: [u8], expected: Expected, restorations: [Candidate]) -> Te
   var text = "Expected: {summary(expected)}\nFound:    {summary(actual)}\n\n"
   if restorations.is_empty() { return text + unexplained(file.size, expected.size) }
 
-  text.add("Explained: one restoration has the expected length and checksum.\n")
+  text.add(verdict(restorations.size))
   for i, candidate in restorations {
     text.add(
       "\nRestoration {i + 1}, after {candidate.mishap_count().with_noun("mishap", "mishaps")}:\n"
@@ -19,6 +19,14 @@ pub fn mismatch(file: [u8], expected: Expected, restorations: [Candidate]) -> Te
   }
 
   text
+}
+
+fn verdict(count: Size) -> Text {
+  if count == 1 {
+    return "Explained: one restoration has the expected length and checksum.\n"
+  }
+
+  "Ambiguous: {count} different restorations have the expected length and checksum.\n"
 }
 
 fn summary(file: Expected) -> Text {

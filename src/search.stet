@@ -8,7 +8,8 @@ import ./checksum { Expected }
 import ./conversion { Conversion, histogram }
 import ./stream { Stuck }
 
-// Returns the candidates that fit.
+// Returns one candidate for each restoration that fits: the simplest that gives those bytes. The
+// simplest come first.
 pub fn search(file: [u8], expected: Expected) -> List<Candidate> {
   counts = histogram(file)
   var candidates = List<Candidate>()
@@ -18,13 +19,29 @@ pub fn search(file: [u8], expected: Expected) -> List<Candidate> {
     }
   }
 
-  verdicts = parallel.map(candidates, candidate => fits(file, candidate, expected))
-  var found = List<Candidate>()
-  for i, candidate in candidates {
-    if verdicts[i] { found.push(candidate) }
+  distinct_restorations(file, candidates, expected)
+}
+
+// Nothing is offered without passing through here.
+fn distinct_restorations(
+  file: [u8],
+  proposals: [Candidate],
+  expected: Expected,
+) -> List<Candidate> {
+  ranked = proposals.sorted_by(candidate => candidate.complexity())
+  verdicts = parallel.map(ranked, candidate => fits(file, candidate, expected))
+  var kept = List<Candidate>()
+  for i, candidate in ranked {
+    if verdicts[i] and not kept.any(other => is_repeat(file, candidate, other)) {
+      kept.push(candidate)
+    }
   }
 
-  found
+  kept
+}
+
+fn is_repeat(file: [u8], first: Candidate, second: Candidate) -> Bool {
+  stream.same_bytes(file, first, second) catch Stuck(_) { panic("both were streamed before") }
 }
 
 // Streams the whole restoration, and compares its length and checksum.

@@ -79,3 +79,30 @@ pub fn collect(
   while stream.advance() { bytes.extend(stream.piece()) }
   bytes
 }
+
+// Compares two restorations exactly, side by side.
+pub fn same_bytes(
+  file: [u8],
+  first: Candidate,
+  second: Candidate,
+  block_size: Size = default_block_size,
+) -> Bool {
+  var left = Stream(file, first, block_size), right = Stream(file, second, block_size)
+  var matched: Size = 0  // This much of the right piece has been compared.
+  while left.advance() {
+    var rest = left.piece()
+    while not rest.is_empty() {
+      if matched == right.piece().size {
+        if not right.advance() { return false }
+        matched = 0
+      }
+
+      size = min(rest.size, right.piece().size - matched)
+      if rest[..size] != right.piece()[matched..matched + size] { return false }
+      rest = rest[size..]
+      matched += size
+    }
+  }
+
+  matched == right.piece().size and not right.advance()
+}

@@ -19,3 +19,14 @@ test "a stream says where it's stuck" {
   candidate = Candidate { conversion: Conversion { line_endings: :lf_to_crlf } }
   expect collect("a\r\nbc\nd", candidate, each(1..9)) fails Stuck { offset: 5 }
 }
+
+test "streams compare as their bytes do" (pieces: List<Piece>, size: SmallBlock) {
+  file = join(pieces)
+  for first in Conversion.all().map(conversion => Candidate { conversion }) {
+    left = collect(file, first) catch Stuck(_) { continue }
+    for second in Conversion.all().map(conversion => Candidate { conversion }) {
+      right = collect(file, second) catch Stuck(_) { continue }
+      expect same_bytes(file, first, second, size) == (left == right)
+    }
+  }
+}
