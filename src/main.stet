@@ -1,8 +1,10 @@
 // The command line, and all that touches files.
 import cli
 import io
+import printf
 import ./checksum { Algorithm, Expected }
 import ./report
+import ./restore
 import ./search { search }
 
 // Works out which mishaps made FILE fail its checksum, and undoes them when it can.
@@ -11,13 +13,19 @@ data Options {
   length: Size,  // the length that the file should have, in bytes
   checksum: Text,  // the checksum that it should have: hex or base64, or decimal for cksum
   algorithm: Algorithm = :crc32,  // the kind of checksum
-}
+  out: cli.File?,  // write the restored file here, which must be a new name
+  pick: Number?,  // which restoration to write, if there are several
+} where pick is none or out is not none, "--pick needs --out"
+
+type Number = Int where it >= 1, "has to be at least 1"
 
 Options is cli.Cli {
   file as "FILE",
   length as "-l --length BYTES",
   checksum as "-c --checksum SUM",
-  algorithm as "-a --algorithm"
+  algorithm as "-a --algorithm",
+  out as "-o --out NEW",
+  pick as "-p --pick N"
 }
 
 table Outcome | exit_code: u8 {
@@ -27,20 +35,43 @@ table Outcome | exit_code: u8 {
   ambiguous   | 3
 }
 
+type NoSuchRestoration { number: Number }
+
+// Returns the position of the restoration to write. It never chooses among several by itself.
+fn chosen(count: Size, pick: Number?) -> Size? {
+  match pick {
+    some(number) => if number <= count { number - 1 } else { none }
+    none => if count == 1 { 0 } else { none }
+  }
+}
+
 fn run(options: Options, expected: Expected) -> Outcome {
   file = io.read(options.file.path())
   if expected.matches(file) {
     io.write_stdout(report.intact(expected))
+    if options.out is not none {
+      io.write_stdout("There's nothing to restore, so nothing was written.\n")
+    }
+
     return :settled
   }
 
   restorations = search(file, expected)
   io.write_stdout(report.mismatch(file, expected, restorations))
-  match restorations.size {
-    0 => :unexplained
-    1 => :settled
-    else => :ambiguous
+  if restorations.is_empty() { return :unexplained }
+  out = options.out else return if restorations.size == 1 { :settled } else { :ambiguous }
+
+  index = chosen(restorations.size, options.pick) else {
+    if options.pick is some(number) { fail NoSuchRestoration { number } }
+    io.write_stdout("\nNothing was written. Choose a restoration with --pick.\n")
+    return :ambiguous
   }
+
+  restore.write(out.path(), file, restorations[index], expected)
+  io.write_stdout(
+    "\nWrote restoration {index + 1} to {printf.replace_control_chars(out.text())}.\n"
+  )
+  :settled
 }
 
 fn main() -> u8 {
@@ -51,7 +82,11 @@ fn main() -> u8 {
   )
 
   outcome = run(options, Expected { algorithm, size: options.length, checksum }) catch e {
-    return io.report(Outcome.failed.exit_code, "mismatch: {e}")
+    code = Outcome.failed.exit_code
+    return match e {
+      NoSuchRestoration(pick) => io.report(code, "mismatch: there's no restoration {pick.number}")
+      io.Error(error) => io.report(code, "mismatch: {error}")
+    }
   }
 
   outcome.exit_code

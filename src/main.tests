@@ -1,5 +1,8 @@
 // These tests run the real main on a simulated machine.
-import server/scenarios { CommandResult, run_command }
+import server/scenarios {
+  CommandResult, check_all_or_nothing, check_concurrent, read_file, read_file_bytes, run_command,
+  write_file,
+}
 import ./model
 
 // Runs a test's commands on a machine that has one file, named "in".
@@ -65,5 +68,57 @@ test "two restorations are both shown, and called ambiguous" with scenarios {
     expect result.exit_code == 3
     expect result.stdout.contains("Ambiguous: 2 different restorations")
     expect result.stdout.contains("from LF to CRLF") and result.stdout.contains("from CR to CRLF")
+  })
+}
+
+test "the restored file is written, and the original is left alone" with scenarios {
+  with_file("a\r\nb\r\n", () => {
+    result = run_command("in -l 4 -c 18572a97 --out new")
+    expect result.exit_code == 0 and result.stdout.ends_with("Wrote restoration 1 to new.\n")
+    expect read_file("new") == "a\nb\n" and read_file("in") == "a\r\nb\r\n"
+  })
+}
+
+test "no file is ever replaced" with scenarios {
+  with_file("a\r\nb\r\n", () => {
+    write_file("other", "precious")
+    for name in ["in", "./in", "other"] {
+      result = run_command("in -l 4 -c 18572a97 -o {name}")
+      expect result.exit_code == 2 and result.stderr.contains("exists")
+    }
+
+    expect read_file("in") == "a\r\nb\r\n" and read_file("other") == "precious"
+  })
+}
+
+test "nothing is written for a file that's intact or unexplained" with scenarios {
+  with_file("a\nb\n", () => {
+    expect run_command("in -l 4 -c 18572a97 -o new").stdout.contains("nothing was written")
+    expect run_command("in -l 40 -c 0 -o new").exit_code == 1
+    expect read_file("new") is none
+  })
+}
+
+test "an ambiguous restoration is only written once it's picked" with scenarios {
+  with_file(ambiguous_file(), () => {
+    expect run_command("{ambiguous_arguments} -o new").exit_code == 3
+    expect run_command("{ambiguous_arguments} -o new --pick 3").stderr
+      == "mismatch: there's no restoration 3\n"
+    expect run_command("{ambiguous_arguments} -o new --pick 0").exit_code == 2
+    expect run_command("{ambiguous_arguments} --pick 1").exit_code == 2
+    expect read_file("new") is none
+
+    expect run_command("{ambiguous_arguments} -o new --pick 2").exit_code == 0
+    expect read_file_bytes("new") == model.colliding_text('\r')
+  })
+}
+
+test "whatever fails, the new file is whole or absent" with scenarios {
+  with_file("a\r\nb\r\n", () => check_all_or_nothing("in -l 4 -c 18572a97 -o new"))
+}
+
+test "of two runs that write the same name, only one does" with scenarios {
+  with_file(ambiguous_file(), () => {
+    check_concurrent("{ambiguous_arguments} -o new -p 1", "{ambiguous_arguments} -o new -p 2")
   })
 }

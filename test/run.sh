@@ -23,8 +23,16 @@ explain 0 original
 expect_text 'The file is intact'
 
 sed 's/$/\r/' original > windows
-explain 0 windows
+explain 0 windows --out restored
 expect_text 'from LF to CRLF'
+cmp original restored
+
+# The original survives being named as the output, directly or through a link.
+cp windows before
+ln windows hard
+ln -s windows soft
+for name in windows hard soft; do explain 2 windows --out "$name"; done
+cmp windows before
 
 echo 'something else' > other
 explain 1 other
