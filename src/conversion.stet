@@ -3,6 +3,7 @@
 // A conversion replaces each piece of the original with other bytes, here called a token. Undoing
 // it is strict: bytes that the conversion couldn't have written stop the undo. So whatever is
 // undone converts back to exactly the same file.
+import ./charset { Charset }
 
 // Every `original` was replaced with `damaged`. Each of those has exactly one `key` byte, and no
 // key is found outside one, so counting keys counts the endings.
@@ -16,7 +17,36 @@ pub table LineEndings | original: Str | damaged: Str | key: u8 | description: St
   lf_to_crcrlf        | "\n"          | "\r\r\n"     | '\n'    | "from LF to CRLF twice over"
 }
 
-pub data Conversion { line_endings: LineEndings? = none }
+// Misreading leaves CR and LF alone, so it makes no difference whether it came before or after the
+// change of line endings.
+pub data Conversion { line_endings: LineEndings? = none, doubling: Doubling = :single }
+
+// The character sets that the text was misread as, in the order that it happened.
+pub type Doubling = single | once(Charset) | twice(Charset, Charset)
+
+pub fn Doubling.charsets(self) -> List<Charset> {
+  match self {
+    :single => []
+    :once(only) => [only]
+    :twice(first, second) => [first, second]
+  }
+}
+
+pub fn Doubling.count(self) -> Size {
+  match self {
+    :single => 0
+    :once(_) => 1
+    :twice(_, _) => 2
+  }
+}
+
+pub inline fn Doubling.undo(self, bytes: [u8], at: Size) -> charset.Decoded? {
+  match self {
+    :single => charset.Decoded { byte: try bytes.get(at), width: 1 }
+    :once(only) => only.undo(bytes, at)
+    :twice(first, second) => charset.undo_twice(first, second, bytes, at)
+  }
+}
 
 // `width` damaged bytes stand for the original's byte `first`, and `second` if it's a CRLF.
 pub data Token { width: Size, first: u8, second: u8? = none }
@@ -30,10 +60,19 @@ pub type Histogram = [Int; 256]
 const vector_size = 32
 
 pub fn Conversion.all() -> List<Conversion> {
-  [Conversion {}] + LineEndings.all.map(line_endings => Conversion { line_endings })
+  var doublings: List<Doubling> = [:single]
+  for first in Charset.all {
+    doublings.push(:once(first))
+    for second in Charset.all { doublings.push(:twice(first, second)) }
+  }
+
+  doublings.flat_map(doubling => {
+    [Conversion { doubling }]
+      + LineEndings.all.map(line_endings => Conversion { line_endings, doubling })
+  })
 }
 
-pub fn Conversion.mishap_count(self) -> Int { Int(@line_endings is not none) }
+pub fn Conversion.mishap_count(self) -> Int { Int(@line_endings is not none) + @doubling.count() }
 
 // Returns how much this byte of a damaged file adds to the size of the original. That's how a
 // candidate's size is known without reading the file again. It's only meaningful in total, and
@@ -43,7 +82,13 @@ pub fn Conversion.weight(self, byte: u8) -> Int {
     return 1 + endings.original.size - endings.damaged.size
   }
 
-  1
+  // Each character was one byte, so count the bytes that start one. After two misreadings, count
+  // those that stand for such a byte: ASCII, and 0xc3, which starts U+00C0 to U+00FF.
+  match @doubling {
+    :single => 1
+    :once(_) => Int(byte < 0x80 or byte >= 0xc0)
+    :twice(_, _) => Int(byte < 0x80 or byte == 0xc3)
+  }
 }
 
 pub fn Conversion.restored_size(self, counts: Histogram) -> Int {
@@ -54,7 +99,8 @@ pub fn Conversion.restored_size(self, counts: Histogram) -> Int {
 
 // Whether each of the conversion's mishaps would have left a trace in a file with these bytes.
 pub fn Conversion.has_traces(self, counts: Histogram) -> Bool {
-  if @line_endings is some(endings) { counts[endings.key] > 0 } else { true }
+  if @line_endings is some(endings) and counts[endings.key] == 0 { return false }
+  @doubling is :single or counts[0x80..].any(count => count > 0)
 }
 
 // Returns the token that starts at `at`, or none if the conversion couldn't have written this.
@@ -71,7 +117,8 @@ pub inline fn Conversion.token_at(self, bytes: [u8], at: Size) -> Token? {
     if original.size == 1 and byte == original[0] { return none }
   }
 
-  Token { width: 1, first: byte }
+  decoded = try @doubling.undo(bytes, at)
+  Token { width: decoded.width, first: decoded.byte }
 }
 
 // For so few bytes, a loop is quicker than `starts_with`.
@@ -92,6 +139,7 @@ pub simd fn Conversion.undo(self, input: [u8], limit: Size, edit output: [u8]) -
   require limit <= input.size, output.size >= output_room(limit)
 
   (first, second) = @marker_bytes()
+  high_bit: u8 = if @doubling is :single { 0 } else { 0x80 }
   var at: Size = 0, produced: Size = 0
   while at < limit {
     if at + vector_size <= limit {
@@ -100,7 +148,9 @@ pub simd fn Conversion.undo(self, input: [u8], limit: Size, edit output: [u8]) -
       output[produced..produced + vector_size].copy_from(window)
       var markers: u32 = 0
       for k in 0..vector_size {
-        markers |= if (window[k] == first) | (window[k] == second) { u32(1) << k } else { 0 }
+        byte = window[k]
+        is_marker = (byte == first) | (byte == second) | (byte & high_bit != 0)
+        markers |= if is_marker { u32(1) << k } else { 0 }
       }
 
       at += markers.trailing_zeros()
@@ -121,7 +171,7 @@ pub simd fn Conversion.undo(self, input: [u8], limit: Size, edit output: [u8]) -
   Progress { consumed: at, produced, is_stuck: false }
 }
 
-// Every byte but these two stands for itself.
+// Every byte stands for itself, apart from these two and the high bytes of doubled text.
 fn Conversion.marker_bytes(self) -> (u8, u8) {
   endings = @line_endings else return (0x80, 0x80)
   (endings.damaged[0], endings.original[0])

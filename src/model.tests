@@ -1,4 +1,5 @@
 // The mishaps as they happen, written plainly and with none of the code that undoes them.
+import ./charset { Charset }
 import ./conversion { Conversion, LineEndings }
 
 // Generated files are made of these, so that they're dense in the bytes that matter.
@@ -10,6 +11,11 @@ pub table Piece | bytes: [u8] {
   crlf          | "\r\n"
   star          | "*"  // This is one bit from LF.
   dash          | "-"  // This is one bit from CR.
+  accent        | "é"
+  quote         | "’"
+  garbled       | "Ã©"
+  capital       | "Ü"  // Misread as Windows-1252, its second byte is "œ".
+  binary        | [0xff, 0x81, 0x98]
 }
 
 pub fn join(pieces: [Piece]) -> List<u8> { pieces.flat_map(piece => copy piece.bytes) }
@@ -37,12 +43,22 @@ pub fn is_reversible(bytes: [u8], endings: LineEndings) -> Bool {
   }
 }
 
-pub fn convert(bytes: [u8], conversion: Conversion) -> List<u8> {
-  if conversion.line_endings is some(endings) {
-    convert_line_endings(bytes, endings)
-  } else {
-    copy bytes
+pub fn misread(bytes: [u8], charset: Charset) -> List<u8> {
+  windows = "€\u{81}‚ƒ„…†‡ˆ‰Š‹Œ\u{8d}Ž\u{8f}\u{90}‘’“”•–—˜™š›œ\u{9d}žŸ".char_list()
+  var text = ""
+  for byte in bytes {
+    is_special = charset is :windows_1252 and byte is 0x80..=0x9f
+    text.push_char(if is_special { windows[byte - 0x80] } else { Char(byte) })
   }
+
+  text.into_bytes()
+}
+
+pub fn convert(original: [u8], conversion: Conversion) -> List<u8> {
+  var bytes = copy original
+  if conversion.line_endings is some(endings) { bytes = convert_line_endings(bytes, endings) }
+  for charset in conversion.doubling.charsets() { bytes = misread(bytes, charset) }
+  bytes
 }
 
 // Returns a text whose CRC-32 is the same whether its lines end in LF or in CR. That's so because

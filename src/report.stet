@@ -52,10 +52,15 @@ fn unexplained(size: Size, expected_size: Size) -> Text {
 fn describe(mishap: Mishap) -> Text {
   match mishap {
     :line_endings(endings) => "Line endings were converted {endings.description}."
+    :misread(charset) => "The text was read as {charset.title} and encoded again as UTF-8."
   }
 }
 
 // Answers the owner's question: did anything important change?
-fn impact(_candidate: Candidate) -> Str {
+fn impact(candidate: Candidate) -> Str {
+  if candidate.conversion.doubling is not :single {
+    return "The content changed: characters outside ASCII, such as accented letters, were re-encoded."
+  }
+
   "If the file is plain text, no words changed. Any other kind may be broken until it's restored."
 }

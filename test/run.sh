@@ -34,5 +34,13 @@ ln -s windows soft
 for name in windows hard soft; do explain 2 windows --out "$name"; done
 cmp windows before
 
+# Python writes what an upload service with the wrong character set would.
+python3 -c '
+import sys
+sys.stdout.buffer.write(open("windows", "rb").read().decode("latin-1").encode())' > doubled
+explain 0 doubled --out undoubled
+expect_text 'read as Latin-1'
+cmp original undoubled
+
 echo 'something else' > other
 explain 1 other
