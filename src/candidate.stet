@@ -1,20 +1,33 @@
 // A guess at what happened to a file. It holds none of the file's bytes.
 import ./charset { Charset }
 import ./conversion { Conversion, LineEndings }
+import ./edges { Edges, FinalNewline, Padding }
 
-pub data Candidate { conversion: Conversion = Conversion {} }
+pub data Candidate { conversion: Conversion = Conversion {}, edges: Edges = Edges {} }
 
-pub type Mishap = line_endings(LineEndings) | misread(Charset)
+pub type Mishap =
+  | line_endings(LineEndings)
+  | misread(Charset)
+  | mark_added
+  | mark_lost
+  | final_newline(FinalNewline)
+  | padded(Padding)
 
 // Returns the mishaps in an order that turns the restoration into the damaged file.
 pub fn Candidate.mishaps(self) -> List<Mishap> {
+  Edges { mark, newline, padding } = @edges
   var mishaps = List<Mishap>()
+  if mark is :lost { mishaps.push(:mark_lost) }
+  if not newline.in_original.is_empty() { mishaps.push(:final_newline(newline)) }
   if @conversion.line_endings is some(endings) { mishaps.push(:line_endings(endings)) }
   for charset in @conversion.doubling.charsets() { mishaps.push(:misread(charset)) }
+  if not mark.in_file.is_empty() { mishaps.insert(mishaps.size - mark.misreadings, :mark_added) }
+  if not newline.in_file.is_empty() { mishaps.push(:final_newline(newline)) }
+  if padding is some(run) { mishaps.push(:padded(run)) }
   mishaps
 }
 
-pub fn Candidate.mishap_count(self) -> Int { @conversion.mishap_count() }
+pub fn Candidate.mishap_count(self) -> Int { @conversion.mishap_count() + @edges.mishap_count() }
 
 // Simpler candidates have lower numbers.
 pub fn Candidate.complexity(self) -> Int { @mishap_count() }

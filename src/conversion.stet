@@ -91,6 +91,8 @@ pub fn Conversion.weight(self, byte: u8) -> Int {
   }
 }
 
+pub fn Conversion.weigh(self, bytes: [u8]) -> Int { bytes.sum(byte => @weight(byte)) }
+
 pub fn Conversion.restored_size(self, counts: Histogram) -> Int {
   var size = 0
   for byte, count in counts { size += count * @weight(u8(byte)) }

@@ -13,6 +13,7 @@ data Options {
   length: Size,  // the length that the file should have, in bytes
   checksum: Text,  // the checksum that it should have: hex or base64, or decimal for cksum
   algorithm: Algorithm = :crc32,  // the kind of checksum
+  max_mishaps: Number = 4,  // the longest chain of mishaps to try
   out: cli.File?,  // write the restored file here, which must be a new name
   pick: Number?,  // which restoration to write, if there are several
 } where pick is none or out is not none, "--pick needs --out"
@@ -24,6 +25,7 @@ Options is cli.Cli {
   length as "-l --length BYTES",
   checksum as "-c --checksum SUM",
   algorithm as "-a --algorithm",
+  max_mishaps as "-m --max-mishaps N",
   out as "-o --out NEW",
   pick as "-p --pick N"
 }
@@ -56,7 +58,7 @@ fn run(options: Options, expected: Expected) -> Outcome {
     return :settled
   }
 
-  restorations = search(file, expected)
+  restorations = search(file, expected, options.max_mishaps)
   io.write_stdout(report.mismatch(file, expected, restorations))
   if restorations.is_empty() { return :unexplained }
   out = options.out else return if restorations.size == 1 { :settled } else { :ambiguous }

@@ -1,4 +1,5 @@
 // The mishaps as they happen, written plainly and with none of the code that undoes them.
+import ./candidate { Mishap }
 import ./charset { Charset }
 import ./conversion { Conversion, LineEndings }
 
@@ -11,6 +12,8 @@ pub table Piece | bytes: [u8] {
   crlf          | "\r\n"
   star          | "*"  // This is one bit from LF.
   dash          | "-"  // This is one bit from CR.
+  zero          | [0]
+  mark          | "\u{feff}"
   accent        | "é"
   quote         | "’"
   garbled       | "Ã©"
@@ -58,6 +61,28 @@ pub fn convert(original: [u8], conversion: Conversion) -> List<u8> {
   var bytes = copy original
   if conversion.line_endings is some(endings) { bytes = convert_line_endings(bytes, endings) }
   for charset in conversion.doubling.charsets() { bytes = misread(bytes, charset) }
+  bytes
+}
+
+// Returns the file after the mishap, or none if it couldn't happen to this file.
+pub fn apply(bytes: [u8], mishap: Mishap) -> List<u8>? {
+  match mishap {
+    :line_endings(endings) => convert_line_endings(bytes, endings)
+    :misread(charset) => misread(bytes, charset)
+    :mark_added => concat([[0xef, 0xbb, 0xbf], bytes])
+    :mark_lost => copy try bytes.strip_prefix([0xef, 0xbb, 0xbf])
+    :final_newline(:kept) => none
+    :final_newline(:lf_added) => concat([bytes, "\n"])
+    :final_newline(:crlf_added) => concat([bytes, "\r\n"])
+    :final_newline(:lf_lost) => copy try bytes.strip_suffix("\n")
+    :final_newline(:crlf_lost) => copy try bytes.strip_suffix("\r\n")
+    :padded(padding) => concat([bytes, List.filled(padding.count, padding.byte)])
+  }
+}
+
+pub fn replay(original: [u8], mishaps: [Mishap]) -> List<u8>? {
+  var bytes = copy original
+  for mishap in mishaps { bytes = try apply(bytes, mishap) }
   bytes
 }
 

@@ -53,6 +53,11 @@ fn describe(mishap: Mishap) -> Text {
   match mishap {
     :line_endings(endings) => "Line endings were converted {endings.description}."
     :misread(charset) => "The text was read as {charset.title} and encoded again as UTF-8."
+    :mark_added => "A UTF-8 byte-order mark was added at the start."
+    :mark_lost => "A UTF-8 byte-order mark was removed from the start."
+    :final_newline(newline) => "A final newline {newline.description}."
+    :padded(padding) =>
+      "The end was padded with {byte_count(padding.count)} of {show_byte(padding.byte)}."
   }
 }
 
@@ -63,4 +68,9 @@ fn impact(candidate: Candidate) -> Str {
   }
 
   "If the file is plain text, no words changed. Any other kind may be broken until it's restored."
+}
+
+fn show_byte(byte: u8) -> Text {
+  hex = "0x{Int(byte).hex(2)}"
+  if byte is ' '..='~' { "{hex} '{Char(byte)}'" } else { hex }
 }

@@ -6,16 +6,21 @@ import parallel
 import ./candidate { Candidate }
 import ./checksum { Expected }
 import ./conversion { Conversion, histogram }
+import ./edges
 import ./stream { Stuck }
 
 // Returns one candidate for each restoration that fits: the simplest that gives those bytes. The
 // simplest come first.
-pub fn search(file: [u8], expected: Expected) -> List<Candidate> {
+pub fn search(file: [u8], expected: Expected, max_mishaps: Int) -> List<Candidate> {
   counts = histogram(file)
+  longest_padding = edges.longest_padding(file)
   var candidates = List<Candidate>()
   for conversion in Conversion.all() {
-    if conversion.has_traces(counts) and conversion.restored_size(counts) == expected.size {
-      candidates.push(Candidate { conversion })
+    if not conversion.has_traces(counts) { continue }
+    excess = conversion.restored_size(counts) - expected.size
+    for found in edges.find(file, longest_padding, conversion, excess) {
+      candidate = Candidate { conversion, edges: found }
+      if candidate.mishap_count() <= max_mishaps { candidates.push(candidate) }
     }
   }
 

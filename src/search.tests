@@ -1,31 +1,109 @@
+import ./candidate { Mishap }
+import ./charset { Charset }
 import ./checksum { Algorithm }
+import ./conversion { LineEndings }
+import ./edges { FinalNewline, Padding }
 import ./model { Piece, join }
 
 fn expected_of(original: [u8], algorithm: Algorithm = :crc32) -> Expected {
   Expected { algorithm, size: original.size, checksum: algorithm.checksum(original) }
 }
 
-test "a converted file is restored" (pieces: List<Piece>, algorithm: Algorithm) {
-  original = join(pieces)
-  for conversion in Conversion.all() {
-    if conversion.line_endings is some(endings) and not model.is_reversible(original, endings) {
-      continue
-    }
-
-    damaged = model.convert(original, conversion)
-    found = search(damaged, expected_of(original, algorithm))
-    expect found.any(candidate => stream.collect(damaged, candidate) == original)
+// Damages the original, and checks every rule of the search with a chain of just that length.
+fn check_story(original: [u8], mishaps: [Mishap], algorithm: Algorithm = :crc32) {
+  damaged = model.replay(original, mishaps) else panic("those mishaps couldn't happen")
+  found = search(damaged, expected_of(original, algorithm), mishaps.size)
+  restorations = found.map(candidate => stream.collect(damaged, candidate))
+  expect restorations.has(copy original)
+  expect Set.of(restorations).size == restorations.size
+  expect found.is_sorted_by(candidate => candidate.mishaps().size)
+  for i, candidate in found {
+    expect expected_of(restorations[i], algorithm) == expected_of(original, algorithm)
+    expect model.replay(restorations[i], candidate.mishaps()) == damaged
+    expect candidate.mishaps().size == candidate.mishap_count() <= mishaps.size
   }
 }
 
+table Filler   | byte: u8 {
+  zero         | 0
+  letter       | 'a'
+  lf           | '\n'
+  cr           | '\r'
+  erased       | 0xff
+  continuation | 0xa9
+}
+
+// What may happen to a file. The mark's mishap goes anywhere in the chain.
+data Story {
+  line_endings: LineEndings?,
+  misread: Charset?,
+  misread_again: Charset?,
+  is_mark_added: Bool?,
+  mark_position: u8,
+  newline: FinalNewline,
+  padding: (Filler, u8)?,
+}
+
+// Returns those of the story's mishaps that can happen to this file without destroying information.
+fn Story.mishaps(self, original: [u8]) -> List<Mishap> {
+  var wanted = List<Mishap>(), mishaps = List<Mishap>(), bytes = copy original
+  if @newline is :lf_lost | :crlf_lost { wanted.push(:final_newline(@newline)) }
+  if @line_endings is some(endings) { wanted.push(:line_endings(endings)) }
+  if @misread is some(charset) { wanted.push(:misread(charset)) }
+  if @misread_again is some(charset) { wanted.push(:misread(charset)) }
+  if @newline is :lf_added | :crlf_added { wanted.push(:final_newline(@newline)) }
+  if @padding is some((filler, extra)) {
+    wanted.push(:padded(Padding { byte: filler.byte, count: 1 + Int(extra) }))
+  }
+
+  if @is_mark_added is some(is_added) {
+    wanted.insert(
+      Int(@mark_position) % (wanted.size + 1),
+      if is_added { :mark_added } else { :mark_lost },
+    )
+  }
+
+  for mishap in wanted {
+    if mishap is :line_endings(endings) and not model.is_reversible(bytes, endings) { continue }
+    bytes = model.apply(bytes, mishap) else continue
+    mishaps.push(mishap)
+  }
+
+  mishaps
+}
+
+test "any story is undone" (pieces: List<Piece>, story: Story, algorithm: Algorithm) {
+  original = join(pieces)
+  check_story(original, story.mishaps(original), algorithm)
+}
+
+test "only as much padding is removed as was added" {
+  check_story("ab\0\0", [:padded(Padding { byte: 0, count: 3 })])
+  check_story("", [:padded(Padding { byte: 0x1a, count: 128 })])
+  check_story("a\n", [:line_endings(:lf_to_crlf), :padded(Padding { byte: '\n', count: 2 })])
+  check_story("a\r\n", [:padded(Padding { byte: 0, count: 2 }), :line_endings(:crlf_to_lf)])
+}
+
+test "a byte-order mark is found under any misreadings" {
+  (first, second) = (each(Charset.all), each(Charset.all))
+  var mishaps: List<Mishap> = [:misread(first), :misread(second)]
+  mishaps.insert(each(0..=2), :mark_added)
+  check_story("résumé’s\n", mishaps)
+}
+
+test "a chain that's longer than the limit isn't tried" {
+  expect search("a\r\n\0", expected_of("a\n"), 1).is_empty()
+  expect search("a\r\n\0", expected_of("a\n"), 2).size == 1
+}
+
 test "the right length isn't enough, and nor is the right checksum" {
-  expect search("a\r\n", expected_of("b\n")).is_empty()
-  expect search("a\r\n", Expected { ..expected_of("a\n"), size: 3 }).is_empty()
+  expect search("a\r\n", expected_of("b\n"), 4).is_empty()
+  expect search("a\r\n", Expected { ..expected_of("a\n"), size: 3 }, 4).is_empty()
 }
 
 test "two restorations that both fit are both returned" {
   damaged = model.colliding_text('\n').replace("\n", "\r\n")
-  found = search(damaged, expected_of(model.colliding_text('\n')))
+  found = search(damaged, expected_of(model.colliding_text('\n')), 4)
   expect found.map(candidate => stream.collect(damaged, candidate))
     == [model.colliding_text('\n'), model.colliding_text('\r')]
 }

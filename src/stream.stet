@@ -2,7 +2,7 @@
 // the file's.
 import ./candidate { Candidate }
 import ./checksum { Algorithm }
-import ./conversion { output_room }
+import ./conversion { Conversion, output_room }
 
 // The file has bytes, at this offset, that the candidate's mishaps couldn't have written.
 pub data Stuck { offset: Size }
@@ -11,10 +11,12 @@ pub data Stuck { offset: Size }
 const default_block_size = 16 * 1024
 
 pub type Stream {
-  file: [u8],
-  candidate: Candidate,
+  conversion: Conversion,
   block_size: Size,
-  at: Size = 0,
+  prefix: [u8],  // This is emptied once it's been produced, and so is the suffix.
+  suffix: [u8],
+  file: [u8],  // This stops where the body does.
+  at: Size,
   buffer: List<u8>,
   current: Source = :buffered(0),
 }
@@ -29,25 +31,48 @@ pub fn Stream.new(
   from file
   require block_size > 0
 
-  Stream { file, candidate, block_size, buffer: List.filled(output_room(block_size), u8(0)) }
+  edges = candidate.edges
+  Stream {
+    conversion: candidate.conversion,
+    block_size,
+    prefix: edges.mark.in_original,
+    suffix: edges.newline.in_original,
+    file: file[..edges.body_end(file.size)],
+    at: edges.body_start(),
+    buffer: List.filled(output_room(block_size), u8(0)),
+  }
 }
 
 // Moves to the next piece, which is never empty. Returns false at the end.
 pub fn Stream.advance(edit self) -> Bool {
-  if @at == @file.size { return false }
-  rest = @file[@at..]
-  limit = min(@block_size, rest.size)
-  if @candidate.conversion.mishap_count() == 0 {
-    @current = :borrowed(rest[..limit])
-    @at += limit
-    return true
+  if not @prefix.is_empty() {
+    @current = :borrowed(@prefix)
+    @prefix = []
+  } else if @at < @file.size {
+    @undo_block()
+  } else if not @suffix.is_empty() {
+    @current = :borrowed(@suffix)
+    @suffix = []
+  } else {
+    return false
   }
 
-  progress = @candidate.conversion.undo(rest, limit, edit @buffer)
+  true
+}
+
+fn Stream.undo_block(edit self) {
+  rest = @file[@at..]
+  limit = min(@block_size, rest.size)
+  if @conversion.mishap_count() == 0 {
+    @current = :borrowed(rest[..limit])
+    @at += limit
+    return
+  }
+
+  progress = @conversion.undo(rest, limit, edit @buffer)
   @current = :buffered(progress.produced)
   @at += progress.consumed
   if progress.is_stuck { fail Stuck { offset: @at } }
-  true
 }
 
 pub fn Stream.piece(self) -> [u8] {
