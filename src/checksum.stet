@@ -48,6 +48,14 @@ pub fn Algorithm.finish(self, register: u64, size: Size) -> u64 {
   ~u32(@update(register, size_bytes(size))).reverse_bits()
 }
 
+// Returns how the register differs from the one that gives the expected checksum, and how many
+// bytes after the end of the stream that's measured.
+pub fn Expected.register_difference(self, register: u64) -> (u64, Size) {
+  difference = @algorithm.finish(register, @size) ^ @checksum
+  if @algorithm is not :cksum { return (difference, 0) }
+  (u32(difference).reverse_bits(), size_bytes(@size).size)
+}
+
 fn Algorithm.all_ones(self) -> u64 { u64.max_value() >> (64 - @width) }
 
 // cksum also covers the file's size, low byte first and in as few bytes as it takes.

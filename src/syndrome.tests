@@ -1,0 +1,32 @@
+fn syndrome_of(bytes: [u8], expected: Expected) -> u64 {
+  of(expected, expected.algorithm.update(expected.algorithm.start(), bytes), bytes.size)
+}
+
+test "a stream that starts from its syndrome has the right checksum" (
+  algorithm: Algorithm,
+  bytes: List<u8>,
+  checksum: u32,
+) {
+  syndrome = syndrome_of(bytes, Expected { algorithm, size: bytes.size, checksum })
+  register = algorithm.update(algorithm.start() ^ syndrome, bytes)
+  expect algorithm.finish(register, bytes.size) == checksum
+}
+
+test "every bit of a file is found, and no bit of a file that's right" {
+  algorithm = each(Algorithm.all)
+  var bytes = List.filled_by(each(0, 1, 2, 8, 37), i => u8.wrap(i * 77))
+  expected = Expected { algorithm, size: bytes.size, checksum: algorithm.checksum(bytes) }
+  expect find_bits(algorithm, syndrome_of(bytes, expected), bytes.size).is_empty()
+  for position in 0..8 * bytes.size {
+    bit = Bit { offset: position / 8, mask: u8(1) << (position % 8) }
+    bytes[bit.offset] ^= bit.mask
+    expect find_bits(algorithm, syndrome_of(bytes, expected), bytes.size) == [bit]
+    bytes[bit.offset] ^= bit.mask
+  }
+}
+
+test "in a file of more than 512 MiB, CRC-32 can't tell some bits apart" {
+  expect find_bits(:crc32, 1, (1 << 29) - 1) == [Bit { offset: 0, mask: 1 }]
+  expect find_bits(:crc32, 1, 1 << 29)
+    == [Bit { offset: 0, mask: 1 }, Bit { offset: (1 << 29) - 1, mask: 0x80 }]
+}
