@@ -2,8 +2,17 @@
 import ./charset { Charset }
 import ./conversion { Conversion, LineEndings }
 import ./edges { Edges, FinalNewline, Padding }
+import ./syndrome { Bit }
 
-pub data Candidate { conversion: Conversion = Conversion {}, edges: Edges = Edges {} }
+pub data Candidate {
+  conversion: Conversion = Conversion {},
+  edges: Edges = Edges {},
+  flip: Flip? = none,
+}
+
+// An early flip is counted as the first mishap, so its offset is in the original. That also covers
+// one that came later, if it hit a byte that the other mishaps had only carried along.
+pub type Flip = early(Bit)
 
 pub type Mishap =
   | line_endings(LineEndings)
@@ -12,11 +21,13 @@ pub type Mishap =
   | mark_lost
   | final_newline(FinalNewline)
   | padded(Padding)
+  | flipped(Flip)
 
 // Returns the mishaps in an order that turns the restoration into the damaged file.
 pub fn Candidate.mishaps(self) -> List<Mishap> {
   Edges { mark, newline, padding } = @edges
   var mishaps = List<Mishap>()
+  if @flip is some(:early(bit)) { mishaps.push(:flipped(:early(bit))) }
   if mark is :lost { mishaps.push(:mark_lost) }
   if not newline.in_original.is_empty() { mishaps.push(:final_newline(newline)) }
   if @conversion.line_endings is some(endings) { mishaps.push(:line_endings(endings)) }
@@ -27,7 +38,10 @@ pub fn Candidate.mishaps(self) -> List<Mishap> {
   mishaps
 }
 
-pub fn Candidate.mishap_count(self) -> Int { @conversion.mishap_count() + @edges.mishap_count() }
+pub fn Candidate.mishap_count(self) -> Int {
+  @conversion.mishap_count() + @edges.mishap_count() + Int(@flip is not none)
+}
 
-// Simpler candidates have lower numbers.
-pub fn Candidate.complexity(self) -> Int { @mishap_count() }
+// Simpler candidates have lower numbers. Among chains of one length, those with a flipped bit come
+// last, since they're far likelier to fit by coincidence.
+pub fn Candidate.complexity(self) -> Int { 2 * @mishap_count() + Int(@flip is not none) }

@@ -58,8 +58,9 @@ fn run(options: Options, expected: Expected) -> Outcome {
     return :settled
   }
 
-  restorations = search(file, expected, options.max_mishaps)
-  io.write_stdout(report.mismatch(file, expected, restorations))
+  findings = search(file, expected, options.max_mishaps)
+  restorations = findings.restorations
+  io.write_stdout(report.mismatch(file, expected, findings))
   if restorations.is_empty() { return :unexplained }
   out = options.out else return if restorations.size == 1 { :settled } else { :ambiguous }
 

@@ -5,6 +5,11 @@ import server/scenarios {
 }
 import ./model
 
+// Returns the arguments that ask for "in" to be restored to this.
+fn arguments_for(original: [u8]) -> Text {
+  "in -l {original.size} -c {Algorithm.crc32.checksum(original).hex(8)}"
+}
+
 // Runs a test's commands on a machine that has one file, named "in".
 fn with_file(contents: [u8], scene: fn()) {
   scenarios.run(main, autostart: false, files: [("in", contents)], scene)
@@ -120,5 +125,37 @@ test "whatever fails, the new file is whole or absent" with scenarios {
 test "of two runs that write the same name, only one does" with scenarios {
   with_file(ambiguous_file(), () => {
     check_concurrent("{ambiguous_arguments} -o new -p 1", "{ambiguous_arguments} -o new -p 2")
+  })
+}
+
+test "a chain is listed in order, and a flipped bit is quoted" with scenarios {
+  with_file("RÃ©sumÃ©\r\nCafÃ© manager since 2018\r\n\0\0\0", () => {
+    result = run_command(arguments_for("Résumé\nCafé manager since 2019\n"))
+    ending = """
+      Restoration 1, after 4 mishaps:
+        - A bit flipped at offset 32 of the original: 0x39 '9' became 0x38 '8'.
+            Line 2 was: Café manager since 2019
+            Line 2 now: Café manager since 2018
+        - Line endings were converted from LF to CRLF.
+        - The text was read as Windows-1252 and encoded again as UTF-8.
+        - The end was padded with 3 bytes of 0x00.
+        The content changed: check the place where the bit flipped.
+
+      """
+    expect result.exit_code == 0 and result.stdout.ends_with(ending)
+  })
+}
+
+test "a quote can't send commands to the terminal" with scenarios {
+  with_file("a\u{1b}[2J", () => {
+    stdout = run_command(arguments_for("a;[2J")).stdout
+    expect stdout.contains("now: a\u{fffd}[2J") and not stdout.contains("\u{1b}")
+  })
+}
+
+test "a flipped bit in a large file comes with a warning" with scenarios {
+  with_file("b" + "a".repeat(65535), () => {
+    stdout = run_command(arguments_for("c" + "a".repeat(65535)) + " -m 1").stdout
+    expect stdout.ends_with("can fit by coincidence for up to 1 file in 8,192.\n")
   })
 }

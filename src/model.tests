@@ -2,6 +2,7 @@
 import ./candidate { Mishap }
 import ./charset { Charset }
 import ./conversion { Conversion, LineEndings }
+import ./syndrome { Bit }
 
 // Generated files are made of these, so that they're dense in the bytes that matter.
 pub table Piece | bytes: [u8] {
@@ -77,8 +78,19 @@ pub fn apply(bytes: [u8], mishap: Mishap) -> List<u8>? {
     :final_newline(:lf_lost) => copy try bytes.strip_suffix("\n")
     :final_newline(:crlf_lost) => copy try bytes.strip_suffix("\r\n")
     :padded(padding) => concat([bytes, List.filled(padding.count, padding.byte)])
+    :flipped(:early(bit)) => flip(bytes, bit)
   }
 }
+
+fn flip(bytes: [u8], bit: Bit) -> List<u8>? {
+  if bit.offset >= bytes.size or bit.mask.count_ones() != 1 { return none }
+  var flipped = copy bytes
+  flipped[bit.offset] ^= bit.mask
+  flipped
+}
+
+// Numbers the bits of a file from 0.
+pub fn bit_at(position: Int) -> Bit { Bit { offset: position / 8, mask: u8(1) << (position % 8) } }
 
 pub fn replay(original: [u8], mishaps: [Mishap]) -> List<u8>? {
   var bytes = copy original

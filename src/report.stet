@@ -1,10 +1,18 @@
 // Puts the results into words.
+import printf
 import ./candidate { Candidate, Mishap }
-import ./checksum { Expected }
+import ./checksum { Algorithm, Expected }
+import ./search { Findings }
+import ./stream { Stuck }
+import ./syndrome { Bit }
+
+// How many bytes to quote on each side of a flipped bit.
+const excerpt_radius = 30
 
 pub fn intact(expected: Expected) -> Text { "The file is intact: {summary(expected)}.\n" }
 
-pub fn mismatch(file: [u8], expected: Expected, restorations: [Candidate]) -> Text {
+pub fn mismatch(file: [u8], expected: Expected, findings: Findings) -> Text {
+  restorations = findings.restorations
   actual = Expected { ..expected, size: file.size, checksum: expected.algorithm.checksum(file) }
   var text = "Expected: {summary(expected)}\nFound:    {summary(actual)}\n\n"
   if restorations.is_empty() { return text + unexplained(file.size, expected.size) }
@@ -14,11 +22,29 @@ pub fn mismatch(file: [u8], expected: Expected, restorations: [Candidate]) -> Te
     text.add(
       "\nRestoration {i + 1}, after {candidate.mishap_count().with_noun("mishap", "mishaps")}:\n"
     )
-    for mishap in candidate.mishaps() { text.add("  - {describe(mishap)}\n") }
+    for mishap in candidate.mishaps() { text.add("  - {describe(mishap, file, candidate)}\n") }
     text.add("  {impact(candidate)}\n")
   }
 
+  if restorations.any(candidate => candidate.flip is not none) {
+    text.add(coincidence_warning(expected.algorithm, findings.flips_tried))
+  }
+
   text
+}
+
+// Warns if the chance of a wrong bit fitting is worse than 1 in 10,000.
+fn coincidence_warning(algorithm: Algorithm, flips_tried: Int) -> Text {
+  if flips_tried == 0 { return "" }
+  odds = (i128(1) << algorithm.width) / flips_tried
+  if odds > 10_000 { return "" }
+  how_often = if odds < 2 {
+    "for most files"
+  } else {
+    "for up to 1 file in {Int(odds).with_commas()}"
+  }
+
+  "\nCaution: at this size, a flipped bit can fit by coincidence {how_often}.\n"
 }
 
 fn verdict(count: Size) -> Text {
@@ -49,7 +75,7 @@ fn unexplained(size: Size, expected_size: Size) -> Text {
   "Unexplained: no short chain of the known mishaps fits this file.\n{hint}\n"
 }
 
-fn describe(mishap: Mishap) -> Text {
+fn describe(mishap: Mishap, file: [u8], candidate: Candidate) -> Text {
   match mishap {
     :line_endings(endings) => "Line endings were converted {endings.description}."
     :misread(charset) => "The text was read as {charset.title} and encoded again as UTF-8."
@@ -58,11 +84,49 @@ fn describe(mishap: Mishap) -> Text {
     :final_newline(newline) => "A final newline {newline.description}."
     :padded(padding) =>
       "The end was padded with {byte_count(padding.count)} of {show_byte(padding.byte)}."
+    :flipped(:early(bit)) => describe_early_flip(bit, file, candidate)
   }
+}
+
+fn describe_early_flip(bit: Bit, file: [u8], candidate: Candidate) -> Text {
+  excerpt = stream.excerpt(file, candidate, bit.offset, excerpt_radius) catch Stuck(_) {
+    panic("it was streamed before")
+  }
+
+  (before, was, after) =
+    (excerpt.bytes[..excerpt.at], excerpt.bytes[excerpt.at], excerpt.bytes[excerpt.at + 1..])
+  now = was ^ bit.mask
+  text = "A bit flipped at offset {bit.offset.with_commas()} of the original: {show_byte(was)} became {show_byte(now)}."
+  old_line = quote(before, was, after)
+  if not is_text(old_line) { return text }
+  "{text}\n      Line {excerpt.line} was: {printable(old_line)}\n      Line {excerpt.line} now: {printable(quote(before, now, after))}"
+}
+
+// Returns the part of an excerpt that's on the same line as `byte`, in whole characters.
+fn quote(before: [u8], byte: u8, after: [u8]) -> List<u8> {
+  var start = before.find_last_where(is_line_break).map(at => at + 1) else 0
+  while start < before.size and before[start] & 0xc0 == 0x80 { start += 1 }
+  end = after.find_where(is_line_break) else after.size
+  concat([before[start..], [byte], after[..end].trim_partial_char()])
+}
+
+fn is_line_break(byte: u8) -> Bool { byte is '\n' | '\r' }
+
+fn is_text(bytes: [u8]) -> Bool {
+  bytes.utf8() is not none and bytes.all(byte => byte >= ' ' or byte.is_space())
+}
+
+// The file may be anyone's, so it mustn't be able to send commands to the terminal.
+fn printable(bytes: [u8]) -> Text {
+  printf.replace_control_chars(bytes.replace("\t", " ").utf8_lossy())
 }
 
 // Answers the owner's question: did anything important change?
 fn impact(candidate: Candidate) -> Str {
+  if candidate.flip is not none {
+    return "The content changed: check the place where the bit flipped."
+  }
+
   if candidate.conversion.doubling is not :single {
     return "The content changed: characters outside ASCII, such as accented letters, were re-encoded."
   }

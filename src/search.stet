@@ -4,27 +4,67 @@
 // right length are streamed.
 import parallel
 import ./candidate { Candidate }
-import ./checksum { Expected }
+import ./checksum { Algorithm, Expected }
 import ./conversion { Conversion, histogram }
 import ./edges
 import ./stream { Stuck }
+import ./syndrome
 
-// Returns one candidate for each restoration that fits: the simplest that gives those bytes. The
-// simplest come first.
-pub fn search(file: [u8], expected: Expected, max_mishaps: Int) -> List<Candidate> {
+pub data Findings {
+  // One candidate for each restoration that fits: the simplest that gives those bytes. The simplest
+  // come first.
+  restorations: List<Candidate>,
+
+  // How many single-bit changes were considered. Each had a small chance of fitting by accident.
+  flips_tried: Int,
+}
+
+pub fn search(file: [u8], expected: Expected, max_mishaps: Int) -> Findings {
+  candidates = candidates_of_size(file, expected.size, max_mishaps)
+  trials = parallel.map(candidates, candidate => {
+    try_candidate(file, candidate, expected, may_flip: candidate.mishap_count() < max_mishaps)
+  })
+
+  Findings {
+    restorations: distinct_restorations(
+      file,
+      trials.flat_map(trial => copy trial.proposals),
+      expected,
+    ),
+    flips_tried: trials.sum(trial => trial.flips_tried),
+  }
+}
+
+fn candidates_of_size(file: [u8], size: Size, max_mishaps: Int) -> List<Candidate> {
   counts = histogram(file)
   longest_padding = edges.longest_padding(file)
   var candidates = List<Candidate>()
   for conversion in Conversion.all() {
     if not conversion.has_traces(counts) { continue }
-    excess = conversion.restored_size(counts) - expected.size
+    excess = conversion.restored_size(counts) - size
     for found in edges.find(file, longest_padding, conversion, excess) {
       candidate = Candidate { conversion, edges: found }
       if candidate.mishap_count() <= max_mishaps { candidates.push(candidate) }
     }
   }
 
-  distinct_restorations(file, candidates, expected)
+  candidates
+}
+
+data Trial { proposals: List<Candidate> = [], flips_tried: Int = 0 }
+
+// Streams a candidate once, and proposes it, or else the flipped bits that would make it fit.
+fn try_candidate(file: [u8], candidate: Candidate, expected: Expected, may_flip: Bool) -> Trial {
+  tally = stream.tally(file, candidate, expected.algorithm) catch Stuck(_) { return Trial {} }
+  error = syndrome.of(expected, tally.register, tally.size)
+  if error == 0 { return Trial { proposals: [candidate] } }
+  if not may_flip { return Trial {} }
+
+  bits = syndrome.find_bits(expected.algorithm, error, tally.size)
+  Trial {
+    proposals: bits.map(bit => Candidate { ..candidate, flip: :early(bit) }),
+    flips_tried: 8 * tally.size,
+  }
 }
 
 // Nothing is offered without passing through here.
@@ -33,16 +73,30 @@ fn distinct_restorations(
   proposals: [Candidate],
   expected: Expected,
 ) -> List<Candidate> {
-  ranked = proposals.sorted_by(candidate => candidate.complexity())
-  verdicts = parallel.map(ranked, candidate => fits(file, candidate, expected))
-  var kept = List<Candidate>()
+  fitting = parallel.filter(proposals, candidate => fits(file, candidate, expected))
+  if fitting.size < 2 { return fitting }
+  ranked = fitting.sorted_by(candidate => candidate.complexity())
+
+  // A second checksum tells nearly all different restorations apart, so few pairs are compared.
+  second: Algorithm = if expected.algorithm is :crc64xz { :crc64nvme } else { :crc64xz }
+  fingerprints = parallel.map(ranked, candidate => fingerprint(file, candidate, second))
+  var kept = List<Size>()
   for i, candidate in ranked {
-    if verdicts[i] and not kept.any(other => is_repeat(file, candidate, other)) {
-      kept.push(candidate)
-    }
+    is_new = not kept.any(
+      k => fingerprints[k] == fingerprints[i] and is_repeat(file, ranked[k], candidate)
+    )
+    if is_new { kept.push(i) }
   }
 
-  kept
+  kept.map(i => ranked[i])
+}
+
+fn fingerprint(file: [u8], candidate: Candidate, algorithm: Algorithm) -> u64 {
+  tally = stream.tally(file, candidate, algorithm) catch Stuck(_) {
+    panic("it was streamed before")
+  }
+
+  tally.register
 }
 
 fn is_repeat(file: [u8], first: Candidate, second: Candidate) -> Bool {

@@ -12,7 +12,7 @@ fn expected_of(original: [u8], algorithm: Algorithm = :crc32) -> Expected {
 // Damages the original, and checks every rule of the search with a chain of just that length.
 fn check_story(original: [u8], mishaps: [Mishap], algorithm: Algorithm = :crc32) {
   damaged = model.replay(original, mishaps) else panic("those mishaps couldn't happen")
-  found = search(damaged, expected_of(original, algorithm), mishaps.size)
+  found = search(damaged, expected_of(original, algorithm), mishaps.size).restorations
   restorations = found.map(candidate => stream.collect(damaged, candidate))
   expect restorations.has(copy original)
   expect Set.of(restorations).size == restorations.size
@@ -77,6 +77,28 @@ test "any story is undone" (pieces: List<Piece>, story: Story, algorithm: Algori
   check_story(original, story.mishaps(original), algorithm)
 }
 
+test "any story that starts with a flipped bit is undone" (
+  pieces: List<Piece>,
+  position: u16,
+  story: Story,
+  algorithm: Algorithm,
+) {
+  original = join(pieces + [:letter])
+  flip: Mishap = :flipped(:early(model.bit_at(Int(position) % (8 * original.size))))
+  check_story(original, [flip] + story.mishaps(try model.apply(original, flip)), algorithm)
+}
+
+test "simpler explanations come first, whatever order they were found in" {
+  file = model.colliding_text('\n').replace("\n", "\r\n")
+  first = Candidate { conversion: Conversion { line_endings: :cr_to_crlf } }
+  second = Candidate {
+    conversion: Conversion { line_endings: :lf_to_crlf, doubling: :once(:latin_1) },
+  }
+
+  expected = expected_of(model.colliding_text('\n'))
+  expect distinct_restorations(file, [second, Candidate {}, first], expected) == [first, second]
+}
+
 test "only as much padding is removed as was added" {
   check_story("ab\0\0", [:padded(Padding { byte: 0, count: 3 })])
   check_story("", [:padded(Padding { byte: 0x1a, count: 128 })])
@@ -92,18 +114,18 @@ test "a byte-order mark is found under any misreadings" {
 }
 
 test "a chain that's longer than the limit isn't tried" {
-  expect search("a\r\n\0", expected_of("a\n"), 1).is_empty()
-  expect search("a\r\n\0", expected_of("a\n"), 2).size == 1
+  expect search("a\r\n\0", expected_of("a\n"), 1).restorations.is_empty()
+  expect search("a\r\n\0", expected_of("a\n"), 2).restorations.size == 1
 }
 
 test "the right length isn't enough, and nor is the right checksum" {
-  expect search("a\r\n", expected_of("b\n"), 4).is_empty()
-  expect search("a\r\n", Expected { ..expected_of("a\n"), size: 3 }, 4).is_empty()
+  expect search("a\r\n", expected_of("b\n"), 4).restorations.is_empty()
+  expect search("a\r\n", Expected { ..expected_of("a\n"), size: 3 }, 4).restorations.is_empty()
 }
 
 test "two restorations that both fit are both returned" {
   damaged = model.colliding_text('\n').replace("\n", "\r\n")
-  found = search(damaged, expected_of(model.colliding_text('\n')), 4)
+  found = search(damaged, expected_of(model.colliding_text('\n')), 4).restorations
   expect found.map(candidate => stream.collect(damaged, candidate))
     == [model.colliding_text('\n'), model.colliding_text('\r')]
 }

@@ -1,6 +1,6 @@
 // Produces a candidate's restoration a piece at a time, in a buffer whose size doesn't depend on
 // the file's.
-import ./candidate { Candidate }
+import ./candidate { Candidate, Flip }
 import ./checksum { Algorithm }
 import ./conversion { Conversion, output_room }
 
@@ -12,6 +12,7 @@ const default_block_size = 16 * 1024
 
 pub type Stream {
   conversion: Conversion,
+  flip: Flip?,
   block_size: Size,
   prefix: [u8],  // This is emptied once it's been produced, and so is the suffix.
   suffix: [u8],
@@ -19,6 +20,7 @@ pub type Stream {
   at: Size,
   buffer: List<u8>,
   current: Source = :buffered(0),
+  produced: Size = 0,  // This includes the current piece.
 }
 
 type Source = borrowed([u8]) | buffered(Size)
@@ -34,6 +36,7 @@ pub fn Stream.new(
   edges = candidate.edges
   Stream {
     conversion: candidate.conversion,
+    flip: candidate.flip,
     block_size,
     prefix: edges.mark.in_original,
     suffix: edges.newline.in_original,
@@ -57,7 +60,22 @@ pub fn Stream.advance(edit self) -> Bool {
     return false
   }
 
+  start = @produced
+  @produced += @piece().size
+  if @flip is some(:early(bit)) and start <= bit.offset < @produced {
+    @flip_in_piece(bit.offset - start, bit.mask)
+  }
+
   true
+}
+
+fn Stream.flip_in_piece(edit self, at: Size, mask: u8) {
+  if @current is :borrowed(bytes) {
+    @buffer[..bytes.size].copy_from(bytes)
+    @current = :buffered(bytes.size)
+  }
+
+  @buffer[at] ^= mask
 }
 
 fn Stream.undo_block(edit self) {
@@ -86,13 +104,27 @@ pub fn Stream.piece(self) -> [u8] {
 pub data Tally { size: Size, register: u64 }
 
 pub fn tally(file: [u8], candidate: Candidate, algorithm: Algorithm) -> Tally {
-  var stream = Stream(file, candidate), size: Size = 0, register = algorithm.start()
-  while stream.advance() {
-    size += stream.piece().size
-    register = algorithm.update(register, stream.piece())
+  var stream = Stream(file, candidate), register = algorithm.start()
+  while stream.advance() { register = algorithm.update(register, stream.piece()) }
+  Tally { size: stream.produced, register }
+}
+
+// The bytes of a restoration around one offset, which is at `bytes[at]` and on that line.
+pub data Excerpt { bytes: List<u8>, at: Size, line: Int }
+
+pub fn excerpt(file: [u8], candidate: Candidate, offset: Size, radius: Size) -> Excerpt {
+  (from, to) = (max(offset - radius, 0), offset + radius + 1)
+  var stream = Stream(file, candidate), bytes = List<u8>(), line = 1
+  while stream.produced < to and stream.advance() {
+    piece = stream.piece()
+    start = stream.produced - piece.size
+    line += piece.first_items(max(offset - start, 0)).count(byte => byte == '\n')
+    if stream.produced > from {
+      bytes.extend(piece.first_items(to - start)[max(from - start, 0)..])
+    }
   }
 
-  Tally { size, register }
+  Excerpt { bytes, at: offset - from, line }
 }
 
 pub fn collect(

@@ -1,4 +1,5 @@
 import ./conversion { Conversion }
+import ./edges { Edges }
 import ./model { Piece, join }
 
 type SmallBlock = Int where 1 <= it <= 70
@@ -29,4 +30,25 @@ test "streams compare as their bytes do" (pieces: List<Piece>, size: SmallBlock)
       expect same_bytes(file, first, second, size) == (left == right)
     }
   }
+}
+
+test "a flipped bit is undone in any piece" (pieces: List<Piece>, size: SmallBlock, position: u16) {
+  plain = Candidate {
+    conversion: Conversion { line_endings: each(none, :crlf_to_lf) },
+    edges: Edges { mark: :lost, newline: :lf_lost },
+  }
+
+  var expected = collect(join(pieces), plain)
+  bit = model.bit_at(Int(position) % (8 * expected.size))
+  expected[bit.offset] ^= bit.mask
+  expect collect(join(pieces), Candidate { ..plain, flip: :early(bit) }, size) == expected
+}
+
+test "an excerpt can span pieces" {
+  file = "0123456\n".repeat(5000)
+  offset = each(0, 3, default_block_size - 1, default_block_size, file.size - 1)
+  from = max(offset - 5, 0)
+  bytes = copy file.bytes[from..min(offset + 6, file.size)]
+  expect excerpt(file, Candidate {}, offset, 5)
+    == Excerpt { bytes, at: offset - from, line: offset / 8 + 1 }
 }
