@@ -2,7 +2,7 @@
 import ./charset { Charset }
 import ./conversion { Conversion, LineEndings }
 import ./edges { Edges, FinalNewline, Padding }
-import ./syndrome { Bit }
+import ./syndrome { Change }
 
 pub data Candidate {
   conversion: Conversion = Conversion {},
@@ -11,8 +11,10 @@ pub data Candidate {
 }
 
 // An early flip is counted as the first mishap, so its offset is in the original. That also covers
-// one that came later, if it hit a byte that the other mishaps had only carried along.
-pub type Flip = early(Bit)
+// one that came later, if it hit a byte that the other mishaps had only carried along. A late
+// flip is the last mishap, and hit something that they had written. Its offset is in the damaged
+// file.
+pub type Flip = early(Change) | late(Change)
 
 pub type Mishap =
   | line_endings(LineEndings)
@@ -35,6 +37,7 @@ pub fn Candidate.mishaps(self) -> List<Mishap> {
   if not mark.in_file.is_empty() { mishaps.insert(mishaps.size - mark.misreadings, :mark_added) }
   if not newline.in_file.is_empty() { mishaps.push(:final_newline(newline)) }
   if padding is some(run) { mishaps.push(:padded(run)) }
+  if @flip is some(:late(bit)) { mishaps.push(:flipped(:late(bit))) }
   mishaps
 }
 

@@ -57,6 +57,9 @@ pub data Progress { consumed: Size, produced: Size, is_stuck: Bool }
 // How many times each byte value occurs in a file.
 pub type Histogram = [Int; 256]
 
+// The most that two bytes which differ in one bit can differ in weight.
+pub const max_flip_growth = 2
+
 const vector_size = 32
 
 pub fn Conversion.all() -> List<Conversion> {

@@ -42,3 +42,14 @@ test "whatever is undone converts back, and has the predicted size" (pieces: Lis
 test "a histogram counts each byte" (bytes: List<u8>) {
   for value, count in histogram(bytes) { expect count == bytes.count(byte => byte == value) }
 }
+
+test "a flipped bit changes the size by no more than the search allows for" {
+  for conversion in Conversion.all() {
+    for byte in 0..=255 {
+      for bit in 0..8 {
+        flipped = u8(byte ^ (1 << bit))
+        expect conversion.weight(flipped) - conversion.weight(u8(byte)) <= max_flip_growth
+      }
+    }
+  }
+}

@@ -2,7 +2,7 @@
 import ./candidate { Mishap }
 import ./charset { Charset }
 import ./conversion { Conversion, LineEndings }
-import ./syndrome { Bit }
+import ./syndrome { Change }
 
 // Generated files are made of these, so that they're dense in the bytes that matter.
 pub table Piece | bytes: [u8] {
@@ -78,11 +78,11 @@ pub fn apply(bytes: [u8], mishap: Mishap) -> List<u8>? {
     :final_newline(:lf_lost) => copy try bytes.strip_suffix("\n")
     :final_newline(:crlf_lost) => copy try bytes.strip_suffix("\r\n")
     :padded(padding) => concat([bytes, List.filled(padding.count, padding.byte)])
-    :flipped(:early(bit)) => flip(bytes, bit)
+    :flipped(:early(bit)) | :flipped(:late(bit)) => flip(bytes, bit)
   }
 }
 
-fn flip(bytes: [u8], bit: Bit) -> List<u8>? {
+fn flip(bytes: [u8], bit: Change) -> List<u8>? {
   if bit.offset >= bytes.size or bit.mask.count_ones() != 1 { return none }
   var flipped = copy bytes
   flipped[bit.offset] ^= bit.mask
@@ -90,7 +90,9 @@ fn flip(bytes: [u8], bit: Bit) -> List<u8>? {
 }
 
 // Numbers the bits of a file from 0.
-pub fn bit_at(position: Int) -> Bit { Bit { offset: position / 8, mask: u8(1) << (position % 8) } }
+pub fn bit_at(position: Int) -> Change {
+  Change { offset: position / 8, mask: u8(1) << (position % 8) }
+}
 
 pub fn replay(original: [u8], mishaps: [Mishap]) -> List<u8>? {
   var bytes = copy original

@@ -4,7 +4,7 @@ import ./candidate { Candidate, Mishap }
 import ./checksum { Algorithm, Expected }
 import ./search { Findings }
 import ./stream { Stuck }
-import ./syndrome { Bit }
+import ./syndrome { Change }
 
 // How many bytes to quote on each side of a flipped bit.
 const excerpt_radius = 30
@@ -85,21 +85,26 @@ fn describe(mishap: Mishap, file: [u8], candidate: Candidate) -> Text {
     :padded(padding) =>
       "The end was padded with {byte_count(padding.count)} of {show_byte(padding.byte)}."
     :flipped(:early(bit)) => describe_early_flip(bit, file, candidate)
+    :flipped(:late(bit)) => describe_flip(bit, "this file", file[bit.offset] ^ bit.mask)
   }
 }
 
-fn describe_early_flip(bit: Bit, file: [u8], candidate: Candidate) -> Text {
+fn describe_flip(bit: Change, place: Str, was: u8) -> Text {
+  change = "{show_byte(was)} became {show_byte(was ^ bit.mask)}"
+  "A bit flipped at offset {bit.offset.with_commas()} of {place}: {change}."
+}
+
+fn describe_early_flip(bit: Change, file: [u8], candidate: Candidate) -> Text {
   excerpt = stream.excerpt(file, candidate, bit.offset, excerpt_radius) catch Stuck(_) {
     panic("it was streamed before")
   }
 
   (before, was, after) =
     (excerpt.bytes[..excerpt.at], excerpt.bytes[excerpt.at], excerpt.bytes[excerpt.at + 1..])
-  now = was ^ bit.mask
-  text = "A bit flipped at offset {bit.offset.with_commas()} of the original: {show_byte(was)} became {show_byte(now)}."
+  text = describe_flip(bit, "the original", was)
   old_line = quote(before, was, after)
   if not is_text(old_line) { return text }
-  "{text}\n      Line {excerpt.line} was: {printable(old_line)}\n      Line {excerpt.line} now: {printable(quote(before, now, after))}"
+  "{text}\n      Line {excerpt.line} was: {printable(old_line)}\n      Line {excerpt.line} now: {printable(quote(before, was ^ bit.mask, after))}"
 }
 
 // Returns the part of an excerpt that's on the same line as `byte`, in whole characters.

@@ -3,7 +3,7 @@
 // One pass counts the file's bytes, which gives every candidate's length. Only candidates of the
 // right length are streamed.
 import parallel
-import ./candidate { Candidate }
+import ./candidate { Candidate, Flip }
 import ./checksum { Algorithm, Expected }
 import ./conversion { Conversion, histogram }
 import ./edges
@@ -22,7 +22,8 @@ pub data Findings {
 pub fn search(file: [u8], expected: Expected, max_mishaps: Int) -> Findings {
   candidates = candidates_of_size(file, expected.size, max_mishaps)
   trials = parallel.map(candidates, candidate => {
-    try_candidate(file, candidate, expected, may_flip: candidate.mishap_count() < max_mishaps)
+    may_flip = candidate.flip is none and candidate.mishap_count() < max_mishaps
+    try_candidate(file, candidate, expected, may_flip)
   })
 
   Findings {
@@ -37,14 +38,21 @@ pub fn search(file: [u8], expected: Expected, max_mishaps: Int) -> Findings {
 
 fn candidates_of_size(file: [u8], size: Size, max_mishaps: Int) -> List<Candidate> {
   counts = histogram(file)
-  longest_padding = edges.longest_padding(file)
+  runs = edges.runs(file)
   var candidates = List<Candidate>()
   for conversion in Conversion.all() {
     if not conversion.has_traces(counts) { continue }
     excess = conversion.restored_size(counts) - size
-    for found in edges.find(file, longest_padding, conversion, excess) {
-      candidate = Candidate { conversion, edges: found }
-      if candidate.mishap_count() <= max_mishaps { candidates.push(candidate) }
+    for cut in edges.find(file, runs, conversion, excess) {
+      candidate = Candidate {
+        conversion,
+        edges: cut.edges,
+        flip: cut.flip.map(bit => Flip.late(bit)),
+      }
+
+      if cut.savings == excess and candidate.mishap_count() <= max_mishaps {
+        candidates.push(candidate)
+      }
     }
   }
 

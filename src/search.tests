@@ -99,6 +99,19 @@ test "simpler explanations come first, whatever order they were found in" {
   expect distinct_restorations(file, [second, Candidate {}, first], expected) == [first, second]
 }
 
+// Checks the story once for each bit of the damaged file, with that bit flipped at the end.
+fn check_every_late_flip(original: [u8], mishaps: [Mishap], algorithm: Algorithm = :crc32) {
+  damaged = model.replay(original, mishaps) else panic("those mishaps couldn't happen")
+  for position in 0..8 * damaged.size {
+    check_story(original, mishaps + [:flipped(:late(model.bit_at(position)))], algorithm)
+  }
+}
+
+test "a flipped bit is found in a mark, a final newline or padding" {
+  padding: Mishap = :padded(Padding { byte: each(0, '\n'), count: each(1, 2, 4) })
+  check_every_late_flip("a\0", [:mark_added, :final_newline(:crlf_added), padding])
+}
+
 test "only as much padding is removed as was added" {
   check_story("ab\0\0", [:padded(Padding { byte: 0, count: 3 })])
   check_story("", [:padded(Padding { byte: 0x1a, count: 128 })])

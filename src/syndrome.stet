@@ -6,8 +6,8 @@
 // if that's just the lowest bit, flipping bit k of the stream makes it.
 import ./checksum { Algorithm, Expected }
 
-// One bit of a file. Exactly one bit of the mask is set.
-pub data Bit { offset: Size, mask: u8 }
+// The bits that differ in one byte of a file. A flip is a change of just one bit.
+pub data Change { offset: Size, mask: u8 }
 
 // Returns the syndrome of a stream that left this register. It's 0 if the
 // checksum is right.
@@ -23,7 +23,7 @@ pub fn of(expected: Expected, register: u64, stream_size: Size) -> u64 {
 //
 // This is a discrete logarithm by baby steps and giant steps, so it takes time in proportion to the
 // square root of the size, and never reads the stream.
-pub fn find_bits(algorithm: Algorithm, syndrome: u64, size: Size) -> List<Bit> {
+pub fn find_bits(algorithm: Algorithm, syndrome: u64, size: Size) -> List<Change> {
   bit_count = 8 * size
   stride = bit_count.isqrt() + 1
 
@@ -35,12 +35,12 @@ pub fn find_bits(algorithm: Algorithm, syndrome: u64, size: Size) -> List<Bit> {
   }
 
   giant_step = power(algorithm, times_x(algorithm, one(algorithm)), stride)
-  var found = List<Bit>(), carried = syndrome
+  var found = List<Change>(), carried = syndrome
   for start in 0..bit_count by stride {
     if distances.get(carried) is some(distance) and start + distance < bit_count {
       position = start + distance
       shift = if algorithm is :cksum { 7 - position % 8 } else { position % 8 }
-      found.push(Bit { offset: position / 8, mask: u8(1) << shift })
+      found.push(Change { offset: position / 8, mask: u8(1) << shift })
     }
 
     carried = multiply(algorithm, carried, giant_step)

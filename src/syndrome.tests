@@ -18,7 +18,7 @@ test "every bit of a file is found, and no bit of a file that's right" {
   expected = Expected { algorithm, size: bytes.size, checksum: algorithm.checksum(bytes) }
   expect find_bits(algorithm, syndrome_of(bytes, expected), bytes.size).is_empty()
   for position in 0..8 * bytes.size {
-    bit = Bit { offset: position / 8, mask: u8(1) << (position % 8) }
+    bit = Change { offset: position / 8, mask: u8(1) << (position % 8) }
     bytes[bit.offset] ^= bit.mask
     expect find_bits(algorithm, syndrome_of(bytes, expected), bytes.size) == [bit]
     bytes[bit.offset] ^= bit.mask
@@ -26,7 +26,7 @@ test "every bit of a file is found, and no bit of a file that's right" {
 }
 
 test "in a file of more than 512 MiB, CRC-32 can't tell some bits apart" {
-  expect find_bits(:crc32, 1, (1 << 29) - 1) == [Bit { offset: 0, mask: 1 }]
+  expect find_bits(:crc32, 1, (1 << 29) - 1) == [Change { offset: 0, mask: 1 }]
   expect find_bits(:crc32, 1, 1 << 29)
-    == [Bit { offset: 0, mask: 1 }, Bit { offset: (1 << 29) - 1, mask: 0x80 }]
+    == [Change { offset: 0, mask: 1 }, Change { offset: (1 << 29) - 1, mask: 0x80 }]
 }
