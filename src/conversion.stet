@@ -57,6 +57,9 @@ pub data Progress { consumed: Size, produced: Size, is_stuck: Bool }
 // How many times each byte value occurs in a file.
 pub type Histogram = [Int; 256]
 
+// Misread twice as Windows-1252, the byte 0x82 takes this many.
+pub const max_token_size = 8
+
 // The most that two bytes which differ in one bit can differ in weight.
 pub const max_flip_growth = 2
 

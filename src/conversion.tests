@@ -53,3 +53,11 @@ test "a flipped bit changes the size by no more than the search allows for" {
     }
   }
 }
+
+test "no token is longer than the search allows for" {
+  for conversion in Conversion.all() {
+    for byte in 0..=255 {
+      expect model.convert([u8(byte)], conversion).size <= max_token_size
+    }
+  }
+}

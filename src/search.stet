@@ -7,8 +7,9 @@ import ./candidate { Candidate, Flip }
 import ./checksum { Algorithm, Expected }
 import ./conversion { Conversion, histogram }
 import ./edges
+import ./late_flips
 import ./stream { Stuck }
-import ./syndrome
+import ./syndrome { Change }
 
 pub data Findings {
   // One candidate for each restoration that fits: the simplest that gives those bytes. The simplest
@@ -20,12 +21,8 @@ pub data Findings {
 }
 
 pub fn search(file: [u8], expected: Expected, max_mishaps: Int) -> Findings {
-  candidates = candidates_of_size(file, expected.size, max_mishaps)
-  trials = parallel.map(candidates, candidate => {
-    may_flip = candidate.flip is none and candidate.mishap_count() < max_mishaps
-    try_candidate(file, candidate, expected, may_flip)
-  })
-
+  leads = find_leads(file, expected.size, max_mishaps)
+  trials = parallel.map(leads, lead => follow(file, lead, expected))
   Findings {
     restorations: distinct_restorations(
       file,
@@ -36,10 +33,14 @@ pub fn search(file: [u8], expected: Expected, max_mishaps: Int) -> Findings {
   }
 }
 
-fn candidates_of_size(file: [u8], size: Size, max_mishaps: Int) -> List<Candidate> {
+// A candidate that's worth streaming. It's `shortfall` bytes too short, which is 0 unless a flipped
+// bit may be added to its chain.
+data Lead { candidate: Candidate, shortfall: Int, may_flip: Bool }
+
+fn find_leads(file: [u8], size: Size, max_mishaps: Int) -> List<Lead> {
   counts = histogram(file)
   runs = edges.runs(file)
-  var candidates = List<Candidate>()
+  var leads = List<Lead>()
   for conversion in Conversion.all() {
     if not conversion.has_traces(counts) { continue }
     excess = conversion.restored_size(counts) - size
@@ -50,20 +51,30 @@ fn candidates_of_size(file: [u8], size: Size, max_mishaps: Int) -> List<Candidat
         flip: cut.flip.map(bit => Flip.late(bit)),
       }
 
-      if cut.savings == excess and candidate.mishap_count() <= max_mishaps {
-        candidates.push(candidate)
+      if candidate.mishap_count() > max_mishaps { continue }
+      shortfall = cut.savings - excess
+      may_flip = candidate.flip is none and candidate.mishap_count() < max_mishaps
+      if shortfall == 0 or (may_flip and conversion.mishap_count() > 0) {
+        leads.push(Lead { candidate, shortfall, may_flip })
       }
     }
   }
 
-  candidates
+  leads
 }
 
 data Trial { proposals: List<Candidate> = [], flips_tried: Int = 0 }
 
-// Streams a candidate once, and proposes it, or else the flipped bits that would make it fit.
-fn try_candidate(file: [u8], candidate: Candidate, expected: Expected, may_flip: Bool) -> Trial {
-  tally = stream.tally(file, candidate, expected.algorithm) catch Stuck(_) { return Trial {} }
+// Streams a lead once, and proposes it, or else the flipped bits that would make it fit.
+fn follow(file: [u8], lead: Lead, expected: Expected) -> Trial {
+  Lead { candidate, shortfall, may_flip } = lead
+  tally = stream.tally(file, candidate, expected.algorithm) catch Stuck(stuck) {
+    if not may_flip { return Trial {} }
+    flips = late_flips.near_stop(file, candidate, stuck.offset, shortfall)
+    return Trial { proposals: with_late_flips(candidate, flips), flips_tried: flips.size }
+  }
+
+  if shortfall != 0 { return Trial {} }
   error = syndrome.of(expected, tally.register, tally.size)
   if error == 0 { return Trial { proposals: [candidate] } }
   if not may_flip { return Trial {} }
@@ -73,6 +84,10 @@ fn try_candidate(file: [u8], candidate: Candidate, expected: Expected, may_flip:
     proposals: bits.map(bit => Candidate { ..candidate, flip: :early(bit) }),
     flips_tried: 8 * tally.size,
   }
+}
+
+fn with_late_flips(candidate: Candidate, flips: [Change]) -> List<Candidate> {
+  flips.map(bit => Candidate { ..candidate, flip: :late(bit) })
 }
 
 // Nothing is offered without passing through here.

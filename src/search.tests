@@ -112,6 +112,16 @@ test "a flipped bit is found in a mark, a final newline or padding" {
   check_every_late_flip("a\0", [:mark_added, :final_newline(:crlf_added), padding])
 }
 
+test "a flipped bit is found anywhere in text that was misread as Latin-1" {
+  check_every_late_flip("é’a", [:misread(:latin_1)])
+  check_every_late_flip("é’a", [:misread(:latin_1), :misread(:latin_1)])
+}
+
+test "a flipped bit is found in the CR of a CRLF" {
+  flip: Mishap = :flipped(:late(Change { offset: 1, mask: u8(1) << each(0..8) }))
+  check_story("a\nb\n", [:line_endings(:lf_to_crlf), flip])
+}
+
 test "only as much padding is removed as was added" {
   check_story("ab\0\0", [:padded(Padding { byte: 0, count: 3 })])
   check_story("", [:padded(Padding { byte: 0x1a, count: 128 })])

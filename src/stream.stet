@@ -2,7 +2,7 @@
 // the file's.
 import ./candidate { Candidate, Flip }
 import ./checksum { Algorithm }
-import ./conversion { Conversion, output_room }
+import ./conversion { Conversion, Progress, max_token_size, output_room }
 
 // The file has bytes, at this offset, that the candidate's mishaps couldn't have written.
 pub data Stuck { offset: Size }
@@ -81,13 +81,20 @@ fn Stream.flip_in_piece(edit self, at: Size, mask: u8) {
 fn Stream.undo_block(edit self) {
   rest = @file[@at..]
   limit = min(@block_size, rest.size)
-  if @conversion.mishap_count() == 0 {
+  reach = min(limit + max_token_size, rest.size)
+  if @flip is some(:late(bit)) and @at <= bit.offset < @at + reach {
+    var mended = copy rest[..reach]
+    mended[bit.offset - @at] ^= bit.mask
+    @accept(@conversion.undo(mended, limit, edit @buffer))
+  } else if @conversion.mishap_count() > 0 {
+    @accept(@conversion.undo(rest, limit, edit @buffer))
+  } else {
     @current = :borrowed(rest[..limit])
     @at += limit
-    return
   }
+}
 
-  progress = @conversion.undo(rest, limit, edit @buffer)
+fn Stream.accept(edit self, progress: Progress) {
   @current = :buffered(progress.produced)
   @at += progress.consumed
   if progress.is_stuck { fail Stuck { offset: @at } }

@@ -44,6 +44,20 @@ test "a flipped bit is undone in any piece" (pieces: List<Piece>, size: SmallBlo
   expect collect(join(pieces), Candidate { ..plain, flip: :early(bit) }, size) == expected
 }
 
+test "a late flip is undone wherever the blocks end" (
+  pieces: List<Piece>,
+  size: SmallBlock,
+  position: u16,
+) {
+  for conversion in Conversion.all() {
+    var damaged = model.convert(join(pieces + [:quote]), conversion)
+    expected = collect(damaged, Candidate { conversion })
+    bit = model.bit_at(Int(position) % (8 * damaged.size))
+    damaged[bit.offset] ^= bit.mask
+    expect collect(damaged, Candidate { conversion, flip: :late(bit) }, size) == expected
+  }
+}
+
 test "an excerpt can span pieces" {
   file = "0123456\n".repeat(5000)
   offset = each(0, 3, default_block_size - 1, default_block_size, file.size - 1)
