@@ -3,7 +3,8 @@
 //
 // These functions only propose bits. Each one is then checked by streaming the whole restoration.
 import ./candidate { Candidate }
-import ./conversion { Conversion, max_token_size, output_room }
+import ./conversion { Conversion, Token, max_token_size, output_room }
+import ./stream { default_block_size }
 import ./syndrome { Change }
 
 // Returns the flips that get the undo past `stuck_at`, and make the restoration `growth` bytes
@@ -40,4 +41,49 @@ fn can_undo_across(conversion: Conversion, window: [u8], first: Size, last: Size
   }
 
   false
+}
+
+// Returns the flips that make one of these changes to the restoration, which are in order. A flip
+// can change several bits where it makes or breaks a line ending that was swapped for another, or
+// turns one character of Windows-1252 into another.
+pub fn causing(file: [u8], candidate: Candidate, changes: [Change]) -> List<Change> {
+  conversion = candidate.conversion
+  if conversion.mishap_count() == 0 { return [] }
+
+  body = file[..candidate.edges.body_end(file.size)]
+  var output = List.filled(output_room(default_block_size), u8(0)), found = List<Change>()
+  var at = candidate.edges.body_start(), produced = candidate.edges.mark.in_original.size
+  for change in changes {
+    while produced < change.offset and at < body.size {
+      // A byte gives at most two, so this only overshoots a change in the middle of a token.
+      limit = min((change.offset - produced).ceil_div(2), min(default_block_size, body.size - at))
+      progress = conversion.undo(body[at..], limit, edit output)
+      if progress.is_stuck { panic("it was streamed before") }
+      at += progress.consumed
+      produced += progress.produced
+    }
+
+    if produced == change.offset and at < body.size {
+      found.append(flips_in_token(conversion, body, at, change.mask))
+    }
+  }
+
+  found
+}
+
+// Returns the flips that change the byte that the token at `at` stands for by this mask.
+fn flips_in_token(conversion: Conversion, body: [u8], at: Size, mask: u8) -> List<Change> {
+  token = conversion.token_at(body, at) else panic("it was streamed before")
+  var window = copy body[at..at + token.width], found = List<Change>()
+  for position in 0..8 * token.width {
+    flip = Change { offset: at + position / 8, mask: u8(1) << (position % 8) }
+    window[position / 8] ^= flip.mask
+    if conversion.token_at(window, 0) == Token { ..token, first: token.first ^ mask } {
+      found.push(flip)
+    }
+
+    window[position / 8] ^= flip.mask
+  }
+
+  found
 }

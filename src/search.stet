@@ -79,9 +79,12 @@ fn follow(file: [u8], lead: Lead, expected: Expected) -> Trial {
   if error == 0 { return Trial { proposals: [candidate] } }
   if not may_flip { return Trial {} }
 
-  bits = syndrome.find_bits(expected.algorithm, error, tally.size)
+  changes = syndrome.find_changes(expected.algorithm, error, tally.size)
+  early = changes.filter(change => change.mask.is_power_of_two())
+  late = late_flips.causing(file, candidate, changes.filter(change => not early.has(change)))
   Trial {
-    proposals: bits.map(bit => Candidate { ..candidate, flip: :early(bit) }),
+    proposals: early.map(bit => Candidate { ..candidate, flip: :early(bit) })
+      + with_late_flips(candidate, late),
     flips_tried: 8 * tally.size,
   }
 }

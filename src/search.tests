@@ -112,9 +112,14 @@ test "a flipped bit is found in a mark, a final newline or padding" {
   check_every_late_flip("a\0", [:mark_added, :final_newline(:crlf_added), padding])
 }
 
-test "a flipped bit is found anywhere in text that was misread as Latin-1" {
-  check_every_late_flip("é’a", [:misread(:latin_1)])
-  check_every_late_flip("é’a", [:misread(:latin_1), :misread(:latin_1)])
+test "a flipped bit is found anywhere in text that was misread" {
+  first = each(Charset.all)
+  check_every_late_flip("é’Üa", [:misread(first)])
+  check_every_late_flip("é’Üa", [:misread(first), :misread(each(Charset.all))])
+}
+
+test "a flipped bit is found anywhere in a file whose line endings were swapped" {
+  check_every_late_flip("a-\n*\n\n", [:line_endings(:lf_to_cr)], each(Algorithm.all))
 }
 
 test "a flipped bit is found in the CR of a CRLF" {

@@ -8,7 +8,7 @@ import ./conversion { Conversion, Progress, max_token_size, output_room }
 pub data Stuck { offset: Size }
 
 // A block and its output fit in the processor's cache, where the checksum then finds them.
-const default_block_size = 16 * 1024
+pub const default_block_size = 16 * 1024
 
 pub type Stream {
   conversion: Conversion,

@@ -1,9 +1,9 @@
-// Works backward from a wrong checksum to the bit that would put it right.
+// Works backward from a wrong checksum to the byte that would put it right.
 //
 // A CRC is linear, and each bit of input multiplies its register by x, modulo the polynomial. So
 // there's one change to the starting register that would make a stream end with the right checksum.
-// Here that's called the syndrome. Carried forward k bits, it's the change that's needed there, and
-// if that's just the lowest bit, flipping bit k of the stream makes it.
+// Here that's called the syndrome. Carried forward k bytes, it's the change that's needed there,
+// and if that fits in the register's lowest byte, changing byte k of the stream makes it.
 import ./checksum { Algorithm, Expected }
 
 // The bits that differ in one byte of a file. A flip is a change of just one bit.
@@ -18,35 +18,43 @@ pub fn of(expected: Expected, register: u64, stream_size: Size) -> u64 {
   multiply(algorithm, difference, rewind)
 }
 
-// Returns each bit whose flip would give a stream of this size the right checksum. There can be
-// several, once the stream has more bits than the polynomial's period.
+// Returns each change to one byte that would give a stream of this size the right checksum, in
+// order. Besides the real one, there are about 255 by chance for every 2^width bytes.
 //
 // This is a discrete logarithm by baby steps and giant steps, so it takes time in proportion to the
 // square root of the size, and never reads the stream.
-pub fn find_bits(algorithm: Algorithm, syndrome: u64, size: Size) -> List<Change> {
-  bit_count = 8 * size
-  stride = bit_count.isqrt() + 1
+pub fn find_changes(algorithm: Algorithm, syndrome: u64, size: Size) -> List<Change> {
+  stride = min(16 * size.isqrt(), size) + 1
 
-  // These are distinct, since the shortest period, 2^31 - 1, is longer than any stride.
-  var distances = Map<u64, Int>(), needed = u64(1)
+  // If two of these are equal, the syndrome repeats far sooner than a change to one byte does. Then
+  // there's none to find, so it doesn't matter which distance is kept.
+  var distances = Map<u64, Int>(), carried = syndrome
   for distance in 0..stride {
-    distances[needed] = distance
-    needed = over_x(algorithm, needed)
+    distances[carried] = distance
+    for _ in 0..8 { carried = times_x(algorithm, carried) }
   }
 
-  giant_step = power(algorithm, times_x(algorithm, one(algorithm)), stride)
-  var found = List<Change>(), carried = syndrome
-  for start in 0..bit_count by stride {
-    if distances.get(carried) is some(distance) and start + distance < bit_count {
-      position = start + distance
-      shift = if algorithm is :cksum { 7 - position % 8 } else { position % 8 }
-      found.push(Change { offset: position / 8, mask: u8(1) << shift })
+  // Each of a byte's bits, carried back from `start` to the beginning of the stream.
+  var bits = List.filled_by(8, bit => u64(1) << bit), found = List<Change>()
+  giant_step = power(algorithm, over_x(algorithm, one(algorithm)), 8 * stride)
+  for start in 0..size by stride {
+    // In Gray code order, each of the 255 masks is one bit from the last.
+    var sum = u64(0)
+    for index in 1..256 {
+      sum ^= bits[u8(index).trailing_zeros()]
+      if distances.get(sum) is some(distance) and start + distance < size {
+        mask = u8(index ^ (index >> 1))
+        found.push(Change {
+          offset: start + distance,
+          mask: if algorithm is :cksum { mask.reverse_bits() } else { mask },
+        })
+      }
     }
 
-    carried = multiply(algorithm, carried, giant_step)
+    for edit bit in bits { bit = multiply(algorithm, bit, giant_step) }
   }
 
-  found
+  found.sorted_by(change => change.offset)
 }
 
 // A register's top bit is its constant term.

@@ -16,17 +16,30 @@ test "every bit of a file is found, and no bit of a file that's right" {
   algorithm = each(Algorithm.all)
   var bytes = List.filled_by(each(0, 1, 2, 8, 37), i => u8.wrap(i * 77))
   expected = Expected { algorithm, size: bytes.size, checksum: algorithm.checksum(bytes) }
-  expect find_bits(algorithm, syndrome_of(bytes, expected), bytes.size).is_empty()
+  expect find_changes(algorithm, syndrome_of(bytes, expected), bytes.size).is_empty()
   for position in 0..8 * bytes.size {
     bit = Change { offset: position / 8, mask: u8(1) << (position % 8) }
     bytes[bit.offset] ^= bit.mask
-    expect find_bits(algorithm, syndrome_of(bytes, expected), bytes.size) == [bit]
+    expect find_changes(algorithm, syndrome_of(bytes, expected), bytes.size) == [bit]
     bytes[bit.offset] ^= bit.mask
   }
 }
 
+test "any change to one byte is found" (algorithm: Algorithm, position: u16, mask: u8) {
+  var bytes = List.filled(3000, u8('a'))
+  expected = Expected { algorithm, size: bytes.size, checksum: algorithm.checksum(bytes) }
+  change = Change { offset: Int(position) % bytes.size, mask }
+  bytes[change.offset] ^= mask
+  found = find_changes(algorithm, syndrome_of(bytes, expected), bytes.size)
+  expect if mask == 0 { found.is_empty() } else { found == [change] }
+}
+
 test "in a file of more than 512 MiB, CRC-32 can't tell some bits apart" {
-  expect find_bits(:crc32, 1, (1 << 29) - 1) == [Change { offset: 0, mask: 1 }]
-  expect find_bits(:crc32, 1, 1 << 29)
+  expect flips_like_the_first((1 << 29) - 1) == [Change { offset: 0, mask: 1 }]
+  expect flips_like_the_first(1 << 29)
     == [Change { offset: 0, mask: 1 }, Change { offset: (1 << 29) - 1, mask: 0x80 }]
+}
+
+fn flips_like_the_first(size: Size) -> List<Change> {
+  find_changes(:crc32, 1, size).filter(change => change.mask.is_power_of_two())
 }
