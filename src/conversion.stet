@@ -105,10 +105,9 @@ pub fn Conversion.restored_size(self, counts: Histogram) -> Int {
   size
 }
 
-// Whether each of the conversion's mishaps would have left a trace in a file with these bytes.
-pub fn Conversion.has_traces(self, counts: Histogram) -> Bool {
-  if @line_endings is some(endings) and counts[endings.key] == 0 { return false }
-  @doubling is :single or counts[0x80..].any(count => count > 0)
+// Whether a file with these bytes could show any of the doubling.
+pub fn Doubling.has_traces(self, counts: Histogram) -> Bool {
+  self is :single or counts[0x80..].any(count => count > 0)
 }
 
 // Returns the token that starts at `at`, or none if the conversion couldn't have written this.

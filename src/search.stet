@@ -7,6 +7,7 @@ import ./candidate { Candidate, Flip }
 import ./checksum { Algorithm, Expected }
 import ./conversion { Conversion, histogram }
 import ./edges
+import ./ending_flips
 import ./late_flips
 import ./stream { Stuck }
 import ./syndrome { Change }
@@ -42,7 +43,8 @@ fn find_leads(file: [u8], size: Size, max_mishaps: Int) -> List<Lead> {
   runs = edges.runs(file)
   var leads = List<Lead>()
   for conversion in Conversion.all() {
-    if not conversion.has_traces(counts) { continue }
+    if not conversion.doubling.has_traces(counts) { continue }
+    has_endings = conversion.line_endings.map(endings => counts[endings.key] > 0) else true
     excess = conversion.restored_size(counts) - size
     for cut in edges.find(file, runs, conversion, excess) {
       candidate = Candidate {
@@ -54,7 +56,9 @@ fn find_leads(file: [u8], size: Size, max_mishaps: Int) -> List<Lead> {
       if candidate.mishap_count() > max_mishaps { continue }
       shortfall = cut.savings - excess
       may_flip = candidate.flip is none and candidate.mishap_count() < max_mishaps
-      if shortfall == 0 or (may_flip and conversion.mishap_count() > 0) {
+
+      // A file's only line ending may be what the flip hit.
+      if (shortfall == 0 and has_endings) or (may_flip and conversion.mishap_count() > 0) {
         leads.push(Lead { candidate, shortfall, may_flip })
       }
     }
@@ -74,8 +78,12 @@ fn follow(file: [u8], lead: Lead, expected: Expected) -> Trial {
     return Trial { proposals: with_late_flips(candidate, flips), flips_tried: flips.size }
   }
 
-  if shortfall != 0 { return Trial {} }
   error = syndrome.of(expected, tally.register, tally.size)
+  if shortfall != 0 {
+    swept = ending_flips.sweep(file, candidate, expected.algorithm, error, shortfall)
+    return Trial { proposals: with_late_flips(candidate, swept.flips), flips_tried: swept.suspects }
+  }
+
   if error == 0 { return Trial { proposals: [candidate] } }
   if not may_flip { return Trial {} }
 

@@ -118,8 +118,22 @@ test "a flipped bit is found anywhere in text that was misread" {
   check_every_late_flip("é’Üa", [:misread(first), :misread(each(Charset.all))])
 }
 
-test "a flipped bit is found anywhere in a file whose line endings were swapped" {
-  check_every_late_flip("a-\n*\n\n", [:line_endings(:lf_to_cr)], each(Algorithm.all))
+test "a flipped bit is found anywhere in a file whose line endings were converted" {
+  endings = each(LineEndings.all)
+  original = each("a-$*$$J", "$", "$\u{8a}").replace("$", endings.original)
+  check_every_late_flip(original, [:line_endings(endings)], each(Algorithm.all))
+}
+
+test "any story that ends with a flipped bit is undone" (
+  pieces: List<Piece>,
+  position: u16,
+  story: Story,
+  algorithm: Algorithm,
+) {
+  original = join(pieces + [:letter])
+  mishaps = story.mishaps(original)
+  bit = model.bit_at(Int(position) % (8 * (try model.replay(original, mishaps)).size))
+  check_story(original, mishaps + [:flipped(:late(bit))], algorithm)
 }
 
 test "a flipped bit is found in the CR of a CRLF" {
