@@ -115,7 +115,7 @@ pub inline fn Conversion.token_at(self, bytes: [u8], at: Size) -> Token? {
   require at < bytes.size
 
   byte = bytes[at]
-  if @line_endings is some(endings) {
+  if byte <= '\r' and @line_endings is some(endings) {
     original = endings.original.bytes
     if starts_at(bytes, at, endings.damaged) {
       return Token { width: endings.damaged.size, first: original[0], second: original.get(1) }
@@ -129,7 +129,7 @@ pub inline fn Conversion.token_at(self, bytes: [u8], at: Size) -> Token? {
 }
 
 // For so few bytes, a loop is quicker than `starts_with`.
-inline fn starts_at(bytes: [u8], at: Size, pattern: [u8]) -> Bool {
+pub inline fn starts_at(bytes: [u8], at: Size, pattern: [u8]) -> Bool {
   if pattern.size > bytes.size - at { return false }
   for i, byte in pattern {
     if bytes[at + i] != byte { return false }
@@ -148,34 +148,45 @@ pub simd fn Conversion.undo(self, input: [u8], limit: Size, edit output: [u8]) -
   (first, second) = @marker_bytes()
   high_bit: u8 = if @doubling is :single { 0 } else { 0x80 }
   var at: Size = 0, produced: Size = 0
-  while at < limit {
-    if at + vector_size <= limit {
-      // Copy a whole vector, and keep as much of it as comes before the first marker.
-      window = input[at..at + vector_size]
-      output[produced..produced + vector_size].copy_from(window)
-      var markers: u32 = 0
-      for k in 0..vector_size {
-        byte = window[k]
-        is_marker = (byte == first) | (byte == second) | (byte & high_bit != 0)
-        markers |= if is_marker { u32(1) << k } else { 0 }
-      }
-
-      at += markers.trailing_zeros()
-      produced += markers.trailing_zeros()
-      if markers == 0 { continue }
+  while at < limit and at + 2 * vector_size <= input.size {
+    // Finding all of a vector's markers at once lets the processor work on several tokens together.
+    (start, end) = (at, min(at + vector_size, limit))
+    window = input[start..start + vector_size]
+    var markers: u32 = 0
+    for k in 0..vector_size {
+      byte = window[k]
+      is_marker = (byte == first) | (byte == second) | (byte & high_bit != 0)
+      markers |= if is_marker { u32(1) << k } else { 0 }
     }
 
-    token = @token_at(input, at) else return Progress { consumed: at, produced, is_stuck: true }
-    at += token.width
-    output[produced] = token.first
-    produced += 1
-    if token.second is some(byte) {
-      output[produced] = byte
-      produced += 1
+    while at < end {
+      // Copy a whole vector, and keep as much of it as comes before the next marker.
+      run = min((markers >> (at - start)).trailing_zeros(), end - at)
+      output[produced..produced + vector_size].copy_from(input[at..at + vector_size])
+      at += run
+      produced += run
+      if at == end { break }
+      token = @token_at(input, at) else return Progress { consumed: at, produced, is_stuck: true }
+      at += token.width
+      produced += token.write(edit output, produced)
     }
   }
 
+  while at < limit {
+    token = @token_at(input, at) else return Progress { consumed: at, produced, is_stuck: true }
+    at += token.width
+    produced += token.write(edit output, produced)
+  }
+
   Progress { consumed: at, produced, is_stuck: false }
+}
+
+// Returns how many bytes it wrote.
+inline fn Token.write(self, edit output: [u8], at: Size) -> Size {
+  output[at] = @first
+  byte = @second else return 1
+  output[at + 1] = byte
+  2
 }
 
 // Every byte stands for itself, apart from these two and the high bytes of doubled text.

@@ -6,7 +6,7 @@
 // flip leads from the first to the second.
 import ./candidate { Candidate }
 import ./checksum { Algorithm }
-import ./conversion { LineEndings, output_room }
+import ./conversion { LineEndings, output_room, starts_at }
 import ./stream { default_block_size }
 import ./syndrome { Change }
 
@@ -56,6 +56,7 @@ pub fn sweep(
   for key_at in at + key_position..body.size {
     if not is_suspect[body[key_at]] { continue }
     start = key_at - key_position
+    if not possible.any(slip => starts_at(body, start, slip.seen)) { continue }
     while at < start {
       progress = conversion.undo(body[at..], min(start - at, default_block_size), edit output)
       if progress.is_stuck { panic("it was streamed before") }
@@ -66,7 +67,7 @@ pub fn sweep(
 
     if at > start { continue }  // The suspect is part of another token.
     for slip in possible {
-      if not body[at..].starts_with(slip.seen) { continue }
+      if not starts_at(body, start, slip.seen) { continue }
       outcome.suspects += 1
       if algorithm.update(actual, slip.right) == algorithm.update(needed, slip.wrong) {
         outcome.flips.push(Change { offset: key_at, mask: slip.mask })

@@ -64,7 +64,22 @@ fn find_leads(file: [u8], size: Size, max_mishaps: Int) -> List<Lead> {
     }
   }
 
-  leads
+  without_repeats(leads, file.size)
+}
+
+// Several chains can cut the file in the same places, as a byte of padding and a final newline do.
+// Only the simplest needs to be streamed.
+fn without_repeats(leads: [Lead], file_size: Size) -> List<Lead> {
+  var seen = Set<(Conversion, Int, Int, Int, Int)>(), kept = List<Lead>()
+  for lead in leads.sorted_by(lead => lead.candidate.complexity()) {
+    Candidate { conversion, edges: cut, .. } = lead.candidate
+    restored = (cut.mark.in_original.size, cut.newline.in_original.size)
+    key = (conversion, cut.body_start(), cut.body_end(file_size), restored.0, restored.1)
+    if not seen.has(key) { kept.push(lead) }
+    seen.add(key)
+  }
+
+  kept
 }
 
 data Trial { proposals: List<Candidate> = [], flips_tried: Int = 0 }
