@@ -27,16 +27,27 @@ pub type Mishap =
 
 // Returns the mishaps in an order that turns the restoration into the damaged file.
 pub fn Candidate.mishaps(self) -> List<Mishap> {
-  Edges { mark, newline, padding } = @edges
+  Edges { mark, newline, padding, is_newline_last } = @edges
   var mishaps = List<Mishap>()
   if @flip is some(:early(bit)) { mishaps.push(:flipped(:early(bit))) }
   if mark is :lost { mishaps.push(:mark_lost) }
   if not newline.in_original.is_empty() { mishaps.push(:final_newline(newline)) }
   if @conversion.line_endings is some(endings) { mishaps.push(:line_endings(endings)) }
-  for charset in @conversion.doubling.charsets() { mishaps.push(:misread(charset)) }
-  if not mark.in_file.is_empty() { mishaps.insert(mishaps.size - mark.misreadings, :mark_added) }
-  if not newline.in_file.is_empty() { mishaps.push(:final_newline(newline)) }
-  if padding is some(run) { mishaps.push(:padded(run)) }
+
+  // Whatever was added comes just before the misreadings that it went through.
+  charsets = @conversion.doubling.charsets()
+  for left in reverse 0..=charsets.size {
+    if not mark.in_file.is_empty() and mark.misreadings == left { mishaps.push(:mark_added) }
+    if (padding?.misreadings else 0) == left {
+      is_added = not newline.in_file.is_empty()
+      if is_added and not is_newline_last { mishaps.push(:final_newline(newline)) }
+      if padding is some(run) { mishaps.push(:padded(run)) }
+      if is_added and is_newline_last { mishaps.push(:final_newline(newline)) }
+    }
+
+    if left > 0 { mishaps.push(:misread(charsets[charsets.size - left])) }
+  }
+
   if @flip is some(:late(bit)) { mishaps.push(:flipped(:late(bit))) }
   mishaps
 }

@@ -1,5 +1,5 @@
 // The mishaps at a file's start and end. Undoing them cuts bytes off the file, or puts bytes back.
-import ./conversion { Conversion, max_flip_growth }
+import ./conversion { Conversion, Doubling, max_flip_growth, max_token_size }
 import ./syndrome { Change }
 
 // What happened to the byte-order mark. One that was added before the text was misread is garbled
@@ -20,10 +20,16 @@ pub table FinalNewline | in_file: Str | in_original: Str | description: Str {
   crlf_lost            | ""           | "\r\n"           | "(CRLF) was removed"
 }
 
-// Copies of one byte at the very end of the file.
-pub data Padding { byte: u8, count: Size }
+// Copies of one byte that were added at the end. They were then misread `misreadings` times, so
+// that each takes `width` bytes of the file.
+pub data Padding { byte: u8, count: Size, misreadings: Size = 0, width: Size = 1 }
 
-pub data Edges { mark: Mark = :kept, newline: FinalNewline = :kept, padding: Padding? = none }
+pub data Edges {
+  mark: Mark = :kept,
+  newline: FinalNewline = :kept,
+  padding: Padding? = none,
+  is_newline_last: Bool = false,  // The newline was added after the padding.
+}
 
 pub fn Edges.mishap_count(self) -> Int {
   Int(@mark is not :kept) + Int(@newline is not :kept) + Int(@padding is not none)
@@ -33,30 +39,71 @@ pub fn Edges.mishap_count(self) -> Int {
 pub fn Edges.body_start(self) -> Size { @mark.in_file.size }
 
 pub fn Edges.body_end(self, file_size: Size) -> Int {
-  file_size - (@padding?.count else 0) - @newline.in_file.size
+  file_size
+    - (@padding.map(padding => padding.count * padding.width) else 0)
+    - @newline.in_file.size
 }
 
-// The most padding of one byte that a file could have, if one bit of it may have flipped. Any
-// shorter part of it is possible too, since the original may have ended with the same byte.
-pub data Run { byte: u8, count: Size, flip: Change? }
+// As many copies of `unit` as the file has before its last `gap` bytes, if one bit of them may have
+// flipped. Fewer may be padding, since the original may have ended in the same way.
+pub data Run { unit: List<u8>, gap: Size, count: Size, flip: Change? }
 
+// Returns the runs that could be padding, with or without a newline after them.
 pub fn runs(file: [u8]) -> List<Run> {
-  // The last byte may be the one that flipped.
-  var fillers = copy file.last_items(2)
-  fillers.dedup()
-  fillers.map(byte => {
-    start = run_start(file, byte)
-    if start == 0 or not (file[start - 1] ^ byte).is_power_of_two() {
-      return Run { byte, count: file.size - start, flip: none }
+  var found = List<Run>()
+  for gap in 0..=min(FinalNewline.crlf_added.in_file.size, file.size) {
+    before = file[..file.size - gap]
+    for width in 1..=min(max_token_size, before.size) {
+      // The last copy may be the one that was hit.
+      var units: List<[u8]> = [before.last_items(width)]
+      if before.size >= 2 * width { units.push_unique(before.last_items(2 * width)[..width]) }
+      for unit in units {
+        if width == 1 or unit.all(byte => byte >= 0x80) {
+          found.push(measure_run(before, unit, gap))
+        }
+      }
     }
+  }
 
-    flip = Change { offset: start - 1, mask: file[start - 1] ^ byte }
-    Run { byte, count: file.size - run_start(file[..start - 1], byte), flip }
-  })
+  found
 }
 
-fn run_start(bytes: [u8], byte: u8) -> Size {
-  bytes.find_last_where(other => other != byte).map(at => at + 1) else 0
+fn measure_run(bytes: [u8], unit: [u8], gap: Size) -> Run {
+  var start = run_start(bytes, unit), flip: Change? = none
+  if start >= unit.size
+      and differences(bytes, start - unit.size, unit) is [change]
+      and change.mask.is_power_of_two() {
+    flip = change
+    start = run_start(bytes[..start - unit.size], unit)
+  }
+
+  Run { unit, gap, count: (bytes.size - start) / unit.size, flip }
+}
+
+fn run_start(bytes: [u8], unit: [u8]) -> Size {
+  if not bytes.ends_with(unit) { return bytes.size }
+
+  // Within a run, the bytes equal themselves moved along by one unit.
+  repeated = bytes[..bytes.size - unit.size].common_suffix(bytes).size
+  bytes.size - unit.size - (repeated - repeated % unit.size)
+}
+
+// Returns the whole run as padding, if this doubling could have written it.
+fn Run.as_padding(self, doubling: Doubling) -> Padding? {
+  var tails: List<Doubling> = [:single, doubling]
+  if doubling is :twice(_, last) { tails.push(:once(last)) }
+  for tail in tails {
+    if tail.undo(@unit, 0) is some(decoded) and decoded.width == @unit.size {
+      return Padding {
+        byte: decoded.byte,
+        count: @count,
+        misreadings: tail.count(),
+        width: @unit.size,
+      }
+    }
+  }
+
+  none
 }
 
 // Edges that a file shows, apart from the bit `flip`. Undoing them makes the restoration `savings`
@@ -64,17 +111,24 @@ fn run_start(bytes: [u8], byte: u8) -> Size {
 pub data Cut { edges: Edges, flip: Change?, savings: Int }
 
 // Returns the cuts that save `excess` bytes, give or take what a flipped bit could explain.
-pub fn find(file: [u8], paddings: [Run], conversion: Conversion, excess: Int) -> List<Cut> {
+pub fn find(file: [u8], tail_runs: [Run], conversion: Conversion, excess: Int) -> List<Cut> {
   var cuts = List<Cut>()
   for mark in Mark.all {
     if mark.misreadings > conversion.doubling.count() { continue }
     for newline in FinalNewline.all {
       bare = Edges { mark, newline }
-      if bare.cut(file, conversion, none) is some(cut) { cuts.push(cut) }
-      for run in paddings {
-        for count in padding_counts(run, conversion, excess - bare.savings(conversion)) {
-          edges = Edges { ..bare, padding: Padding { byte: run.byte, count } }
-          if edges.cut(file, conversion, run.flip) is some(cut) { cuts.push(cut) }
+      if bare.cut(file, conversion, [], none) is some(cut) { cuts.push(cut) }
+      for run in tail_runs {
+        if run.gap != 0 and run.gap != newline.in_file.size { continue }
+        whole = run.as_padding(conversion.doubling) else continue
+        for count in padding_counts(run, conversion, excess - bare.savings(conversion, [])) {
+          edges = Edges {
+            ..bare,
+            padding: Padding { ..whole, count },
+            is_newline_last: run.gap > 0,
+          }
+
+          if edges.cut(file, conversion, run.unit, run.flip) is some(cut) { cuts.push(cut) }
         }
       }
     }
@@ -85,9 +139,9 @@ pub fn find(file: [u8], paddings: [Run], conversion: Conversion, excess: Int) ->
 
 // Returns the amounts of padding that could account for about `excess` bytes of the restoration.
 fn padding_counts(run: Run, conversion: Conversion, excess: Int) -> List<Size> {
-  weight = conversion.weight(run.byte)
+  weight = conversion.weigh(run.unit)
 
-  // A byte that weighs nothing can only be the tail of a token, so the body ends with at most one,
+  // A unit that weighs nothing can only be the tail of a token, so the body ends with at most one,
   // and one more that a flip made.
   (low, high) = if weight > 0 {
     ((excess - max_flip_growth) / weight, (excess + max_flip_growth) / weight)
@@ -102,18 +156,25 @@ fn padding_counts(run: Run, conversion: Conversion, excess: Int) -> List<Size> {
 
 // Returns none if the file is more than one bit from showing these edges. The padding isn't read
 // again, since it can be long, and `run_flip` is already known to be its only flaw.
-fn Edges.cut(self, file: [u8], conversion: Conversion, run_flip: Change?) -> Cut? {
+fn Edges.cut(self, file: [u8], conversion: Conversion, unit: [u8], run_flip: Change?) -> Cut? {
   end = @body_end(file.size)
   if @body_start() > end { return none }
 
-  var flaws = differences(file, 0, @mark.in_file) + differences(file, end, @newline.in_file)
-  if run_flip is some(bit) and bit.offset >= end + @newline.in_file.size { flaws.push(bit) }
+  newline_size = @newline.in_file.size
+  (newline_at, padding_at) = if @is_newline_last {
+    (file.size - newline_size, end)
+  } else {
+    (end, end + newline_size)
+  }
+
+  var flaws = differences(file, 0, @mark.in_file) + differences(file, newline_at, @newline.in_file)
+  if run_flip is some(bit) and bit.offset >= padding_at { flaws.push(bit) }
   match flaws {
-    [] => Cut { edges: self, flip: none, savings: @savings(conversion) }
+    [] => Cut { edges: self, flip: none, savings: @savings(conversion, unit) }
     [bit] if bit.mask.is_power_of_two() => {
       seen = file[bit.offset]
       surplus = conversion.weight(seen) - conversion.weight(seen ^ bit.mask)
-      Cut { edges: self, flip: bit, savings: @savings(conversion) + surplus }
+      Cut { edges: self, flip: bit, savings: @savings(conversion, unit) + surplus }
     }
     else => none
   }
@@ -130,8 +191,8 @@ fn differences(file: [u8], at: Size, pattern: [u8]) -> List<Change> {
   found
 }
 
-fn Edges.savings(self, conversion: Conversion) -> Int {
+fn Edges.savings(self, conversion: Conversion, unit: [u8]) -> Int {
   var size = conversion.weigh(@mark.in_file) + conversion.weigh(@newline.in_file)
-  if @padding is some(padding) { size += padding.count * conversion.weight(padding.byte) }
+  if @padding is some(padding) { size += padding.count * conversion.weigh(unit) }
   size - @mark.in_original.size - @newline.in_original.size
 }

@@ -33,7 +33,8 @@ table Filler   | byte: u8 {
   continuation | 0xa9
 }
 
-// What may happen to a file. The mark's mishap goes anywhere in the chain.
+// What may happen to a file. The mark's mishap goes anywhere in the chain, and the padding anywhere
+// after the change of line endings.
 data Story {
   line_endings: LineEndings?,
   misread: Charset?,
@@ -42,6 +43,7 @@ data Story {
   mark_position: u8,
   newline: FinalNewline,
   padding: (Filler, u8)?,
+  padding_position: u8,
 }
 
 // Returns those of the story's mishaps that can happen to this file without destroying information.
@@ -49,11 +51,13 @@ fn Story.mishaps(self, original: [u8]) -> List<Mishap> {
   var wanted = List<Mishap>(), mishaps = List<Mishap>(), bytes = copy original
   if @newline is :lf_lost | :crlf_lost { wanted.push(:final_newline(@newline)) }
   if @line_endings is some(endings) { wanted.push(:line_endings(endings)) }
+  earliest_padding = wanted.size
   if @misread is some(charset) { wanted.push(:misread(charset)) }
   if @misread_again is some(charset) { wanted.push(:misread(charset)) }
   if @newline is :lf_added | :crlf_added { wanted.push(:final_newline(@newline)) }
   if @padding is some((filler, extra)) {
-    wanted.push(:padded(Padding { byte: filler.byte, count: 1 + Int(extra) }))
+    position = wanted.size - Int(@padding_position) % (wanted.size - earliest_padding + 1)
+    wanted.insert(position, :padded(Padding { byte: filler.byte, count: 1 + Int(extra) }))
   }
 
   if @is_mark_added is some(is_added) {
@@ -146,6 +150,13 @@ test "only as much padding is removed as was added" {
   check_story("", [:padded(Padding { byte: 0x1a, count: 128 })])
   check_story("a\n", [:line_endings(:lf_to_crlf), :padded(Padding { byte: '\n', count: 2 })])
   check_story("a\r\n", [:padded(Padding { byte: 0, count: 2 }), :line_endings(:crlf_to_lf)])
+}
+
+test "padding is found under a newline or a misreading" {
+  padding: Mishap = :padded(Padding { byte: each(0, 0x80, 0xff), count: 3 })
+  check_every_late_flip("é\n", [padding, :final_newline(:lf_added)])
+  check_every_late_flip("é\n", [padding, :misread(:windows_1252)])
+  check_every_late_flip("é\n", [:misread(:latin_1), padding, :misread(:windows_1252)])
 }
 
 test "a byte-order mark is found under any misreadings" {
