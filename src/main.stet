@@ -7,6 +7,9 @@ import ./report
 import ./restore
 import ./search { search }
 
+// The only way that this program changes the disk is by creating a file under a name that's free.
+claim never uses files except [io.read, io.save_new]
+
 // Works out which mishaps made FILE fail its checksum, and undoes them when it can.
 data Options {
   file: cli.File,
@@ -41,6 +44,10 @@ type NoSuchRestoration { number: Number }
 
 // Returns the position of the restoration to write. It never chooses among several by itself.
 fn chosen(count: Size, pick: Number?) -> Size? {
+  claim if pick is none { (result is not none) == (count == 1) }
+  claim if pick is some(number) { (result is not none) == (number <= count) }
+  claim if result is some(index) { index < count and index + 1 == (pick else 1) }
+
   match pick {
     some(number) => if number <= count { number - 1 } else { none }
     none => if count == 1 { 0 } else { none }
@@ -48,6 +55,15 @@ fn chosen(count: Size, pick: Number?) -> Size? {
 }
 
 fn run(options: Options, expected: Expected) -> Outcome {
+  claim before io.save_new(_, bytes, _) {
+    bytes.size == expected.size and expected.algorithm.checksum(bytes) == expected.checksum
+  }
+
+  // If several restorations fit, none is written unless the user has picked one.
+  claim before io.save_new(_, _, _) {
+    options.pick is not none or any search(_, _, _) returned found { found.restorations.size == 1 }
+  }
+
   file = io.read(options.file.path())
   if expected.matches(file) {
     io.write_stdout(report.intact(expected))

@@ -22,6 +22,9 @@ pub data Findings {
 }
 
 pub fn search(file: [u8], expected: Expected, max_mishaps: Int) -> Findings {
+  claim every candidate in result.restorations { fits(file, candidate, expected) }
+  claim is_simplest_first(result.restorations)
+
   leads = find_leads(file, expected.size, max_mishaps)
   trials = parallel.map(leads, lead => follow(file, lead, expected))
   Findings {
@@ -31,6 +34,12 @@ pub fn search(file: [u8], expected: Expected, max_mishaps: Int) -> Findings {
       expected,
     ),
     flips_tried: trials.sum(trial => trial.flips_tried),
+  }
+}
+
+spec fn is_simplest_first(candidates: [Candidate]) -> Bool {
+  every j in 0..candidates.size {
+    every i in 0..j { candidates[i].mishap_count() <= candidates[j].mishap_count() }
   }
 }
 
@@ -122,15 +131,24 @@ fn distinct_restorations(
   proposals: [Candidate],
   expected: Expected,
 ) -> List<Candidate> {
+  claim every candidate in result { fits(file, candidate, expected) }
+  claim is_simplest_first(result)
+
   fitting = parallel.filter(proposals, candidate => fits(file, candidate, expected))
   if fitting.size < 2 { return fitting }
   ranked = fitting.sorted_by(candidate => candidate.complexity())
+  prove is_simplest_first(ranked)
 
   // A second checksum tells nearly all different restorations apart, so few pairs are compared.
   second: Algorithm = if expected.algorithm is :crc64xz { :crc64nvme } else { :crc64xz }
   fingerprints = parallel.map(ranked, candidate => fingerprint(file, candidate, second))
   var kept = List<Size>()
   for i, candidate in ranked {
+    invariant every k in kept { k < i }
+    invariant every b in 0..kept.size {
+      every a in 0..b { kept[a] < kept[b] }
+    }
+
     is_new = not kept.any(
       k => fingerprints[k] == fingerprints[i] and is_repeat(file, ranked[k], candidate)
     )

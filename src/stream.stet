@@ -31,7 +31,7 @@ pub fn Stream.new(
   block_size: Size = default_block_size,
 ) -> Stream {
   from file
-  require block_size > 0
+  require block_size > 0, candidate.edges.body_start() <= candidate.edges.body_end(file.size)
 
   edges = candidate.edges
   Stream {
