@@ -156,6 +156,48 @@ test "a quote can't send commands to the terminal" with scenarios {
 test "a flipped bit in a large file comes with a warning" with scenarios {
   with_file("b" + "a".repeat(65535), () => {
     stdout = run_command(arguments_for("c" + "a".repeat(65535)) + " -m 1").stdout
-    expect stdout.ends_with("can fit by coincidence for up to 1 file in 8,192.\n")
+    expect stdout.contains("can fit by coincidence for up to 1 file in 8,192.\n")
+  })
+}
+
+test "the owner is only reassured if no words changed" with scenarios {
+  with_file("", () => {
+    for (damaged, explanation, impact) in [
+      ("\u{feff}é 100\n", "mark was added", "no words changed"),
+      ("é 100", "(LF) was removed", "no words changed"),
+      ("é 100\n  ", "2 bytes of 0x20", "no words changed"),
+      ("é 100\n00", "2 bytes of 0x30", "The content changed"),
+      ("Ã© 100\n", "encoded again", "The content changed"),
+      ("é 100*", "0x0a became 0x2a", "The content changed"),
+    ] {
+      write_file("in", damaged)
+      stdout = run_command(arguments_for("é 100\n")).stdout
+      expect stdout.contains(explanation) and stdout.contains(impact)
+    }
+  })
+}
+
+test "a flipped bit in a converted line ending is placed in the damaged file" with scenarios {
+  with_file("a\r\nb-\n", () => {
+    stdout = run_command(arguments_for("a\nb\n")).stdout
+    expect stdout.contains("A bit flipped at offset 4 of this file: 0x0d became 0x2d '-'.")
+  })
+}
+
+test "an empty file and an enormous length are handled" with scenarios {
+  with_file("", () => {
+    expect run_command("in -l 0 -c 0").exit_code == 0
+    expect run_command("in -l 0 -c 1").exit_code == 1
+    expect run_command(arguments_for("\n")).exit_code == 0
+    expect run_command("in -l {1 << 56} -c 0").exit_code == 1
+  })
+}
+
+test "any file and any checksum get an answer" (file: List<u8>, growth: i8, checksum: u32)
+    with scenarios {
+  with_file(file, () => {
+    result =
+      run_command("in -l {max(file.size + Int(growth) % 8, 0)} -c {u64(checksum).hex(8)} -m 7")
+    expect result.exit_code is 0 | 1 | 3 and result.stderr == ""
   })
 }

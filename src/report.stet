@@ -45,6 +45,7 @@ fn coincidence_warning(algorithm: Algorithm, flips_tried: Int) -> Text {
   }
 
   "\nCaution: at this size, a flipped bit can fit by coincidence {how_often}.\n"
+    + "The simplest restoration is the likeliest, and a lower --max-mishaps leaves less to chance.\n"
 }
 
 fn verdict(count: Size) -> Text {
@@ -134,6 +135,10 @@ fn impact(candidate: Candidate) -> Str {
 
   if candidate.conversion.doubling is not :single {
     return "The content changed: characters outside ASCII, such as accented letters, were re-encoded."
+  }
+
+  if candidate.edges.padding is some(padding) and padding.byte > ' ' {
+    return "The content changed: the padding shows as extra characters at the end."
   }
 
   "If the file is plain text, no words changed. Any other kind may be broken until it's restored."
