@@ -10,4 +10,14 @@
 3. Simpler explanations come first.
 4. If two different restorations fit, I'm shown both and told that it's ambiguous, and neither is written until I choose. Two explanations of the same bytes aren't an ambiguity.
 5. An explanation is true to my file: doing those mishaps to the restoration gives exactly the file that I have.
-6. If a short chain of the known mishaps damaged my file and destroyed no information, my real original is among the restorations.
+6. If a short chain of the known mishaps damaged my file and destroyed no information, my real original is among the restorations. The chains that count are listed below.
+
+## Other rules
+- Chains are certain to be found in this order: a flipped bit, a removed final newline, converted line endings, misreadings, an added final newline, a flipped bit. A byte-order mark can come or go anywhere between the flips, and padding anywhere after the line endings. Another order is found if one of these gives the same file, which is nearly always so.
+- A file that already has the expected length and checksum is called intact. Nothing is searched for, and `--out` writes nothing.
+- The search goes on after the first fit, up to `--max-mishaps`, so a simple explanation can be ambiguous with a longer one.
+- Simpler means fewer mishaps. Among chains of one length, those with a flipped bit come last.
+- Of several explanations for the same bytes, only the simplest is shown. So if Windows-1252 and Latin-1 would garble a text alike, the report names Windows-1252.
+- A flipped bit is placed in the original if it can be, and otherwise in the damaged file. Offsets count from 0, and lines from 1 by their LFs.
+- The warning about coincidence appears if a restoration has a flipped bit, and the estimated odds are 1 in 10,000 or worse.
+- The report says that no words changed only for line endings, byte-order marks, final newlines, and padding with spaces or control bytes below them.

@@ -1,3 +1,65 @@
 # mismatch
 
-Works out which ordinary mishap turned a file into one that fails its checksum, and undoes the damage when it can.
+Works out which ordinary mishap turned a file into one that fails its checksum, says whether the content changed, and undoes the damage when it can.
+
+Build it with `stet build -o mismatch`. Then give it the file, and the length and checksum that the file should have:
+
+    $ printf 'RÃ©sumÃ©\r\nCafÃ© manager since 2018\r\n\0\0\0' > resume.txt
+    $ ./mismatch resume.txt --length 34 --checksum a3d26935 --out restored.txt
+    Expected: 34 bytes, CRC-32 a3d26935
+    Found:    45 bytes, CRC-32 7f1071bb
+
+    Explained: one restoration has the expected length and checksum.
+
+    Restoration 1, after 4 mishaps:
+      - A bit flipped at offset 32 of the original: 0x39 '9' became 0x38 '8'.
+          Line 2 was: Café manager since 2019
+          Line 2 now: Café manager since 2018
+      - Line endings were converted from LF to CRLF.
+      - The text was read as Windows-1252 and encoded again as UTF-8.
+      - The end was padded with 3 bytes of 0x00.
+      The content changed: check the place where the bit flipped.
+
+    Wrote restoration 1 to restored.txt.
+
+| Option | Meaning |
+|-|-|
+| `-l`, `--length BYTES` | The expected length |
+| `-c`, `--checksum SUM` | The expected checksum, in hex or padded base64. For `cksum` it's decimal, unless it starts with `0x` |
+| `-a`, `--algorithm NAME` | `crc32` (zip and gzip, the default), `crc32c`, `crc64xz`, `crc64nvme` or `cksum` (POSIX) |
+| `-m`, `--max-mishaps N` | The longest chain to try, 4 by default |
+| `-o`, `--out NEW` | Write the restored file. The name must be free |
+| `-p`, `--pick N` | Which restoration to write. An ambiguous result needs this |
+
+It exits with 0 if the file is intact, has one restoration, or the one that you picked was written. It exits with 1 if nothing fits, 2 for an error and 3 if the result is ambiguous.
+
+## What it tries
+A chain can have each of these once:
+- Every line ending converted from one of LF, CRLF and CR to another, or from LF to CR CR LF.
+- Text read as Windows-1252 or Latin-1 and encoded again as UTF-8. This one can happen twice.
+- A UTF-8 byte-order mark added or removed.
+- A final newline added or removed.
+- Padding at the end, with any one byte.
+- One flipped bit.
+
+It can't undo a mishap that destroyed information, such as a file that was cut off, or mixed line endings that were made uniform.
+
+A checksum is evidence and not proof. In a 1 MB file, each chain with a flipped bit fits CRC-32 by coincidence about once in 500 tries, so results for large files are often ambiguous. The report warns when that's a risk.
+
+## How it works
+The file is read into memory once. A histogram of its bytes gives the length of every candidate, and only those of the right length, or within a flipped bit's effect of it, are streamed through a 32 KB buffer. A flipped bit is worked out from the checksum's algebra, and not by trying each one. Only `--out` makes a copy. On four cores, 200 MB of text takes 1 to 4 seconds, and 2 GB of binary data takes about 2.
+
+## What's proved and what's tested
+Proved:
+- The only things that the program does with files are to read one, and to create one by a call that refuses an existing name.
+- The search never lists a restoration ahead of one that has fewer mishaps.
+- If the search returns several restorations, no file is written without `--pick`.
+
+Checked on every run, with a proof that the check can't be skipped:
+- Each restoration that the search returns was streamed in full, and had the expected length and checksum.
+- The bytes that are written have the expected length and checksum.
+
+Only tested:
+- That the checksums are read and computed correctly, against published values, zlib and `cksum`.
+- That the search finds the real original, that each explanation turns its restoration back into the damaged file, and that equal restorations are merged and different ones aren't. The tests damage generated files with a plain model of the mishaps.
+- The report's wording, and that a written file is whole or absent after a crash.
