@@ -1,4 +1,4 @@
-// The command line, and all that touches files.
+// The command line: reads the file, prints the report, and decides whether to write a restoration.
 import cli
 import io
 import printf
