@@ -24,6 +24,16 @@ pub data Conversion { line_endings: LineEndings? = none, doubling: Doubling = :s
 // The character sets that the text was misread as, in the order that it happened.
 pub type Doubling = single | once(Charset) | twice(Charset, Charset)
 
+pub fn Doubling.all() -> List<Doubling> {
+  var doublings: List<Doubling> = [:single]
+  for first in Charset.all {
+    doublings.push(:once(first))
+    for second in Charset.all { doublings.push(:twice(first, second)) }
+  }
+
+  doublings
+}
+
 pub fn Doubling.charsets(self) -> List<Charset> {
   match self {
     :single => []
@@ -66,13 +76,7 @@ pub const max_flip_growth = 2
 const vector_size = 32
 
 pub fn Conversion.all() -> List<Conversion> {
-  var doublings: List<Doubling> = [:single]
-  for first in Charset.all {
-    doublings.push(:once(first))
-    for second in Charset.all { doublings.push(:twice(first, second)) }
-  }
-
-  doublings.flat_map(doubling => {
+  Doubling.all().flat_map(doubling => {
     [Conversion { doubling }]
       + LineEndings.all.map(line_endings => Conversion { line_endings, doubling })
   })

@@ -54,18 +54,32 @@ pub fn runs(file: [u8]) -> List<Run> {
   for gap in 0..=min(FinalNewline.crlf_added.in_file.size, file.size) {
     before = file[..file.size - gap]
     for width in 1..=min(max_token_size, before.size) {
-      // The last copy may be the one that was hit.
-      var units: List<[u8]> = [before.last_items(width)]
-      if before.size >= 2 * width { units.push_unique(before.last_items(2 * width)[..width]) }
-      for unit in units {
-        if width == 1 or unit.all(byte => byte >= 0x80) {
-          found.push(measure_run(before, unit, gap))
-        }
-      }
+      for unit in last_units(before, width) { found.push(measure_run(before, unit, gap)) }
     }
   }
 
   found
+}
+
+// Returns what the last copy of some padding could have been, since it may be the one that was hit.
+fn last_units(bytes: [u8], width: Size) -> List<List<u8>> {
+  last = bytes.last_items(width)
+  var units: List<List<u8>> = [copy last]
+
+  // A lone byte that was hit is just other padding, so only the byte before it can say more.
+  if width == 1 {
+    if bytes.size > 1 { units.push_unique([bytes[bytes.size - 2]]) }
+    return units
+  }
+
+  for position in 0..8 * width {
+    var unit = copy last
+    unit[position / 8] ^= u8(1) << (position % 8)
+    units.push(unit)
+  }
+
+  doublings = Doubling.all()
+  units.filter(unit => doublings.any(doubling => doubling.undo(unit, 0)?.width == width))
 }
 
 fn measure_run(bytes: [u8], unit: [u8], gap: Size) -> Run {

@@ -153,10 +153,15 @@ test "only as much padding is removed as was added" {
 }
 
 test "padding is found under a newline or a misreading" {
-  padding: Mishap = :padded(Padding { byte: each(0, 0x80, 0xff), count: 3 })
+  padding: Mishap = :padded(Padding { byte: each(0, 0x80, 0xff), count: each(1..=3) })
   check_every_late_flip("é\n", [padding, :final_newline(:lf_added)])
   check_every_late_flip("é\n", [padding, :misread(:windows_1252)])
   check_every_late_flip("é\n", [:misread(:latin_1), padding, :misread(:windows_1252)])
+}
+
+test "a single byte of padding is found when it's misread twice and then hit" {
+  padding: Mishap = :padded(Padding { byte: each(0x82, 0xff), count: 1 })
+  check_every_late_flip("a", [padding, :misread(each(Charset.all)), :misread(each(Charset.all))])
 }
 
 test "a byte-order mark is found under any misreadings" {
