@@ -155,12 +155,13 @@ pub fn find(file: [u8], tail_runs: [Run], conversion: Conversion, excess: Int) -
 fn padding_counts(run: Run, conversion: Conversion, excess: Int) -> List<Size> {
   weight = conversion.weigh(run.unit)
 
-  // A unit that weighs nothing can only be the tail of a token, so the body ends with at most one,
-  // and one more that a flip made.
+  // A unit that weighs nothing can only be the tail of a token, so the body never has two together.
+  // But the run also takes in one that a flip made, and one that only looks like a flipped copy.
+  // Those two can join three tails, so up to five copies may belong to the body.
   (low, high) = if weight > 0 {
     ((excess - max_flip_growth) / weight, (excess + max_flip_growth) / weight)
   } else {
-    (run.count - 2, run.count)
+    (run.count - 5, run.count)
   }
 
   var counts = List<Size>()

@@ -152,6 +152,17 @@ test "only as much padding is removed as was added" {
   check_story("a\r\n", [:padded(Padding { byte: 0, count: 2 }), :line_endings(:crlf_to_lf)])
 }
 
+test "padding is found after text that looks like more of it" {
+  // Misread, 0xc3 becomes 0xc3 0x83, and those two are one bit apart.
+  mishaps: List<Mishap> = [:misread(:latin_1), :padded(Padding { byte: 0x83, count: each(1, 3) })]
+  check_story([0xc3, 0xc3, 0xc3], mishaps)
+  check_every_late_flip([0xc3, 0xc3, 0xc3, 0xc3], mishaps)
+  check_every_late_flip("\n**", [
+    :line_endings(:lf_to_crlf),
+    :padded(Padding { byte: '\n', count: 2 }),
+  ])
+}
+
 test "padding is found under a newline or a misreading" {
   padding: Mishap = :padded(Padding { byte: each(0, 0x80, 0xff), count: each(1..=3) })
   check_every_late_flip("é\n", [padding, :final_newline(:lf_added)])
