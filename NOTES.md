@@ -16,8 +16,8 @@
 - Chains are certain to be found in this order: a flipped bit, a removed final newline, converted line endings, misreadings, an added final newline, a flipped bit. A byte-order mark can come or go anywhere between the flips, and padding anywhere after the line endings. Another order is found if one of these gives the same file, which is nearly always so.
 - A file that already has the expected length and checksum is called intact. Nothing is searched for, and `--out` writes nothing.
 - The search goes on after the first fit, up to `--max-mishaps`, so a simple explanation can be ambiguous with a longer one.
-- Simpler means fewer mishaps. Among chains of one length, those with a flipped bit come last.
+- Simpler means fewer mishaps. Among chains of one length, those with a flipped bit come last, and a bit in the original comes before one in the damaged file.
 - Of several explanations for the same bytes, only the simplest is shown. So if Windows-1252 and Latin-1 would garble a text alike, the report names Windows-1252.
-- A flipped bit is placed in the original if it can be, and otherwise in the damaged file. Offsets count from 0, and lines from 1 by their LFs.
+- A flipped bit is placed in the original if it can be without a longer chain, and otherwise in the damaged file. Offsets count from 0, and lines from 1 by their LFs.
 - The warning about coincidence appears if a restoration has a flipped bit, and the estimated odds are 1 in 10,000 or worse.
 - The report says that no words changed only for line endings, byte-order marks, final newlines, and padding with spaces or control bytes below them.

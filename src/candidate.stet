@@ -57,5 +57,8 @@ pub fn Candidate.mishap_count(self) -> Int {
 }
 
 // Simpler candidates have lower numbers. Among chains of one length, those with a flipped bit come
-// last, since they're far likelier to fit by coincidence.
-pub fn Candidate.complexity(self) -> Int { 2 * @mishap_count() + Int(@flip is not none) }
+// last, since they're far likelier to fit by coincidence. An early flip goes before a late one,
+// since the report can quote the line that it changed.
+pub fn Candidate.complexity(self) -> Int {
+  3 * @mishap_count() + Int(@flip is not none) + Int(@flip is some(:late(_)))
+}

@@ -203,3 +203,9 @@ test "two explanations of the same bytes are one restoration, and the simpler is
   needless = Candidate { conversion: Conversion { line_endings: :lf_to_cr } }
   expect distinct_restorations("a", [needless, Candidate {}], expected_of("a")) == [Candidate {}]
 }
+
+test "a flipped bit is placed in the original, even if that takes another character set" {
+  found = search([0xc2, 0x99], expected_of([0xb9]), 2).restorations
+  expect found.map(candidate => candidate.mishaps())
+    == [[Mishap.flipped(:early(Change { offset: 0, mask: 0x20 })), :misread(:latin_1)]]
+}
