@@ -3,6 +3,7 @@
 ## Open questions
 - SPEC.md doesn't say which cyclic checksum is meant. The default is CRC-32, and `--algorithm` offers the other common ones.
 - SPEC.md doesn't say how short a chain is. The default is four mishaps, so that the four causes that it names can all happen to one file.
+- Is it a removed byte-order mark if the file never had one? A file of just the bytes EF BB that's padded with BF starts with a mark by accident, and could then lose it. That's taken to be cutting off the file's own bytes, so it's unexplained. It's the only such file, apart from a final newline and a flipped bit.
 
 ## Rules that must always hold
 1. Every restoration that I'm offered, and every file that's written for me, has exactly the length and checksum that I gave.

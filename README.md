@@ -61,5 +61,5 @@ Checked on every run, with a proof that the check can't be skipped:
 
 Only tested:
 - That the checksums are read and computed correctly, against published values, zlib and `cksum`.
-- That the search finds the real original, that each explanation turns its restoration back into the damaged file, and that equal restorations are merged and different ones aren't. The tests damage generated files with a plain model of the mishaps.
+- That the search finds the real original, that each explanation turns its restoration back into the damaged file, and that equal restorations are merged and different ones aren't. The tests damage generated files with a plain model of the mishaps, and compare the search with an exhaustive one on small files.
 - The report's wording, and that a written file is whole or absent after a crash.

@@ -3,6 +3,7 @@ import ./charset { Charset }
 import ./checksum { Algorithm }
 import ./conversion { LineEndings }
 import ./edges { FinalNewline, Padding }
+import ./exhaustive
 import ./model { Piece, join }
 
 fn expected_of(original: [u8], algorithm: Algorithm = :crc32) -> Expected {
@@ -208,4 +209,56 @@ test "a flipped bit is placed in the original, even if that takes another charac
   found = search([0xc2, 0x99], expected_of([0xb9]), 2).restorations
   expect found.map(candidate => candidate.mishaps())
     == [[Mishap.flipped(:early(Change { offset: 0, mask: 0x20 })), :misread(:latin_1)]]
+}
+
+// Asks for each file that this one could have been. The search has to offer just the restorations
+// that an exhaustive one does, each with a true explanation that's as simple as any.
+//
+// Most of them differ only in which bit of the original flipped. All such bits are found in one
+// way, so this takes one bit of each byte.
+fn check_originals(file: [u8], max_mishaps: Int, algorithm: Algorithm, bit: Int) {
+  chains = exhaustive.originals(file, max_mishaps)
+  for expected, fitting in chains.keys().group_by(original => expected_of(original, algorithm)) {
+    if fitting is [only]
+        and chains[only].first() is some(:flipped(:early(flip)))
+        and flip.mask != u8(1) << bit {
+      continue
+    }
+
+    found = search(file, expected, max_mishaps).restorations
+    restorations = found.map(candidate => stream.collect(file, candidate))
+    expect restorations.sorted() == fitting.sorted()
+    expect found.is_sorted_by(candidate => exhaustive.rank(candidate.mishaps()))
+    for i, candidate in found {
+      expect model.replay(restorations[i], candidate.mishaps()) == file
+      expect exhaustive.rank(candidate.mishaps()) <= exhaustive.rank(chains[restorations[i]])
+    }
+  }
+}
+
+test "every file of up to two awkward bytes agrees with an exhaustive search" {
+  set_time_limit(120s)
+  awkward: List<List<u8>> = [[], ['\n'], ['\r'], ['*'], [0x82], [0xc2], [0xc6]]
+  check_originals(each(awkward) + each(awkward), 3, :crc32, 5)
+}
+
+type ShortPiece = Piece where it is not :words
+type ShortText = List<ShortPiece> where it.size <= 2
+
+test "a small damaged file agrees with an exhaustive search" (
+  pieces: ShortText,
+  story: Story,
+  position: u16?,
+  algorithm: Algorithm,
+  bit: u8,
+) {
+  set_time_limit(120s)
+  original = join(pieces)
+  short = Story { ..story, padding: story.padding.map(((filler, extra)) => (filler, extra % 3)) }
+  var file = try model.replay(original, short.mishaps(original))
+  if position is some(n) and not file.is_empty() {
+    file = try model.apply(file, :flipped(:late(model.bit_at(Int(n) % (8 * file.size)))))
+  }
+
+  check_originals(file, 4, algorithm, Int(bit) % 8)
 }
