@@ -76,6 +76,45 @@ test "two restorations are both shown, and called ambiguous" with scenarios {
   })
 }
 
+test "every restoration is shown in full, and a flipped bit comes last among equals"
+    with scenarios {
+  with_file(model.four_way_file, () => {
+    stdout = """
+      Expected: 47 bytes, CRC-32 123e44c7
+      Found:    49 bytes, CRC-32 f183db46
+
+      Ambiguous: 3 different restorations have the expected length and checksum.
+
+      Restoration 1, after 1 mishap:
+        - Line endings were converted from LF to CRLF.
+        If the file is plain text, no words changed. Any other kind may be broken until it's restored.
+
+      Restoration 2, after 2 mishaps:
+        - A UTF-8 byte-order mark was removed from the start.
+        - The end was padded with 5 bytes of 0x00.
+        If the file is plain text, no words changed. Any other kind may be broken until it's restored.
+
+      Restoration 3, after 2 mishaps:
+        - A bit flipped at offset 5 of the original: 0x45 'E' became 0x65 'e'.
+            Line 2 was: dedEdgdedffgggeddddd
+            Line 2 now: dededgdedffgggeddddd
+        - The end was padded with 2 bytes of 0x00.
+        The content changed: check the place where the bit flipped.
+
+      """
+    expect run_command("in -l 47 -c 123e44c7 -m 2") == CommandResult { exit_code: 3, stdout }
+  })
+}
+
+test "--pick writes the restoration that the report gave that number" with scenarios {
+  with_file(model.four_way_file, () => {
+    for i, restoration in model.four_restorations {
+      expect run_command("in -l 47 -c 123e44c7 -o new{i} -p {i + 1}").exit_code == 0
+      expect read_file("new{i}") == restoration
+    }
+  })
+}
+
 test "the restored file is written, and the original is left alone" with scenarios {
   with_file("a\r\nb\r\n", () => {
     result = run_command("in -l 4 -c 18572a97 --out new")

@@ -105,3 +105,14 @@ pub fn replay(original: [u8], mishaps: [Mishap]) -> List<u8>? {
 pub fn colliding_text(ending: u8) -> List<u8> {
   List.filled_by(33, i => if (0x1_04c1_1db7 >> (32 - i)) & 1 == 1 { ending } else { 'a' })
 }
+
+// A file with four restorations of 47 bytes whose CRC-32 is 123e44c7. Its letters were solved for.
+pub const four_way_file = "\r\ndededgdedffgggeddddd\r\nddeedfdgddddggfeeddd\0\0\0\0\0"
+
+// Those restorations, simplest first. The second and third take two mishaps each.
+pub const four_restorations: List<Text> = [
+  "\ndededgdedffgggeddddd\nddeedfdgddddggfeeddd\0\0\0\0\0",
+  "\u{feff}\r\ndededgdedffgggeddddd\r\nddeedfdgddddggfeeddd",
+  "\r\ndedEdgdedffgggeddddd\r\nddeedfdgddddggfeeddd\0\0\0",
+  "\u{feff}\ndedeDgdedffgggeddddd\nddeedfdgddddggfeeddd\0\0",
+]

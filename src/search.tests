@@ -262,3 +262,16 @@ test "a small damaged file agrees with an exhaustive search" (
 
   check_originals(file, 4, algorithm, Int(bit) % 8)
 }
+
+test "an ambiguous file agrees with an exhaustive search" {
+  set_time_limit(120s)
+  check_originals(model.four_way_file, 2, :crc32, 5)
+}
+
+test "the search goes on after a fit, to chains of every length that's allowed" {
+  (max_mishaps, count) = each((1, 1), (2, 3), (3, 3), (4, 4))
+  file = model.four_way_file
+  found = search(file, expected_of(model.four_restorations[0]), max_mishaps).restorations
+  expect found.map(candidate => stream.collect(file, candidate).utf8_lossy())
+    == model.four_restorations[..count]
+}
