@@ -8,7 +8,7 @@ pub data Candidate {
   conversion: Conversion = Conversion {},
   edges: Edges = Edges {},
   flip: Flip? = none,
-}
+} where edges.misreadings() <= conversion.doubling.count()
 
 // An early flip is counted as the first mishap, so its offset is in the original. That also covers
 // one that came later, if it hit a byte that the other mishaps had only carried along. A late
@@ -27,6 +27,11 @@ pub type Mishap =
 
 // Returns the mishaps in an order that turns the restoration into the damaged file.
 pub fn Candidate.mishaps(self) -> List<Mishap> {
+  claim never panics
+  claim terminates
+  claim result.size == @mishap_count()
+  claim has_flip(result) == (@flip is not none)
+
   Edges { mark, newline, padding, is_newline_last } = @edges
   var mishaps = List<Mishap>()
   if @flip is some(:early(bit)) { mishaps.push(:flipped(:early(bit))) }
@@ -37,6 +42,8 @@ pub fn Candidate.mishaps(self) -> List<Mishap> {
   // Whatever was added comes just before the misreadings that it went through.
   charsets = @conversion.doubling.charsets()
   for left in reverse 0..=charsets.size {
+    invariant mishaps.size <= 4 + 5 * (charsets.size + 1 - left)
+
     if not mark.in_file.is_empty() and mark.misreadings == left { mishaps.push(:mark_added) }
     if (padding?.misreadings else 0) == left {
       is_added = not newline.in_file.is_empty()
@@ -52,6 +59,17 @@ pub fn Candidate.mishaps(self) -> List<Mishap> {
   mishaps
 }
 
+pub spec fn has_flip(chain: [Mishap]) -> Bool { chain.any(mishap => mishap is :flipped(_)) }
+
+// The order that's promised, in terms of the chains that the user is shown: fewer mishaps first,
+// and among chains of one length, those with a flipped bit last.
+pub spec fn is_as_simple(first: Candidate, second: Candidate) -> Bool {
+  opaque
+
+  (chain, other) = (first.mishaps(), second.mishaps())
+  chain.size < other.size or (chain.size == other.size and (has_flip(other) or not has_flip(chain)))
+}
+
 pub fn Candidate.mishap_count(self) -> Int {
   @conversion.mishap_count() + @edges.mishap_count() + Int(@flip is not none)
 }
@@ -61,4 +79,9 @@ pub fn Candidate.mishap_count(self) -> Int {
 // since the report can quote the line that it changed.
 pub fn Candidate.complexity(self) -> Int {
   3 * @mishap_count() + Int(@flip is not none) + Int(@flip is some(:late(_)))
+}
+
+pub proof fn complexity_ranks(first: Candidate, second: Candidate) {
+  about is_as_simple
+  claim if first.complexity() <= second.complexity() { is_as_simple(first, second) }
 }

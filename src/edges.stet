@@ -35,6 +35,9 @@ pub fn Edges.mishap_count(self) -> Int {
   Int(@mark is not :kept) + Int(@newline is not :kept) + Int(@padding is not none)
 }
 
+// How many misreadings the added bytes went through, at most.
+pub fn Edges.misreadings(self) -> Size { max(@mark.misreadings, @padding?.misreadings else 0) }
+
 // The body is the part of the file that's left when the edges are cut off.
 pub fn Edges.body_start(self) -> Size { @mark.in_file.size }
 

@@ -3,7 +3,7 @@
 // One pass counts the file's bytes, which gives every candidate's length. Only candidates of the
 // right length are streamed.
 import parallel
-import ./candidate { Candidate, Flip }
+import ./candidate { Candidate, Flip, is_as_simple }
 import ./checksum { Algorithm, Expected }
 import ./conversion { Conversion, histogram }
 import ./edges
@@ -39,7 +39,7 @@ pub fn search(file: [u8], expected: Expected, max_mishaps: Int) -> Findings {
 
 spec fn is_simplest_first(candidates: [Candidate]) -> Bool {
   every j in 0..candidates.size {
-    every i in 0..j { candidates[i].mishap_count() <= candidates[j].mishap_count() }
+    every i in 0..j { is_as_simple(candidates[i], candidates[j]) }
   }
 }
 
