@@ -117,6 +117,7 @@ pub fn Doubling.has_traces(self, counts: Histogram) -> Bool {
 // Returns the token that starts at `at`, or none if the conversion couldn't have written this.
 pub inline fn Conversion.token_at(self, bytes: [u8], at: Size) -> Token? {
   require at < bytes.size
+  claim if result is some(token) { 1 <= token.width <= min(max_token_size + 1, bytes.size - at) }
 
   byte = bytes[at]
   if byte <= '\r' and @line_endings is some(endings) {
@@ -142,34 +143,88 @@ pub inline fn starts_at(bytes: [u8], at: Size, pattern: [u8]) -> Bool {
   true
 }
 
+// What some tokens stand for, and where the next one starts. If it's stuck, none does.
+pub spec data Undone { bytes: [u8], end: Int, is_stuck: Bool }
+
+// Undoes the tokens that start from `at` up to `limit`, one at a time.
+pub spec fn Conversion.undone(self, bytes: [u8], at: Int, limit: Int) -> Undone {
+  require 0 <= at <= bytes.size, limit <= bytes.size
+  claim at <= result.end <= bytes.size
+  decreases bytes.size - at
+
+  if at >= limit { return Undone { bytes: [], end: at, is_stuck: false } }
+  token = @next_token(bytes, at) else return Undone { bytes: [], end: at, is_stuck: true }
+  rest = @undone(bytes, at + token.width, limit)
+  Undone { ..rest, bytes: token.original() + rest.bytes }
+}
+
+// Finding a token never takes more than the bytes that it could cover, and one more.
+pub spec fn Conversion.next_token(self, bytes: [u8], at: Int) -> Token? {
+  opaque
+
+  require 0 <= at < bytes.size
+  claim if result is some(token) { 1 <= token.width <= min(max_token_size + 1, bytes.size - at) }
+
+  @token_at(bytes[at..min(at + max_token_size + 1, bytes.size)], 0)
+}
+
+pub spec fn Token.original(self) -> [u8] {
+  if @second is some(byte) { [@first, byte] } else { [@first] }
+}
+
+proof fn token_is_local(conversion: Conversion, bytes: [u8], at: Size) {
+  require at < bytes.size <= 1 << 48
+  claim conversion.token_at(bytes, at) == conversion.next_token(bytes, at)
+}
+
 // The room that `undo` needs for its output, given its limit.
 pub fn output_room(limit: Size) -> Int { 2 * limit + vector_size }
 
 // Undoes the tokens that start before `limit`. The last of them may run past it.
 pub simd fn Conversion.undo(self, input: [u8], limit: Size, edit output: [u8]) -> Progress {
   require limit <= input.size, output.size >= output_room(limit)
+  claim result.produced <= output.size
+  claim @undone(input, 0, limit)
+    == Undone { bytes: output[..result.produced], end: result.consumed, is_stuck: result.is_stuck }
 
   (first, second) = @marker_bytes()
   high_bit: u8 = if @doubling is :single { 0 } else { 0x80 }
   var at: Size = 0, produced: Size = 0
   while at < limit and at + 2 * vector_size <= input.size {
+    invariant produced <= output.size and @has_reached(input, limit, at, output[..produced])
+
     // Finding all of a vector's markers at once lets the processor work on several tokens together.
     (start, end) = (at, min(at + vector_size, limit))
     window = input[start..start + vector_size]
     var markers: u32 = 0
     for k in 0..vector_size {
+      invariant every j in 0..k { has_bit32(markers, j) or @is_plain(window[j]) }
+
       byte = window[k]
       is_marker = (byte == first) | (byte == second) | (byte & high_bit != 0)
       markers |= if is_marker { u32(1) << k } else { 0 }
     }
 
     while at < end {
+      invariant start <= at and produced <= output.size
+      invariant @has_reached(input, limit, at, output[..produced])
+
       // Copy a whole vector, and keep as much of it as comes before the next marker.
       run = min((markers >> (at - start)).trailing_zeros(), end - at)
+      prove every j in at - start..at - start + run { not has_bit32(markers, j) }
+      prove every j in at..at + run { @is_plain(input[j]) } by {
+        prove input[j] == window[j - start]
+      }
+
+      proof plain_run(self, input, at, at + run, limit)
+      spec done = output[..produced]
       output[produced..produced + vector_size].copy_from(input[at..at + vector_size])
+      prove output[..produced + run] == done + input[at..at + run]
       at += run
       produced += run
+      prove @has_reached(input, limit, at, output[..produced])
       if at == end { break }
+      proof token_is_local(self, input, at)
       token = @token_at(input, at) else return Progress { consumed: at, produced, is_stuck: true }
       at += token.width
       produced += token.write(edit output, produced)
@@ -177,6 +232,10 @@ pub simd fn Conversion.undo(self, input: [u8], limit: Size, edit output: [u8]) -
   }
 
   while at < limit {
+    invariant produced <= output.size and @has_reached(input, limit, at, output[..produced])
+
+    proof token_is_local(self, input, at)
+
     token = @token_at(input, at) else return Progress { consumed: at, produced, is_stuck: true }
     at += token.width
     produced += token.write(edit output, produced)
@@ -187,6 +246,8 @@ pub simd fn Conversion.undo(self, input: [u8], limit: Size, edit output: [u8]) -
 
 // Returns how many bytes it wrote.
 inline fn Token.write(self, edit output: [u8], at: Size) -> Size {
+  claim at + result <= output.size and output[..at + result] == (old output)[..at] + @original()
+
   output[at] = @first
   byte = @second else return 1
   output[at + 1] = byte
@@ -216,4 +277,37 @@ pub fn histogram(bytes: [u8]) -> Histogram {
   }
 
   counts
+}
+
+// Undoing `input` gives `done`, and then whatever the tokens from `at` on stand for.
+spec fn Conversion.has_reached(self, input: [u8], limit: Int, at: Int, done: [u8]) -> Bool {
+  if not (0 <= at <= input.size and limit <= input.size) { return false }
+  (whole, rest) = (@undone(input, 0, limit), @undone(input, at, limit))
+  whole.bytes == done + rest.bytes and whole.end == rest.end and whole.is_stuck == rest.is_stuck
+}
+
+// Whether this byte stands for itself, wherever it is.
+pub spec fn Conversion.is_plain(self, byte: u8) -> Bool {
+  (@doubling is :single or byte < 0x80)
+    and if @line_endings is some(endings) {
+      byte != endings.damaged[0] and byte != endings.original[0]
+    }
+}
+
+pub proof fn plain_run(conversion: Conversion, bytes: [u8], at: Int, end: Int, limit: Int) {
+  require 0 <= at <= end <= limit <= bytes.size,
+    every i in at..end { conversion.is_plain(bytes[i]) }
+
+  spec run = conversion.undone(bytes, at, limit)
+  spec rest = conversion.undone(bytes, end, limit)
+  claim run.bytes == bytes[at..end] + rest.bytes
+    and run.end == rest.end
+    and run.is_stuck == rest.is_stuck
+
+  decreases end - at
+
+  if at < end {
+    prove conversion.next_token(bytes, at) == Token { width: 1, first: bytes[at] }
+    plain_run(conversion, bytes, at + 1, end, limit)
+  }
 }
