@@ -150,6 +150,8 @@ pub spec data Undone { bytes: [u8], end: Int, is_stuck: Bool }
 pub spec fn Conversion.undone(self, bytes: [u8], at: Int, limit: Int) -> Undone {
   require 0 <= at <= bytes.size, limit <= bytes.size
   claim at <= result.end <= bytes.size
+  claim result.bytes.is_empty() == (result.end == at)
+  claim result.is_stuck == (result.end < limit)
   decreases bytes.size - at
 
   if at >= limit { return Undone { bytes: [], end: at, is_stuck: false } }
@@ -309,5 +311,53 @@ pub proof fn plain_run(conversion: Conversion, bytes: [u8], at: Int, end: Int, l
   if at < end {
     prove conversion.next_token(bytes, at) == Token { width: 1, first: bytes[at] }
     plain_run(conversion, bytes, at + 1, end, limit)
+  }
+}
+
+// A file can be undone a block at a time, if each comes with the bytes that its last token may
+// need.
+pub proof fn undoes_in_blocks(
+  conversion: Conversion,
+  file: [u8],
+  start: Int,
+  block: [u8],
+  at: Int,
+  limit: Int,
+) {
+  require start >= 0, 0 <= at <= block.size, limit <= block.size, start + block.size <= file.size
+  require block == file[start..start + block.size]
+  require limit + max_token_size <= block.size or start + block.size == file.size
+
+  spec part = conversion.undone(block, at, limit)
+  spec whole = conversion.undone(file, start + at, file.size)
+  spec rest = conversion.undone(file, start + part.end, file.size)
+  claim whole.bytes == part.bytes + rest.bytes and whole.is_stuck == rest.is_stuck
+  claim if part.is_stuck { whole.is_stuck }
+
+  decreases block.size - at
+
+  if at < limit {
+    prove block[at..min(at + max_token_size + 1, block.size)]
+      == file[start + at..min(start + at + max_token_size + 1, file.size)]
+    prove conversion.next_token(block, at) == conversion.next_token(file, start + at)
+    if conversion.next_token(block, at) is some(token) {
+      undoes_in_blocks(conversion, file, start, block, at + token.width, limit)
+    }
+  }
+}
+
+// The bytes that come after those make no difference to a block.
+pub proof fn block_is_enough(conversion: Conversion, bytes: [u8], reach: Int, at: Int, limit: Int) {
+  require 0 <= at <= reach, limit <= reach, reach == min(limit + max_token_size, bytes.size)
+  claim conversion.undone(bytes, at, limit) == conversion.undone(bytes[..reach], at, limit)
+  decreases reach - at
+
+  if at < limit {
+    prove bytes[..reach][at..min(at + max_token_size + 1, reach)]
+      == bytes[at..min(at + max_token_size + 1, bytes.size)]
+    prove conversion.next_token(bytes[..reach], at) == conversion.next_token(bytes, at)
+    if conversion.next_token(bytes, at) is some(token) {
+      block_is_enough(conversion, bytes, reach, at + token.width, limit)
+    }
   }
 }

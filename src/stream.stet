@@ -2,7 +2,11 @@
 // the file's.
 import ./candidate { Candidate, Flip }
 import ./checksum { Algorithm }
-import ./conversion { Conversion, Progress, max_token_size, output_room }
+import ./conversion {
+  Conversion, Progress, Undone, max_token_size, output_room, block_is_enough, plain_run,
+  undoes_in_blocks,
+}
+import ./restoration { early_bit, flipped, flips_in_pieces, late_bit, restoration }
 
 // The file has bytes, at this offset, that the candidate's mishaps couldn't have written.
 pub data Stuck { offset: Size }
@@ -22,8 +26,22 @@ pub type Stream {
   current: Source = :buffered(0),
   produced: Size = 0,  // This includes the current piece.
 }
+  claim @block_size > 0 and @at <= @file.size
+  claim if @current is :buffered(size) { size <= @buffer.size }
 
 type Source = borrowed([u8]) | buffered(Size)
+
+spec fn Stream.rest_of_body(self) -> Undone {
+  @conversion.undone(flipped(@file, late_bit(@flip), 0), @at, @file.size)
+}
+
+// Whether the stream will fail before it ends.
+pub spec fn Stream.will_stick(self) -> Bool { @rest_of_body().is_stuck }
+
+// What's still to come after the current piece.
+pub spec fn Stream.remaining(self) -> [u8] {
+  flipped(@prefix + @rest_of_body().bytes + @suffix, early_bit(@flip), @produced)
+}
 
 pub fn Stream.new(
   file: [u8],
@@ -32,6 +50,9 @@ pub fn Stream.new(
 ) -> Stream {
   from file
   require block_size > 0, candidate.edges.body_start() <= candidate.edges.body_end(file.size)
+  claim result.will_stick() == (restoration(file, candidate) is none)
+  claim if restoration(file, candidate) is some(bytes) { result.remaining() == bytes }
+  claim result.produced == 0 and result.piece().is_empty()
 
   edges = candidate.edges
   Stream {
@@ -48,6 +69,18 @@ pub fn Stream.new(
 
 // Moves to the next piece, which is never empty. Returns false at the end.
 pub fn Stream.advance(edit self) -> Bool {
+  claim if fails { (old self).will_stick() }
+  claim if succeeds { @will_stick() == (old self).will_stick() }
+  claim if succeeds and result {
+    (old self).remaining() == @piece() + @remaining()
+      and not @piece().is_empty()
+      and @produced == old @produced + @piece().size
+  }
+
+  claim if succeeds and not result {
+    identical(self, old self) and @remaining().is_empty() and not @will_stick()
+  }
+
   if not @prefix.is_empty() {
     @current = :borrowed(@prefix)
     @prefix = []
@@ -60,16 +93,24 @@ pub fn Stream.advance(edit self) -> Bool {
     return false
   }
 
+  spec later = @prefix + @rest_of_body().bytes + @suffix
+  spec unflipped = @piece()
+  prove old @prefix + (old self).rest_of_body().bytes + old @suffix == unflipped + later
+  proof flips_in_pieces(unflipped, later, early_bit(@flip), @produced)
   start = @produced
   @produced += @piece().size
   if @flip is some(:early(bit)) and start <= bit.offset < @produced {
     @flip_in_piece(bit.offset - start, bit.mask)
   }
 
+  prove @piece() == flipped(unflipped, early_bit(@flip), start)
   true
 }
 
 fn Stream.flip_in_piece(edit self, at: Size, mask: u8) {
+  proved require at < @piece().size
+  claim @piece() == (old self).piece().with_item_at(at, (old self).piece()[at] ^ mask)
+
   if @current is :borrowed(bytes) {
     @buffer[..bytes.size].copy_from(bytes)
     @current = :buffered(bytes.size)
@@ -79,22 +120,37 @@ fn Stream.flip_in_piece(edit self, at: Size, mask: u8) {
 }
 
 fn Stream.undo_block(edit self) {
+  proved require @at < @file.size
+  claim if fails { (old self).will_stick() }
+  claim if succeeds {
+    (old self).rest_of_body().bytes == @piece() + @rest_of_body().bytes
+      and @will_stick() == (old self).will_stick()
+      and not @piece().is_empty()
+  }
+
+  spec body = flipped(@file, late_bit(@flip), 0)
   rest = @file[@at..]
   limit = min(@block_size, rest.size)
   reach = min(limit + max_token_size, rest.size)
   if @flip is some(:late(bit)) and @at <= bit.offset < @at + reach {
     var mended = copy rest[..reach]
     mended[bit.offset - @at] ^= bit.mask
+    proof undoes_in_blocks(@conversion, body, @at, mended, 0, limit)
     @accept(@conversion.undo(mended, limit, edit @buffer))
   } else if @conversion.mishap_count() > 0 {
+    proof undoes_in_blocks(@conversion, body, @at, rest[..reach], 0, limit)
+    proof block_is_enough(@conversion, rest, reach, 0, limit)
     @accept(@conversion.undo(rest, limit, edit @buffer))
   } else {
+    proof plain_run(@conversion, body, @at, @at + limit, body.size)
     @current = :borrowed(rest[..limit])
     @at += limit
   }
 }
 
 fn Stream.accept(edit self, progress: Progress) {
+  proved require progress.produced <= @buffer.size and @at + progress.consumed <= @file.size
+
   @current = :buffered(progress.produced)
   @at += progress.consumed
   if progress.is_stuck { fail Stuck { offset: @at } }
@@ -139,8 +195,19 @@ pub fn collect(
   candidate: Candidate,
   block_size: Size = default_block_size,
 ) -> List<u8> {
+  claim fails == (restoration(file, candidate) is none)
+  claim if succeeds {
+    restoration(file, candidate) is some(whole) and result == whole
+  }
+
   var stream = Stream(file, candidate, block_size), bytes = List<u8>()
-  while stream.advance() { bytes.extend(stream.piece()) }
+  while stream.advance() {
+    invariant stream.will_stick() == (restoration(file, candidate) is none)
+    invariant if restoration(file, candidate) is some(whole) { whole == bytes + stream.remaining() }
+
+    bytes.extend(stream.piece())
+  }
+
   bytes
 }
 
