@@ -17,17 +17,53 @@ pub data Expected { algorithm: Algorithm, size: Size, checksum: u64 }
 const nvme_tables = crc.Crc64.of(Algorithm.crc64nvme.polynomial)
 const cksum_tables = crc.HighCrc.of(0x04c1_1db7, 32)
 
+// The checksum by its definition, a bit at a time. It's none for the two algorithms whose library
+// code has no proof.
+pub spec fn Algorithm.defined_checksum(self, bytes: [u8]) -> u64? {
+  match self {
+    :crc32 => u64(crc.crc32_of(0, bytes))
+    :crc32c => u64(crc.crc32c_of(0, bytes))
+    :crc64xz => crc.crc64_of(0, bytes)
+    :crc64nvme | :cksum => none
+  }
+}
+
+// Whether the algorithm has that definition.
+pub spec fn Algorithm.is_defined(self) -> Bool { @defined_checksum([]) is not none }
+
+// Whether these bytes have the expected length, and the expected checksum where that's defined.
+pub spec fn Expected.describes(self, bytes: [u8]) -> Bool {
+  bytes.size == @size and if @algorithm.defined_checksum(bytes) is some(sum) { sum == @checksum }
+}
+
+// Whether a stream of these bytes leaves this register.
+pub spec fn Algorithm.leaves(self, bytes: [u8], register: u64) -> Bool {
+  match self {
+    :crc32 => register == u64(~crc.crc32_of(0, bytes))
+    :crc32c => register == u64(~crc.crc32c_of(0, bytes))
+    :crc64xz => register == ~crc.crc64_of(0, bytes)
+    :crc64nvme | :cksum => true
+  }
+}
+
 pub fn Expected.matches(self, bytes: [u8]) -> Bool {
+  claim if result { @describes(bytes) }
+  claim if @algorithm.is_defined() and @describes(bytes) { result }
+
   bytes.size == @size and @algorithm.checksum(bytes) == @checksum
 }
 
 pub fn Algorithm.checksum(self, bytes: [u8]) -> u64 {
+  claim if @defined_checksum(bytes) is some(sum) { result == sum }
+
   @finish(@update(@start(), bytes), bytes.size)
 }
 
 // A register is the state of a checksum partway through a stream. It goes from `start`, through
 // `update` for each piece, to `finish`.
 pub fn Algorithm.start(self) -> u64 {
+  claim @leaves([], result)
+
   if self is :cksum { 0 } else { @all_ones() }
 }
 
@@ -40,6 +76,34 @@ pub fn Algorithm.update(self, register: u64, bytes: [u8]) -> u64 {
 
     // cksum takes the high bit first. Keeping its register reversed makes it shift like the others.
     :cksum => cksum_tables.update_raw(u32(register).reverse_bits(), bytes).reverse_bits()
+  }
+}
+
+// It makes no difference where a stream is cut into pieces.
+pub proof fn update_continues(algorithm: Algorithm, register: u64, done: [u8], piece: [u8]) {
+  require algorithm.leaves(done, register), piece.size <= 1 << 48
+  claim if algorithm.is_defined() {
+    algorithm.leaves(done + piece, algorithm.update(register, piece))
+  }
+
+  crc.crc32_of_concatenation(0, done, piece)
+  whole = done + piece
+  prove whole[..done.size] == done and whole[done.size..] == piece
+  crc.register_after_split(0xffff_ffff, 0x82f6_3b78, whole, done.size, piece.size)
+  crc.register_after_prefix(0xffff_ffff, 0x82f6_3b78, whole, done.size, done.size)
+  prove crc.crc32c_of(crc.crc32c_of(0, done), piece) == crc.crc32c_of(0, whole)
+  crc64_continues(~u64(0), done, piece)
+  prove crc.crc64_of(crc.crc64_of(0, done), piece) == crc.crc64_of(0, whole)
+}
+
+proof fn crc64_continues(register: u64, done: [u8], piece: [u8]) {
+  claim crc.crc64_register(crc.crc64_register(register, done), piece)
+    == crc.crc64_register(register, done + piece)
+  decreases piece.size
+
+  if piece.size > 0 {
+    prove (done + piece)[..done.size + piece.size - 1] == done + piece[..piece.size - 1]
+    crc64_continues(register, done, piece[..piece.size - 1])
   }
 }
 

@@ -55,6 +55,7 @@ fn chosen(count: Size, pick: Number?) -> Size? {
 }
 
 fn run(options: Options, expected: Expected) -> Outcome {
+  claim before io.save_new(_, bytes, _) { expected.describes(bytes) }
   claim before io.save_new(_, bytes, _) {
     bytes.size == expected.size and expected.algorithm.checksum(bytes) == expected.checksum
   }

@@ -9,6 +9,7 @@ import ./conversion { Conversion, histogram }
 import ./edges
 import ./ending_flips
 import ./late_flips
+import ./restoration { restoration }
 import ./stream { Stuck }
 import ./syndrome { Change }
 
@@ -23,6 +24,7 @@ pub data Findings {
 
 pub fn search(file: [u8], expected: Expected, max_mishaps: Int) -> Findings {
   claim every candidate in result.restorations { fits(file, candidate, expected) }
+  claim every candidate in result.restorations { restores(file, candidate, expected) }
   claim is_simplest_first(result.restorations)
 
   leads = find_leads(file, expected.size, max_mishaps)
@@ -35,6 +37,11 @@ pub fn search(file: [u8], expected: Expected, max_mishaps: Int) -> Findings {
     ),
     flips_tried: trials.sum(trial => trial.flips_tried),
   }
+}
+
+// What it means to fit, in terms that the search doesn't use.
+spec fn restores(file: [u8], candidate: Candidate, expected: Expected) -> Bool {
+  restoration(file, candidate) is some(bytes) and expected.describes(bytes)
 }
 
 spec fn is_simplest_first(candidates: [Candidate]) -> Bool {
@@ -132,6 +139,7 @@ fn distinct_restorations(
   expected: Expected,
 ) -> List<Candidate> {
   claim every candidate in result { fits(file, candidate, expected) }
+  claim every candidate in result { restores(file, candidate, expected) }
   claim is_simplest_first(result)
 
   fitting = parallel.filter(proposals, candidate => fits(file, candidate, expected))
@@ -172,6 +180,9 @@ fn is_repeat(file: [u8], first: Candidate, second: Candidate) -> Bool {
 
 // Streams the whole restoration, and compares its length and checksum.
 fn fits(file: [u8], candidate: Candidate, expected: Expected) -> Bool {
+  claim if result { restores(file, candidate, expected) }
+  claim if expected.algorithm.is_defined() and restores(file, candidate, expected) { result }
+
   algorithm = expected.algorithm
   tally = stream.tally(file, candidate, algorithm) catch Stuck(_) { return false }
   tally.size == expected.size and algorithm.finish(tally.register, tally.size) == expected.checksum

@@ -1,7 +1,7 @@
 // Produces a candidate's restoration a piece at a time, in a buffer whose size doesn't depend on
 // the file's.
 import ./candidate { Candidate, Flip }
-import ./checksum { Algorithm }
+import ./checksum { Algorithm, update_continues }
 import ./conversion {
   Conversion, Progress, Undone, max_token_size, output_room, block_is_enough, plain_run,
   undoes_in_blocks,
@@ -167,8 +167,25 @@ pub fn Stream.piece(self) -> [u8] {
 pub data Tally { size: Size, register: u64 }
 
 pub fn tally(file: [u8], candidate: Candidate, algorithm: Algorithm) -> Tally {
+  claim fails == (restoration(file, candidate) is none)
+  claim if succeeds {
+    restoration(file, candidate) is some(whole)
+      and result.size == whole.size
+      and algorithm.leaves(whole, result.register)
+  }
+
   var stream = Stream(file, candidate), register = algorithm.start()
-  while stream.advance() { register = algorithm.update(register, stream.piece()) }
+  spec var done: [u8] = []
+  while stream.advance() {
+    invariant stream.will_stick() == (restoration(file, candidate) is none)
+    invariant if restoration(file, candidate) is some(whole) { whole == done + stream.remaining() }
+    invariant stream.produced == done.size and algorithm.leaves(done, register)
+
+    proof update_continues(algorithm, register, done, stream.piece())
+    spec done = done + stream.piece()
+    register = algorithm.update(register, stream.piece())
+  }
+
   Tally { size: stream.produced, register }
 }
 
