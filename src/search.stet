@@ -26,6 +26,7 @@ pub fn search(file: [u8], expected: Expected, max_mishaps: Int) -> Findings {
   claim every candidate in result.restorations { fits(file, candidate, expected) }
   claim every candidate in result.restorations { restores(file, candidate, expected) }
   claim is_simplest_first(result.restorations)
+  claim are_different(file, result.restorations)
 
   leads = find_leads(file, expected.size, max_mishaps)
   trials = parallel.map(leads, lead => follow(file, lead, expected))
@@ -48,6 +49,23 @@ spec fn is_simplest_first(candidates: [Candidate]) -> Bool {
   every j in 0..candidates.size {
     every i in 0..j { is_as_simple(candidates[i], candidates[j]) }
   }
+}
+
+spec fn are_different(file: [u8], candidates: [Candidate]) -> Bool {
+  every j in 0..candidates.size {
+    every i in 0..j { not is_same(file, candidates[i], candidates[j]) }
+  }
+}
+
+// Whether this candidate's bytes are offered, with an explanation that's at least as simple.
+spec fn offers(file: [u8], offered: [Candidate], candidate: Candidate) -> Bool {
+  any other in offered {
+    is_same(file, other, candidate) and is_as_simple(other, candidate)
+  }
+}
+
+spec fn is_same(file: [u8], first: Candidate, second: Candidate) -> Bool {
+  restoration(file, first) is some(a) and restoration(file, second) is some(b) and a == b
 }
 
 // A candidate that's worth streaming. It's `shortfall` bytes too short, which is 0 unless a flipped
@@ -141,6 +159,10 @@ fn distinct_restorations(
   claim every candidate in result { fits(file, candidate, expected) }
   claim every candidate in result { restores(file, candidate, expected) }
   claim is_simplest_first(result)
+  claim are_different(file, result)
+  claim every candidate in proposals {
+    if fits(file, candidate, expected) { offers(file, result, candidate) }
+  }
 
   fitting = parallel.filter(proposals, candidate => fits(file, candidate, expected))
   if fitting.size < 2 { return fitting }
@@ -148,13 +170,19 @@ fn distinct_restorations(
   prove is_simplest_first(ranked)
 
   // A second checksum tells nearly all different restorations apart, so few pairs are compared.
-  second: Algorithm = if expected.algorithm is :crc64xz { :crc64nvme } else { :crc64xz }
+  second: Algorithm = if expected.algorithm is :crc64xz { :crc32c } else { :crc64xz }
   fingerprints = parallel.map(ranked, candidate => fingerprint(file, candidate, second))
   var kept = List<Size>()
   for i, candidate in ranked {
     invariant every k in kept { k < i }
     invariant every b in 0..kept.size {
-      every a in 0..b { kept[a] < kept[b] }
+      every a in 0..b {
+        kept[a] < kept[b] and not is_same(file, ranked[kept[a]], ranked[kept[b]])
+      }
+    }
+
+    invariant every j in 0..i {
+      any k in kept { k <= j and is_same(file, ranked[k], ranked[j]) }
     }
 
     is_new = not kept.any(
@@ -167,6 +195,8 @@ fn distinct_restorations(
 }
 
 fn fingerprint(file: [u8], candidate: Candidate, algorithm: Algorithm) -> u64 {
+  claim restoration(file, candidate) is some(bytes) and algorithm.leaves(bytes, result)
+
   tally = stream.tally(file, candidate, algorithm) catch Stuck(_) {
     panic("it was streamed before")
   }
@@ -175,6 +205,10 @@ fn fingerprint(file: [u8], candidate: Candidate, algorithm: Algorithm) -> u64 {
 }
 
 fn is_repeat(file: [u8], first: Candidate, second: Candidate) -> Bool {
+  claim if restoration(file, first) is not none and restoration(file, second) is not none {
+    result == is_same(file, first, second)
+  }
+
   stream.same_bytes(file, first, second) catch Stuck(_) { panic("both were streamed before") }
 }
 

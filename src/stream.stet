@@ -235,17 +235,47 @@ pub fn same_bytes(
   second: Candidate,
   block_size: Size = default_block_size,
 ) -> Bool {
+  claim if succeeds
+      and restoration(file, first) is some(a)
+      and restoration(file, second) is some(b) {
+    result == (a == b)
+  }
+
+  spec a = restoration(file, first) else []
+  spec b = restoration(file, second) else []
+  spec are_whole = restoration(file, first) is not none and restoration(file, second) is not none
   var left = Stream(file, first, block_size), right = Stream(file, second, block_size)
   var matched: Size = 0  // This much of the right piece has been compared.
   while left.advance() {
+    invariant matched <= right.piece().size
+    invariant if are_whole {
+      (a == b) == (left.remaining() == right.piece()[matched..] + right.remaining())
+    }
+
     var rest = left.piece()
     while not rest.is_empty() {
+      invariant matched <= right.piece().size
+      invariant if are_whole {
+        (a == b) == (rest + left.remaining() == right.piece()[matched..] + right.remaining())
+      }
+
       if matched == right.piece().size {
         if not right.advance() { return false }
         matched = 0
       }
 
       size = min(rest.size, right.piece().size - matched)
+      proof equal_in_parts(
+        rest + left.remaining(),
+        right.piece()[matched..] + right.remaining(),
+        size,
+      )
+      prove (rest + left.remaining())[..size] == rest[..size]
+      prove (rest + left.remaining())[size..] == rest[size..] + left.remaining()
+      prove (right.piece()[matched..] + right.remaining())[..size]
+        == right.piece()[matched..matched + size]
+      prove (right.piece()[matched..] + right.remaining())[size..]
+        == right.piece()[matched + size..] + right.remaining()
       if rest[..size] != right.piece()[matched..matched + size] { return false }
       rest = rest[size..]
       matched += size
@@ -253,4 +283,9 @@ pub fn same_bytes(
   }
 
   matched == right.piece().size and not right.advance()
+}
+
+proof fn equal_in_parts(a: [u8], b: [u8], size: Int) {
+  require 0 <= size <= min(a.size, b.size)
+  claim (a == b) == (a[..size] == b[..size] and a[size..] == b[size..])
 }
