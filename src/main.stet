@@ -4,6 +4,7 @@ import io
 import printf
 import ./checksum { Algorithm, Expected }
 import ./report
+import ./restoration { restoration }
 import ./restore
 import ./search { search }
 
@@ -65,6 +66,36 @@ fn run(options: Options, expected: Expected) -> Outcome {
     options.pick is not none or any search(_, _, _) returned found { found.restorations.size == 1 }
   }
 
+  // What's written is the restoration that has the chosen number.
+  claim before io.save_new(_, bytes, _) {
+    any search(file, _, _) returned found {
+      found.restorations.get((options.pick else 1) - 1) is some(picked)
+        and restoration(file, picked) is some(whole)
+        and bytes == whole
+    }
+  }
+
+  // A file that isn't intact is searched as the user asked, and the whole report is printed.
+  claim if succeeds {
+    any io.read(path, _) returned file {
+      path == options.file.path()
+        and (expected.matches(file) or any search(searched, wanted, limit) returned found {
+          searched == file
+            and wanted == expected
+            and limit == options.max_mishaps
+            and any io.write_stdout(text) returned _ {
+              text == report.mismatch(file, expected, found)
+            }
+        })
+    }
+  }
+
+  claim if succeeds {
+    (result is :ambiguous)
+      == (options.pick is none
+        and any search(_, _, _) returned found { found.restorations.size > 1 })
+  }
+
   file = io.read(options.file.path())
   if expected.matches(file) {
     io.write_stdout(report.intact(expected))
@@ -95,6 +126,14 @@ fn run(options: Options, expected: Expected) -> Outcome {
 }
 
 fn main() -> u8 {
+  claim before run(options, expected) {
+    expected.algorithm == options.algorithm
+      and expected.size == options.length
+      and options.algorithm.parse(options.checksum) == expected.checksum
+  }
+
+  claim (result == 3) == (run returned :ambiguous)
+
   options = cli.read<Options>("mismatch") catch e { return cli.report(e) }
   algorithm = options.algorithm
   checksum = algorithm.parse(options.checksum) else return cli.report(

@@ -12,25 +12,49 @@ const excerpt_radius = 30
 pub fn intact(expected: Expected) -> Text { "The file is intact: {summary(expected)}.\n" }
 
 pub fn mismatch(file: [u8], expected: Expected, findings: Findings) -> Text {
+  claim result.contains(listing(file, findings.restorations))
+  claim if findings.restorations.size > 1 {
+    result.contains("Ambiguous: {findings.restorations.size} different restorations")
+  }
+
   restorations = findings.restorations
   actual = Expected { ..expected, size: file.size, checksum: expected.algorithm.checksum(file) }
   var text = "Expected: {summary(expected)}\nFound:    {summary(actual)}\n\n"
   if restorations.is_empty() { return text + unexplained(file.size, expected.size) }
 
   text.add(verdict(restorations.size))
-  for i, candidate in restorations {
-    text.add(
-      "\nRestoration {i + 1}, after {candidate.mishap_count().with_noun("mishap", "mishaps")}:\n"
-    )
-    for mishap in candidate.mishaps() { text.add("  - {describe(mishap, file, candidate)}\n") }
-    text.add("  {impact(candidate)}\n")
-  }
-
+  text.add(listing(file, restorations))
   if restorations.any(candidate => candidate.flip is not none) {
     text.add(coincidence_warning(expected.algorithm, findings.flips_tried))
   }
 
   text
+}
+
+fn listing(file: [u8], restorations: [Candidate]) -> Text {
+  // Each restoration is shown once, in the search's order, under the number that --pick takes.
+  claim result
+    == range_list(0, restorations.size).flat_map(i => section(i + 1, file, restorations[i]).bytes)
+
+  var text = ""
+  for i, candidate in restorations { text.add(section(i + 1, file, candidate)) }
+  text
+}
+
+fn section(number: Int, file: [u8], candidate: Candidate) -> Text {
+  claim result.starts_with("\nRestoration {number}, ")
+  claim every mishap in candidate.mishaps() { result.contains(describe(mishap, file, candidate)) }
+
+  var text =
+    "\nRestoration {number}, after {candidate.mishap_count().with_noun("mishap", "mishaps")}:\n"
+  mishaps = candidate.mishaps()
+  for i, mishap in mishaps {
+    invariant every k in 0..i { text.contains(describe(mishaps[k], file, candidate)) }
+
+    text.add("  - {describe(mishap, file, candidate)}\n")
+  }
+
+  text + "  {impact(candidate)}\n"
 }
 
 // Warns if the chance of a wrong bit fitting is worse than 1 in 10,000.
