@@ -204,6 +204,7 @@ test "the owner is only reassured if no words changed" with scenarios {
     for (damaged, explanation, impact) in [
       ("\u{feff}é 100\n", "mark was added", "no words changed"),
       ("é 100", "(LF) was removed", "no words changed"),
+      ("é 100\n\n", "(LF) was added", "no words changed"),
       ("é 100\n  ", "2 bytes of 0x20", "no words changed"),
       ("é 100\n00", "2 bytes of 0x30", "The content changed"),
       ("Ã© 100\n", "encoded again", "The content changed"),

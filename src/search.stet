@@ -102,10 +102,12 @@ fn find_leads(file: [u8], size: Size, max_mishaps: Int) -> List<Lead> {
 }
 
 // Several chains can cut the file in the same places, as a byte of padding and a final newline do.
-// Only the simplest needs to be streamed.
+// Only the simplest needs to be streamed, and of those two, the newline says more.
 fn without_repeats(leads: [Lead], file_size: Size) -> List<Lead> {
   var seen = Set<(Conversion, Int, Int, Int, Int)>(), kept = List<Lead>()
-  for lead in leads.sorted_by(lead => lead.candidate.complexity()) {
+  ranked =
+    leads.sorted_by(lead => (lead.candidate.complexity(), lead.candidate.edges.padding is not none))
+  for lead in ranked {
     Candidate { conversion, edges: cut, .. } = lead.candidate
     restored = (cut.mark.in_original.size, cut.newline.in_original.size)
     key = (conversion, cut.body_start(), cut.body_end(file_size), restored.0, restored.1)
