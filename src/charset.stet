@@ -19,9 +19,11 @@ const windows_code_points: [Int; 32] = [
 ]
 
 // The same table, from code point to byte.
-const windows_bytes: List<u8?> = List.filled_by(0x2123, code_point => {
-  windows_code_points.find(code_point).map(i => u8(0x80 + i))
+const windows_bytes: List<SpecialByte?> = List.filled_by(0x2123, code_point => {
+  windows_code_points.find(code_point).map(i => SpecialByte(0x80 + i))
 })
+
+type SpecialByte = u8 where 0x80 <= it <= 0x9f
 
 // Undoes the character that starts at `at`. Returns none if it isn't valid UTF-8, or isn't in this
 // character set.

@@ -103,9 +103,33 @@ pub fn Conversion.weight(self, byte: u8) -> Int {
 
 pub fn Conversion.weigh(self, bytes: [u8]) -> Int { bytes.sum(byte => @weight(byte)) }
 
+pub spec fn Conversion.total_weight(self, bytes: [u8]) -> Int { bytes.sum(byte => @weight(byte)) }
+
+pub spec fn is_histogram(counts: Histogram, bytes: [u8]) -> Bool {
+  every value in 0..256 { counts[value] == bytes.count(byte => byte == value) }
+}
+
 pub fn Conversion.restored_size(self, counts: Histogram) -> Int {
+  claim every bytes: List<u8> {
+    if is_histogram(counts, bytes) { result == @total_weight(bytes) }
+  }
+
   var size = 0
-  for byte, count in counts { size += count * @weight(u8(byte)) }
+  for byte, count in counts {
+    invariant every bytes: List<u8> {
+      if is_histogram(counts, bytes) { size == @weight_below(bytes, byte) }
+    }
+
+    prove every bytes: List<u8> {
+      @weight_below(bytes, byte + 1)
+        == @weight_below(bytes, byte) + bytes.count(each => each == byte) * @weight(u8(byte))
+    } by {
+      weighs_one_more_value(self, bytes, u8(byte))
+    }
+
+    size += count * @weight(u8(byte))
+  }
+
   size
 }
 
@@ -263,22 +287,43 @@ fn Conversion.marker_bytes(self) -> (u8, u8) {
 }
 
 pub fn histogram(bytes: [u8]) -> Histogram {
+  claim is_histogram(result, bytes)
+
   // With one table, a run of equal bytes would wait for each count to be stored.
   var tables = [[0; 256]; 4]
   whole = bytes.size - bytes.size % 4
-  for at in 0..whole by 4 {
+  for word_index in 0..whole / 4 {
+    invariant have_counted(tables, bytes[..4 * word_index])
+
+    at = 4 * word_index
     word = bytes.load_le32(at)
-    for k in 0..4 { tables[k][u8.wrap(word >> (8 * k))] += 1 }
+    for k in 0..4 {
+      invariant have_counted(tables, bytes[..at + k])
+
+      prove u8.wrap(word >> (8 * k)) == bytes[at + k] by { cases k }
+      tables[k][u8.wrap(word >> (8 * k))] += 1
+    }
   }
 
-  for byte in bytes[whole..] { tables[0][byte] += 1 }
+  for at in whole..bytes.size {
+    invariant have_counted(tables, bytes[..at])
+
+    tables[0][bytes[at]] += 1
+  }
 
   var counts = [0; 256]
-  for table in tables {
-    for byte in 0..256 { counts[byte] += table[byte] }
+  for byte in 0..256 {
+    counts[byte] = tables[0][byte] + tables[1][byte] + tables[2][byte] + tables[3][byte]
   }
 
   counts
+}
+
+spec fn have_counted(tables: [Histogram; 4], bytes: [u8]) -> Bool {
+  every value in 0..256 {
+    tables[0][value] + tables[1][value] + tables[2][value] + tables[3][value]
+      == bytes.count(byte => byte == value)
+  }
 }
 
 // Undoing `input` gives `done`, and then whatever the tokens from `at` on stand for.
@@ -359,5 +404,44 @@ pub proof fn block_is_enough(conversion: Conversion, bytes: [u8], reach: Int, at
     if conversion.next_token(bytes, at) is some(token) {
       block_is_enough(conversion, bytes, reach, at + token.width, limit)
     }
+  }
+}
+
+spec fn Conversion.weight_below(self, bytes: [u8], limit: Int) -> Int {
+  bytes.sum(byte => if byte < limit { @weight(byte) } else { 0 })
+}
+
+proof fn weighs_one_more_value(conversion: Conversion, bytes: [u8], value: u8) {
+  claim conversion.weight_below(bytes, value + 1)
+    == conversion.weight_below(bytes, value)
+      + bytes.count(byte => byte == value) * conversion.weight(value)
+  decreases bytes.size
+
+  if bytes.size > 0 {
+    weighs_one_more_value(conversion, bytes[..bytes.size - 1], value)
+  }
+}
+
+// So pruning by length loses nothing: bytes that can be undone weigh as much as they stand for.
+pub proof fn weight_is_size(conversion: Conversion, bytes: [u8], at: Int) {
+  require 0 <= at <= bytes.size
+
+  spec whole = conversion.undone(bytes, at, bytes.size)
+  claim if not whole.is_stuck { whole.bytes.size == conversion.total_weight(bytes[at..]) }
+
+  decreases bytes.size - at
+
+  if at < bytes.size and conversion.next_token(bytes, at) is some(token) {
+    window = bytes[at..min(at + max_token_size + 1, bytes.size)]
+    token_weighs_its_size(conversion, window)
+    prove window[..token.width] == bytes[at..at + token.width]
+    weight_is_size(conversion, bytes, at + token.width)
+  }
+}
+
+proof fn token_weighs_its_size(conversion: Conversion, window: [u8]) {
+  require 1 <= window.size <= max_token_size + 1
+  claim if conversion.token_at(window, 0) is some(token) {
+    conversion.total_weight(window[..token.width]) == token.original().size
   }
 }
