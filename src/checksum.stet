@@ -96,6 +96,13 @@ pub proof fn update_continues(algorithm: Algorithm, register: u64, done: [u8], p
   prove crc.crc64_of(crc.crc64_of(0, done), piece) == crc.crc64_of(0, whole)
 }
 
+pub proof fn finishes(algorithm: Algorithm, bytes: [u8], register: u64, size: Size) {
+  require algorithm.leaves(bytes, register)
+  claim if algorithm.defined_checksum(bytes) is some(sum) {
+    algorithm.finish(register, size) == sum
+  }
+}
+
 proof fn crc64_continues(register: u64, done: [u8], piece: [u8]) {
   claim crc.crc64_register(crc.crc64_register(register, done), piece)
     == crc.crc64_register(register, done + piece)

@@ -25,6 +25,8 @@ pub data Conversion { line_endings: LineEndings? = none, doubling: Doubling = :s
 pub type Doubling = single | once(Charset) | twice(Charset, Charset)
 
 pub fn Doubling.all() -> List<Doubling> {
+  claim every doubling: Doubling { result.has(doubling) }
+
   var doublings: List<Doubling> = [:single]
   for first in Charset.all {
     doublings.push(:once(first))
@@ -76,6 +78,8 @@ pub const max_flip_growth = 2
 const vector_size = 32
 
 pub fn Conversion.all() -> List<Conversion> {
+  claim every conversion: Conversion { result.has(conversion) }
+
   Doubling.all().flat_map(doubling => {
     [Conversion { doubling }]
       + LineEndings.all.map(line_endings => Conversion { line_endings, doubling })
@@ -101,7 +105,11 @@ pub fn Conversion.weight(self, byte: u8) -> Int {
   }
 }
 
-pub fn Conversion.weigh(self, bytes: [u8]) -> Int { bytes.sum(byte => @weight(byte)) }
+pub fn Conversion.weigh(self, bytes: [u8]) -> Int {
+  claim result == @total_weight(bytes)
+
+  bytes.sum(byte => @weight(byte))
+}
 
 pub spec fn Conversion.total_weight(self, bytes: [u8]) -> Int { bytes.sum(byte => @weight(byte)) }
 

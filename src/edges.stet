@@ -29,7 +29,7 @@ pub data Edges {
   newline: FinalNewline = :kept,
   padding: Padding? = none,
   is_newline_last: Bool = false,  // The newline was added after the padding.
-}
+} where padding is not none or not is_newline_last
 
 pub fn Edges.mishap_count(self) -> Int {
   Int(@mark is not :kept) + Int(@newline is not :kept) + Int(@padding is not none)
@@ -127,18 +127,67 @@ fn Run.as_padding(self, doubling: Doubling) -> Padding? {
 // bytes shorter.
 pub data Cut { edges: Edges, flip: Change?, savings: Int }
 
+// Whether the file has these edges exactly, and they include no padding.
+pub spec fn Edges.is_shown_by(self, file: [u8]) -> Bool {
+  @padding is none
+    and @mark.in_file.size + @newline.in_file.size <= file.size
+    and file.starts_with(@mark.in_file)
+    and file.ends_with(@newline.in_file)
+}
+
+pub spec fn Edges.bare_savings(self, conversion: Conversion) -> Int {
+  conversion.total_weight(@mark.in_file)
+    + conversion.total_weight(@newline.in_file)
+    - @mark.in_original.size
+    - @newline.in_original.size
+}
+
+// Whether `find` has to return these edges.
+spec fn Edges.is_due(self, file: [u8], conversion: Conversion, excess: Int) -> Bool {
+  opaque
+
+  @is_shown_by(file)
+    and @mark.misreadings <= conversion.doubling.count()
+    and @bare_savings(conversion) == excess
+}
+
 // Returns the cuts that save `excess` bytes, give or take what a flipped bit could explain.
 pub fn find(file: [u8], tail_runs: [Run], conversion: Conversion, excess: Int) -> List<Cut> {
+  claim every edges: Edges {
+    if edges.is_due(file, conversion, excess) {
+      result.has(Cut { edges, flip: none, savings: excess })
+    }
+  }
+
   var cuts = List<Cut>()
-  for mark in Mark.all {
+  for mark_index, mark in Mark.all {
+    invariant every edges: Edges {
+      if Int(edges.mark) < mark_index and edges.is_due(file, conversion, excess) {
+        cuts.has(Cut { edges, flip: none, savings: excess })
+      }
+    }
+
     if mark.misreadings > conversion.doubling.count() { continue }
-    for newline in FinalNewline.all {
+    for newline_index, newline in FinalNewline.all {
+      invariant every edges: Edges {
+        if (Int(edges.mark) < mark_index
+              or (edges.mark == mark and Int(edges.newline) < newline_index))
+            and edges.is_due(file, conversion, excess) {
+          cuts.has(Cut { edges, flip: none, savings: excess })
+        }
+      }
+
       bare = Edges { mark, newline }
       if bare.cut(file, conversion, [], none) is some(cut) { cuts.push(cut) }
+      spec before = cuts
       for run in tail_runs {
+        invariant before.is_prefix_of(cuts)
+
         if run.gap != 0 and run.gap != newline.in_file.size { continue }
         whole = run.as_padding(conversion.doubling) else continue
         for count in padding_counts(run, conversion, excess - bare.savings(conversion, [])) {
+          invariant before.is_prefix_of(cuts)
+
           edges = Edges {
             ..bare,
             padding: Padding { ..whole, count },
@@ -175,6 +224,13 @@ fn padding_counts(run: Run, conversion: Conversion, excess: Int) -> List<Size> {
 // Returns none if the file is more than one bit from showing these edges. The padding isn't read
 // again, since it can be long, and `run_flip` is already known to be its only flaw.
 fn Edges.cut(self, file: [u8], conversion: Conversion, unit: [u8], run_flip: Change?) -> Cut? {
+  claim if @is_shown_by(file) and run_flip is none {
+    result is some(cut)
+      and cut.edges == self
+      and cut.flip is none
+      and cut.savings == @bare_savings(conversion)
+  }
+
   end = @body_end(file.size)
   if @body_start() > end { return none }
 
@@ -199,6 +255,8 @@ fn Edges.cut(self, file: [u8], conversion: Conversion, unit: [u8], run_flip: Cha
 }
 
 fn differences(file: [u8], at: Size, pattern: [u8]) -> List<Change> {
+  claim if appears_at(file, pattern, at) { result.is_empty() }
+
   var found = List<Change>()
   for i, byte in pattern {
     if file[at + i] != byte {

@@ -28,6 +28,15 @@ pub fn search(file: [u8], expected: Expected, max_mishaps: Int) -> Findings {
   claim is_simplest_first(result.restorations)
   claim are_different(file, result.restorations)
 
+  // A chain with no padding and no flipped bit is never missed, however many others fit too.
+  claim every candidate: Candidate {
+    if expected.algorithm.is_defined()
+        and is_evident(file, candidate, max_mishaps)
+        and restores(file, candidate, expected) {
+      offers(file, result.restorations, candidate)
+    }
+  }
+
   leads = find_leads(file, expected.size, max_mishaps)
   trials = parallel.map(leads, lead => follow(file, lead, expected))
   Findings {
@@ -43,6 +52,19 @@ pub fn search(file: [u8], expected: Expected, max_mishaps: Int) -> Findings {
 // What it means to fit, in terms that the search doesn't use.
 spec fn restores(file: [u8], candidate: Candidate, expected: Expected) -> Bool {
   restoration(file, candidate) is some(bytes) and expected.describes(bytes)
+}
+
+// Whether this is a short chain with no padding or flipped bit, and each of its mishaps could have
+// left a trace in the file.
+spec fn is_evident(file: [u8], candidate: Candidate, max_mishaps: Int) -> Bool {
+  opaque
+
+  Candidate { conversion, edges: cut, flip } = candidate
+  candidate.mishaps().size <= max_mishaps
+    and flip is none
+    and cut.is_shown_by(file)
+    and (conversion.doubling is :single or file.any(byte => byte >= 0x80))
+    and if conversion.line_endings is some(endings) { file.has(endings.key) }
 }
 
 spec fn is_simplest_first(candidates: [Candidate]) -> Bool {
@@ -73,14 +95,54 @@ spec fn is_same(file: [u8], first: Candidate, second: Candidate) -> Bool {
 data Lead { candidate: Candidate, shortfall: Int, may_flip: Bool }
 
 fn find_leads(file: [u8], size: Size, max_mishaps: Int) -> List<Lead> {
+  claim every candidate: Candidate {
+    if is_due(file, candidate, size, max_mishaps) { has_lead(result, candidate) }
+  }
+
   counts = histogram(file)
   runs = edges.runs(file)
   var leads = List<Lead>()
-  for conversion in Conversion.all() {
+  conversions = Conversion.all()
+  for i, conversion in conversions {
+    invariant every due: Candidate {
+      if is_due(file, due, size, max_mishaps) and conversions[..i].has(due.conversion) {
+        has_lead(leads, due)
+      }
+    }
+
+    prove every due: Candidate {
+      if is_due(file, due, size, max_mishaps) and due.conversion == conversion {
+        conversion.doubling.has_traces(counts)
+      }
+    } by {
+      shows_in_counts(file, counts, due, max_mishaps)
+    }
+
     if not conversion.doubling.has_traces(counts) { continue }
     has_endings = conversion.line_endings.map(endings => counts[endings.key] > 0) else true
     excess = conversion.restored_size(counts) - size
-    for cut in edges.find(file, runs, conversion, excess) {
+    cuts = edges.find(file, runs, conversion, excess)
+    prove every due: Candidate {
+      if is_due(file, due, size, max_mishaps) and due.conversion == conversion {
+        has_endings
+          and due.mishap_count() <= max_mishaps
+          and cuts.has(edges.Cut { edges: due.edges, flip: none, savings: excess })
+      }
+    } by {
+      shows_in_counts(file, counts, due, max_mishaps)
+      size_is_predicted(file, due)
+    }
+
+    for k, cut in cuts {
+      invariant every due: Candidate {
+        if is_due(file, due, size, max_mishaps)
+            and (conversions[..i].has(due.conversion)
+              or (due.conversion == conversion
+                and cuts[..k].has(edges.Cut { edges: due.edges, flip: none, savings: excess }))) {
+          has_lead(leads, due)
+        }
+      }
+
       candidate = Candidate {
         conversion,
         edges: cut.edges,
@@ -104,29 +166,78 @@ fn find_leads(file: [u8], size: Size, max_mishaps: Int) -> List<Lead> {
 // Several chains can cut the file in the same places, as a byte of padding and a final newline do.
 // Only the simplest needs to be streamed, and of those two, the newline says more.
 fn without_repeats(leads: [Lead], file_size: Size) -> List<Lead> {
-  var seen = Set<(Conversion, Int, Int, Int, Int)>(), kept = List<Lead>()
-  ranked =
-    leads.sorted_by(lead => (lead.candidate.complexity(), lead.candidate.edges.padding is not none))
-  for lead in ranked {
-    Candidate { conversion, edges: cut, .. } = lead.candidate
-    restored = (cut.mark.in_original.size, cut.newline.in_original.size)
-    key = (conversion, cut.body_start(), cut.body_end(file_size), restored.0, restored.1)
-    if not seen.has(key) { kept.push(lead) }
-    seen.add(key)
+  claim every lead in leads {
+    if lead.is_bare() { has_lead(result, lead.candidate) }
+  }
+
+  var seen = Set<Footprint>(), kept = List<Lead>()
+  ranked = leads.sorted_by(lead => lead.rank())
+  for i, lead in ranked {
+    invariant every j, other in ranked {
+      if other.is_bare() and (j < i or seen.has(other.footprint(file_size))) {
+        has_lead(kept, other.candidate)
+      }
+    }
+
+    footprint = lead.footprint(file_size)
+    prove every j in i..ranked.size {
+      if ranked[j].is_bare() and ranked[j].footprint(file_size) == footprint {
+        lead.candidate == ranked[j].candidate and lead.shortfall == 0
+      }
+    } by {
+      bare_lead_wins(ranked[j], lead, file_size)
+    }
+
+    if not seen.has(footprint) { kept.push(lead) }
+    seen.add(footprint)
   }
 
   kept
+}
+
+fn Lead.rank(self) -> (Int, Bool) {
+  (@candidate.complexity(), @candidate.edges.padding is not none)
+}
+
+// All that decides what a lead streams, and how that's followed up.
+data Footprint { conversion: Conversion, body: (Int, Int), put_back: (Size, Size), shortfall: Int }
+
+fn Lead.footprint(self, file_size: Size) -> Footprint {
+  Candidate { conversion, edges: cut, .. } = @candidate
+  Footprint {
+    conversion,
+    body: (cut.body_start(), cut.body_end(file_size)),
+    put_back: (cut.mark.in_original.size, cut.newline.in_original.size),
+    shortfall: @shortfall,
+  }
 }
 
 data Trial { proposals: List<Candidate> = [], flips_tried: Int = 0 }
 
 // Streams a lead once, and proposes it, or else the flipped bits that would make it fit.
 fn follow(file: [u8], lead: Lead, expected: Expected) -> Trial {
+  claim if lead.shortfall == 0
+      and expected.algorithm.is_defined()
+      and restores(file, lead.candidate, expected) {
+    result.proposals.has(lead.candidate)
+  }
+
   Lead { candidate, shortfall, may_flip } = lead
   tally = stream.tally(file, candidate, expected.algorithm) catch Stuck(stuck) {
     if not may_flip { return Trial {} }
     flips = late_flips.near_stop(file, candidate, stuck.offset, shortfall)
     return Trial { proposals: with_late_flips(candidate, flips), flips_tried: flips.size }
+  }
+
+  prove if expected.algorithm.is_defined() and restores(file, candidate, expected) {
+    expected.algorithm.finish(tally.register, expected.size) == expected.checksum
+  } by {
+    checksum.finishes(
+      expected.algorithm,
+      restoration(file, candidate) else [],
+      tally.register,
+      expected.size,
+    )
   }
 
   error = syndrome.of(expected, tally.register, tally.size)
@@ -221,5 +332,62 @@ fn fits(file: [u8], candidate: Candidate, expected: Expected) -> Bool {
 
   algorithm = expected.algorithm
   tally = stream.tally(file, candidate, algorithm) catch Stuck(_) { return false }
+  proof checksum.finishes(
+    algorithm,
+    restoration(file, candidate) else [],
+    tally.register,
+    tally.size,
+  )
   tally.size == expected.size and algorithm.finish(tally.register, tally.size) == expected.checksum
+}
+
+spec fn is_due(file: [u8], candidate: Candidate, size: Size, max_mishaps: Int) -> Bool {
+  is_evident(file, candidate, max_mishaps)
+    and restoration(file, candidate) is some(bytes)
+    and bytes.size == size
+}
+
+spec fn has_lead(leads: [Lead], candidate: Candidate) -> Bool {
+  any lead in leads { lead.candidate == candidate and lead.shortfall == 0 }
+}
+
+proof fn shows_in_counts(
+  file: [u8],
+  counts: conversion.Histogram,
+  candidate: Candidate,
+  max_mishaps: Int,
+) {
+  require conversion.is_histogram(counts, file), is_evident(file, candidate, max_mishaps)
+  claim candidate.conversion.doubling.has_traces(counts)
+  claim if candidate.conversion.line_endings is some(endings) { counts[endings.key] > 0 }
+
+  if file.first_where(byte => byte >= 0x80) is some(high) { prove counts[0x80..][high - 0x80] > 0 }
+}
+
+proof fn size_is_predicted(file: [u8], candidate: Candidate) {
+  require candidate.flip is none, candidate.edges.is_shown_by(file)
+  claim if restoration(file, candidate) is some(bytes) {
+    bytes.size
+      == candidate.conversion.total_weight(file)
+        - candidate.edges.bare_savings(candidate.conversion)
+  }
+
+  (start, end) =
+    (candidate.edges.mark.in_file.size, file.size - candidate.edges.newline.in_file.size)
+  conversion.weight_is_size(candidate.conversion, file[..end], start)
+  prove file
+    == candidate.edges.mark.in_file.bytes
+      + file[..end][start..]
+      + candidate.edges.newline.in_file.bytes
+}
+
+spec fn Lead.is_bare(self) -> Bool {
+  @shortfall == 0 and @candidate.flip is none and @candidate.edges.padding is none
+}
+
+proof fn bare_lead_wins(bare: Lead, other: Lead, file_size: Size) {
+  require bare.is_bare(), other.rank() <= bare.rank()
+  claim if other.footprint(file_size) returns footprint and footprint == bare.footprint(file_size) {
+    other.candidate == bare.candidate and other.shortfall == 0
+  }
 }

@@ -12,6 +12,8 @@ pub data Change { offset: Size, mask: u8 }
 // Returns the syndrome of a stream that left this register. It's 0 if the
 // checksum is right.
 pub fn of(expected: Expected, register: u64, stream_size: Size) -> u64 {
+  claim if expected.algorithm.finish(register, expected.size) == expected.checksum { result == 0 }
+
   algorithm = expected.algorithm
   (difference, trailer_size) = expected.register_difference(register)
   rewind = power(algorithm, over_x(algorithm, one(algorithm)), 8 * (stream_size + trailer_size))
@@ -69,6 +71,8 @@ fn over_x(algorithm: Algorithm, value: u64) -> u64 {
 }
 
 fn multiply(algorithm: Algorithm, a: u64, b: u64) -> u64 {
+  claim if a == 0 { result == 0 }
+
   var product = u64(0)
   for bit in 0..algorithm.width {
     product = times_x(algorithm, product) ^ (b * ((a >> bit) & 1))
