@@ -42,6 +42,7 @@ pub fn Candidate.mishaps(self) -> List<Mishap> {
   // Whatever was added comes just before the misreadings that it went through.
   charsets = @conversion.doubling.charsets()
   for left in reverse 0..=charsets.size {
+    // The list stays short, so claims can rely on getting it.
     invariant mishaps.size <= 4 + 5 * (charsets.size + 1 - left)
 
     if not mark.in_file.is_empty() and mark.misreadings == left { mishaps.push(:mark_added) }

@@ -79,38 +79,12 @@ pub fn Algorithm.update(self, register: u64, bytes: [u8]) -> u64 {
   }
 }
 
-// It makes no difference where a stream is cut into pieces.
-pub proof fn update_continues(algorithm: Algorithm, register: u64, done: [u8], piece: [u8]) {
-  require algorithm.leaves(done, register), piece.size <= 1 << 48
-  claim if algorithm.is_defined() {
-    algorithm.leaves(done + piece, algorithm.update(register, piece))
-  }
-
-  crc.crc32_of_concatenation(0, done, piece)
-  whole = done + piece
-  prove whole[..done.size] == done and whole[done.size..] == piece
-  crc.register_after_split(0xffff_ffff, 0x82f6_3b78, whole, done.size, piece.size)
-  crc.register_after_prefix(0xffff_ffff, 0x82f6_3b78, whole, done.size, done.size)
-  prove crc.crc32c_of(crc.crc32c_of(0, done), piece) == crc.crc32c_of(0, whole)
-  crc64_continues(~u64(0), done, piece)
-  prove crc.crc64_of(crc.crc64_of(0, done), piece) == crc.crc64_of(0, whole)
-}
-
 pub proof fn finishes(algorithm: Algorithm, bytes: [u8], register: u64, size: Size) {
-  require algorithm.leaves(bytes, register)
-  claim if algorithm.defined_checksum(bytes) is some(sum) {
+  about algorithm.leaves(bytes, register), algorithm.finish(register, size)
+  claim if algorithm.leaves(bytes, register) and algorithm.defined_checksum(bytes) is some(sum) {
     algorithm.finish(register, size) == sum
-  }
-}
-
-proof fn crc64_continues(register: u64, done: [u8], piece: [u8]) {
-  claim crc.crc64_register(crc.crc64_register(register, done), piece)
-    == crc.crc64_register(register, done + piece)
-  decreases piece.size
-
-  if piece.size > 0 {
-    prove (done + piece)[..done.size + piece.size - 1] == done + piece[..piece.size - 1]
-    crc64_continues(register, done, piece[..piece.size - 1])
+  } by {
+    cases algorithm
   }
 }
 

@@ -128,13 +128,6 @@ pub fn Conversion.restored_size(self, counts: Histogram) -> Int {
       if is_histogram(counts, bytes) { size == @weight_below(bytes, byte) }
     }
 
-    prove every bytes: List<u8> {
-      @weight_below(bytes, byte + 1)
-        == @weight_below(bytes, byte) + bytes.count(each => each == byte) * @weight(u8(byte))
-    } by {
-      weighs_one_more_value(self, bytes, u8(byte))
-    }
-
     size += count * @weight(u8(byte))
   }
 
@@ -240,16 +233,8 @@ pub simd fn Conversion.undo(self, input: [u8], limit: Size, edit output: [u8]) -
     }
 
     while at < end {
-      invariant start <= at and produced <= output.size
-      invariant @has_reached(input, limit, at, output[..produced])
-
       // Copy a whole vector, and keep as much of it as comes before the next marker.
       run = min((markers >> (at - start)).trailing_zeros(), end - at)
-      prove every j in at - start..at - start + run { not has_bit32(markers, j) }
-      prove every j in at..at + run { @is_plain(input[j]) } by {
-        prove input[j] == window[j - start]
-      }
-
       proof plain_run(self, input, at, at + run, limit)
       spec done = output[..produced]
       output[produced..produced + vector_size].copy_from(input[at..at + vector_size])
@@ -269,7 +254,6 @@ pub simd fn Conversion.undo(self, input: [u8], limit: Size, edit output: [u8]) -
     invariant produced <= output.size and @has_reached(input, limit, at, output[..produced])
 
     proof token_is_local(self, input, at)
-
     token = @token_at(input, at) else return Progress { consumed: at, produced, is_stuck: true }
     at += token.width
     produced += token.write(edit output, produced)
@@ -301,14 +285,11 @@ pub fn histogram(bytes: [u8]) -> Histogram {
   var tables = [[0; 256]; 4]
   whole = bytes.size - bytes.size % 4
   for word_index in 0..whole / 4 {
-    invariant have_counted(tables, bytes[..4 * word_index])
-
     at = 4 * word_index
     word = bytes.load_le32(at)
     for k in 0..4 {
       invariant have_counted(tables, bytes[..at + k])
 
-      prove u8.wrap(word >> (8 * k)) == bytes[at + k] by { cases k }
       tables[k][u8.wrap(word >> (8 * k))] += 1
     }
   }
@@ -361,10 +342,7 @@ pub proof fn plain_run(conversion: Conversion, bytes: [u8], at: Int, end: Int, l
 
   decreases end - at
 
-  if at < end {
-    prove conversion.next_token(bytes, at) == Token { width: 1, first: bytes[at] }
-    plain_run(conversion, bytes, at + 1, end, limit)
-  }
+  if at < end { plain_run(conversion, bytes, at + 1, end, limit) }
 }
 
 // A file can be undone a block at a time, if each comes with the bytes that its last token may
@@ -390,9 +368,6 @@ pub proof fn undoes_in_blocks(
   decreases block.size - at
 
   if at < limit {
-    prove block[at..min(at + max_token_size + 1, block.size)]
-      == file[start + at..min(start + at + max_token_size + 1, file.size)]
-    prove conversion.next_token(block, at) == conversion.next_token(file, start + at)
     if conversion.next_token(block, at) is some(token) {
       undoes_in_blocks(conversion, file, start, block, at + token.width, limit)
     }
@@ -406,9 +381,6 @@ pub proof fn block_is_enough(conversion: Conversion, bytes: [u8], reach: Int, at
   decreases reach - at
 
   if at < limit {
-    prove bytes[..reach][at..min(at + max_token_size + 1, reach)]
-      == bytes[at..min(at + max_token_size + 1, bytes.size)]
-    prove conversion.next_token(bytes[..reach], at) == conversion.next_token(bytes, at)
     if conversion.next_token(bytes, at) is some(token) {
       block_is_enough(conversion, bytes, reach, at + token.width, limit)
     }
@@ -417,17 +389,6 @@ pub proof fn block_is_enough(conversion: Conversion, bytes: [u8], reach: Int, at
 
 spec fn Conversion.weight_below(self, bytes: [u8], limit: Int) -> Int {
   bytes.sum(byte => if byte < limit { @weight(byte) } else { 0 })
-}
-
-proof fn weighs_one_more_value(conversion: Conversion, bytes: [u8], value: u8) {
-  claim conversion.weight_below(bytes, value + 1)
-    == conversion.weight_below(bytes, value)
-      + bytes.count(byte => byte == value) * conversion.weight(value)
-  decreases bytes.size
-
-  if bytes.size > 0 {
-    weighs_one_more_value(conversion, bytes[..bytes.size - 1], value)
-  }
 }
 
 // So pruning by length loses nothing: bytes that can be undone weigh as much as they stand for.
@@ -442,7 +403,6 @@ pub proof fn weight_is_size(conversion: Conversion, bytes: [u8], at: Int) {
   if at < bytes.size and conversion.next_token(bytes, at) is some(token) {
     window = bytes[at..min(at + max_token_size + 1, bytes.size)]
     token_weighs_its_size(conversion, window)
-    prove window[..token.width] == bytes[at..at + token.width]
     weight_is_size(conversion, bytes, at + token.width)
   }
 }

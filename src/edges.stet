@@ -161,12 +161,6 @@ pub fn find(file: [u8], tail_runs: [Run], conversion: Conversion, excess: Int) -
 
   var cuts = List<Cut>()
   for mark_index, mark in Mark.all {
-    invariant every edges: Edges {
-      if Int(edges.mark) < mark_index and edges.is_due(file, conversion, excess) {
-        cuts.has(Cut { edges, flip: none, savings: excess })
-      }
-    }
-
     if mark.misreadings > conversion.doubling.count() { continue }
     for newline_index, newline in FinalNewline.all {
       invariant every edges: Edges {
@@ -179,15 +173,10 @@ pub fn find(file: [u8], tail_runs: [Run], conversion: Conversion, excess: Int) -
 
       bare = Edges { mark, newline }
       if bare.cut(file, conversion, [], none) is some(cut) { cuts.push(cut) }
-      spec before = cuts
       for run in tail_runs {
-        invariant before.is_prefix_of(cuts)
-
         if run.gap != 0 and run.gap != newline.in_file.size { continue }
         whole = run.as_padding(conversion.doubling) else continue
         for count in padding_counts(run, conversion, excess - bare.savings(conversion, [])) {
-          invariant before.is_prefix_of(cuts)
-
           edges = Edges {
             ..bare,
             padding: Padding { ..whole, count },

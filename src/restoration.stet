@@ -37,8 +37,3 @@ pub spec fn flipped(bytes: [u8], flip: Change?, start: Int) -> [u8] {
   at = bit.offset - start
   if 0 <= at < bytes.size { bytes.with_item_at(at, bytes[at] ^ bit.mask) } else { bytes }
 }
-
-pub proof fn flips_in_pieces(first: [u8], second: [u8], flip: Change?, start: Int) {
-  claim flipped(first + second, flip, start)
-    == flipped(first, flip, start) + flipped(second, flip, start + first.size)
-}

@@ -129,7 +129,6 @@ fn find_leads(file: [u8], size: Size, max_mishaps: Int) -> List<Lead> {
           and cuts.has(edges.Cut { edges: due.edges, flip: none, savings: excess })
       }
     } by {
-      shows_in_counts(file, counts, due, max_mishaps)
       size_is_predicted(file, due)
     }
 
@@ -229,17 +228,6 @@ fn follow(file: [u8], lead: Lead, expected: Expected) -> Trial {
     return Trial { proposals: with_late_flips(candidate, flips), flips_tried: flips.size }
   }
 
-  prove if expected.algorithm.is_defined() and restores(file, candidate, expected) {
-    expected.algorithm.finish(tally.register, expected.size) == expected.checksum
-  } by {
-    checksum.finishes(
-      expected.algorithm,
-      restoration(file, candidate) else [],
-      tally.register,
-      expected.size,
-    )
-  }
-
   error = syndrome.of(expected, tally.register, tally.size)
   if shortfall != 0 {
     swept = ending_flips.sweep(file, candidate, expected.algorithm, error, shortfall)
@@ -332,12 +320,6 @@ fn fits(file: [u8], candidate: Candidate, expected: Expected) -> Bool {
 
   algorithm = expected.algorithm
   tally = stream.tally(file, candidate, algorithm) catch Stuck(_) { return false }
-  proof checksum.finishes(
-    algorithm,
-    restoration(file, candidate) else [],
-    tally.register,
-    tally.size,
-  )
   tally.size == expected.size and algorithm.finish(tally.register, tally.size) == expected.checksum
 }
 

@@ -1,12 +1,12 @@
 // Produces a candidate's restoration a piece at a time, in a buffer whose size doesn't depend on
 // the file's.
 import ./candidate { Candidate, Flip }
-import ./checksum { Algorithm, update_continues }
+import ./checksum { Algorithm }
 import ./conversion {
-  Conversion, Progress, Undone, max_token_size, output_room, block_is_enough, plain_run,
+  Conversion, Progress, Undone, block_is_enough, max_token_size, output_room, plain_run,
   undoes_in_blocks,
 }
-import ./restoration { early_bit, flipped, flips_in_pieces, late_bit, restoration }
+import ./restoration { early_bit, flipped, late_bit, restoration }
 
 // The file has bytes, at this offset, that the candidate's mishaps couldn't have written.
 pub data Stuck { offset: Size }
@@ -96,14 +96,12 @@ pub fn Stream.advance(edit self) -> Bool {
   spec later = @prefix + @rest_of_body().bytes + @suffix
   spec unflipped = @piece()
   prove old @prefix + (old self).rest_of_body().bytes + old @suffix == unflipped + later
-  proof flips_in_pieces(unflipped, later, early_bit(@flip), @produced)
   start = @produced
   @produced += @piece().size
   if @flip is some(:early(bit)) and start <= bit.offset < @produced {
     @flip_in_piece(bit.offset - start, bit.mask)
   }
 
-  prove @piece() == flipped(unflipped, early_bit(@flip), start)
   true
 }
 
@@ -181,7 +179,6 @@ pub fn tally(file: [u8], candidate: Candidate, algorithm: Algorithm) -> Tally {
     invariant if restoration(file, candidate) is some(whole) { whole == done + stream.remaining() }
     invariant stream.produced == done.size and algorithm.leaves(done, register)
 
-    proof update_continues(algorithm, register, done, stream.piece())
     spec done = done + stream.piece()
     register = algorithm.update(register, stream.piece())
   }
@@ -247,14 +244,12 @@ pub fn same_bytes(
   var left = Stream(file, first, block_size), right = Stream(file, second, block_size)
   var matched: Size = 0  // This much of the right piece has been compared.
   while left.advance() {
-    invariant matched <= right.piece().size
     invariant if are_whole {
       (a == b) == (left.remaining() == right.piece()[matched..] + right.remaining())
     }
 
     var rest = left.piece()
     while not rest.is_empty() {
-      invariant matched <= right.piece().size
       invariant if are_whole {
         (a == b) == (rest + left.remaining() == right.piece()[matched..] + right.remaining())
       }
@@ -265,17 +260,6 @@ pub fn same_bytes(
       }
 
       size = min(rest.size, right.piece().size - matched)
-      proof equal_in_parts(
-        rest + left.remaining(),
-        right.piece()[matched..] + right.remaining(),
-        size,
-      )
-      prove (rest + left.remaining())[..size] == rest[..size]
-      prove (rest + left.remaining())[size..] == rest[size..] + left.remaining()
-      prove (right.piece()[matched..] + right.remaining())[..size]
-        == right.piece()[matched..matched + size]
-      prove (right.piece()[matched..] + right.remaining())[size..]
-        == right.piece()[matched + size..] + right.remaining()
       if rest[..size] != right.piece()[matched..matched + size] { return false }
       rest = rest[size..]
       matched += size
@@ -283,9 +267,4 @@ pub fn same_bytes(
   }
 
   matched == right.piece().size and not right.advance()
-}
-
-proof fn equal_in_parts(a: [u8], b: [u8], size: Int) {
-  require 0 <= size <= min(a.size, b.size)
-  claim (a == b) == (a[..size] == b[..size] and a[size..] == b[size..])
 }
