@@ -79,6 +79,7 @@ pub fn Algorithm.update(self, register: u64, bytes: [u8]) -> u64 {
   }
 }
 
+// A stream that has all of the bytes ends with their checksum.
 pub proof fn finishes(algorithm: Algorithm, bytes: [u8], register: u64, size: Size) {
   about algorithm.leaves(bytes, register), algorithm.finish(register, size)
   claim if algorithm.leaves(bytes, register) and algorithm.defined_checksum(bytes) is some(sum) {

@@ -135,6 +135,7 @@ pub spec fn Edges.is_shown_by(self, file: [u8]) -> Bool {
     and file.ends_with(@newline.in_file)
 }
 
+// How much shorter undoing such edges makes the restoration.
 pub spec fn Edges.bare_savings(self, conversion: Conversion) -> Int {
   conversion.total_weight(@mark.in_file)
     + conversion.total_weight(@newline.in_file)
