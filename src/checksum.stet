@@ -85,6 +85,7 @@ pub proof fn finishes(algorithm: Algorithm, bytes: [u8], register: u64, size: Si
   claim if algorithm.leaves(bytes, register) and algorithm.defined_checksum(bytes) is some(sum) {
     algorithm.finish(register, size) == sum
   } by {
+    // Each algorithm inverts a register of its own width, and the search is quicker one at a time.
     cases algorithm
   }
 }

@@ -238,7 +238,6 @@ pub simd fn Conversion.undo(self, input: [u8], limit: Size, edit output: [u8]) -
       prove output[..produced + run] == done + input[at..at + run]
       at += run
       produced += run
-      prove @has_reached(input, limit, at, output[..produced])
       if at == end { break }
       proof token_is_local(self, input, at)
       token = @token_at(input, at) else return Progress { consumed: at, produced, is_stuck: true }

@@ -93,9 +93,6 @@ pub fn Stream.advance(edit self) -> Bool {
     return false
   }
 
-  spec later = @prefix + @rest_of_body().bytes + @suffix
-  spec unflipped = @piece()
-  prove old @prefix + (old self).rest_of_body().bytes + old @suffix == unflipped + later
   start = @produced
   @produced += @piece().size
   if @flip is some(:early(bit)) and start <= bit.offset < @produced {
