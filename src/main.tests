@@ -135,6 +135,15 @@ test "no file is ever replaced" with scenarios {
   })
 }
 
+test "an original that an interrupted --out left behind isn't removed" with scenarios {
+  with_file("", () => {
+    leftover = ".new.2138d5192571b731.saving~"
+    write_file(leftover, "a\nb")
+    expect run_command("{leftover} -l 4 -c 18572a97 -o new").stdout.contains("Explained")
+    expect read_file(leftover) == "a\nb"
+  })
+}
+
 test "nothing is written for a file that's intact or unexplained" with scenarios {
   with_file("a\nb\n", () => {
     expect run_command("in -l 4 -c 18572a97 -o new").stdout.contains("nothing was written")
