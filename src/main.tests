@@ -1,8 +1,10 @@
 // These tests run the real main on a simulated machine.
 import server/scenarios {
   CommandResult, check_all_or_nothing, check_concurrent, read_file, read_file_bytes, run_command,
-  write_file,
+  write_file, set_disk_fault, start_command, wait, kill, main_host,
 }
+import file_details
+import system
 import ./model
 
 // Returns the arguments that ask for "in" to be restored to this.
@@ -141,6 +143,26 @@ test "an original that an interrupted --out left behind isn't removed" with scen
     write_file(leftover, "a\nb")
     expect run_command("{leftover} -l 4 -c 18572a97 -o new").stdout.contains("Explained")
     expect read_file(leftover) == "a\nb"
+  })
+}
+
+test "the original survives under any name that a save uses, however it's reached" with scenarios {
+  with_file("a\r\nb\r\n", () => {
+    options = "-l 4 -c 18572a97 -o {each("new", "folder/new", "n".repeat(250))}"
+    write_file("folder/other", "")
+    set_disk_fault(:slow(1s))
+    _ = start_command("in {options}")
+    wait(500ms)
+    kill()
+    set_disk_fault(:ok)
+
+    names = main_host().edit_disk(disk => disk.files.keys())
+    expect names.size > 2
+    name = each(names)
+    write_file(name, "a\nb")
+    file_details.make_symlink(system.any_path(name), "link")
+    _ = run_command("{each(name, "link")} {options}")
+    expect read_file(name) == "a\nb"
   })
 }
 
