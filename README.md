@@ -53,7 +53,7 @@ The file is read into memory once. A histogram of its bytes gives the length of 
 The proofs judge the search by a plain definition of the bytes that an explanation stands for, in src/restoration.stet, and by the definitions of CRC-32, CRC-32C and CRC-64/XZ. They're about runs that finish, and don't rule out a panic.
 
 Proved:
-- The only things that the program does with files are to read one, and to create one by a call that refuses an existing name.
+- The only things that the program does with files are to read one, to look up its real name, and to create one by a call that refuses an existing name. That call also clears away its own unfinished files, so it's only made after a check that the original isn't one. The check itself is only tested.
 - The streams, the vector code and the comparison of two restorations all agree with that plain definition, wherever their blocks end.
 - Restorations with fewer listed mishaps come first, and among those with as many, a flipped bit comes last.
 - No two restorations that are offered have the same bytes. Every fit that the search comes across is offered, with an explanation that's at least as simple.

@@ -9,7 +9,8 @@ import ./restore
 import ./search { search }
 
 // The only way that this program changes the disk is by creating a file under a name that's free.
-claim never uses files except [io.read, io.save_new]
+// That also removes what an interrupted save of the same name left behind.
+claim never uses files except [io.read, io.real_path, io.save_new]
 
 // Works out which mishaps made FILE fail its checksum, and undoes them when it can.
 data Options {
@@ -42,6 +43,7 @@ table Outcome | exit_code: u8 {
 }
 
 type NoSuchRestoration { number: Number }
+type OriginalIsLeftover {}
 
 // Returns the position of the restoration to write. It never chooses among several by itself.
 fn chosen(count: Size, pick: Number?) -> Size? {
@@ -59,6 +61,11 @@ fn run(options: Options, expected: Expected) -> Outcome {
   claim before io.save_new(_, bytes, _) { expected.describes(bytes) }
   claim before io.save_new(_, bytes, _) {
     bytes.size == expected.size and expected.algorithm.checksum(bytes) == expected.checksum
+  }
+
+  // The save never gets the chance to clear the original away.
+  claim before io.save_new(_, _, _) {
+    any restore.is_leftover(path) returned false { path == options.file.path() }
   }
 
   // If several restorations fit, none is written unless the user has picked one.
@@ -118,6 +125,7 @@ fn run(options: Options, expected: Expected) -> Outcome {
     return :ambiguous
   }
 
+  if restore.is_leftover(options.file.path()) { fail OriginalIsLeftover {} }
   restore.write(out.path(), file, restorations[index], expected)
   io.write_stdout(
     "\nWrote restoration {index + 1} to {printf.replace_control_chars(out.text())}.\n"
@@ -144,6 +152,10 @@ fn main() -> u8 {
     code = Outcome.failed.exit_code
     return match e {
       NoSuchRestoration(pick) => io.report(code, "mismatch: there's no restoration {pick.number}")
+      OriginalIsLeftover(_) => io.report(
+        code,
+        "mismatch: FILE is an unfinished save, which --out could remove. Rename it first",
+      )
       io.Error(error) => io.report(code, "mismatch: {error}")
     }
   }

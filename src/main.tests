@@ -141,8 +141,9 @@ test "an original that an interrupted --out left behind isn't removed" with scen
   with_file("", () => {
     leftover = ".new.2138d5192571b731.saving~"
     write_file(leftover, "a\nb")
-    expect run_command("{leftover} -l 4 -c 18572a97 -o new").stdout.contains("Explained")
-    expect read_file(leftover) == "a\nb"
+    result = run_command("{leftover} -l 4 -c 18572a97 -o new")
+    expect result.stdout.contains("Explained") and result.stderr.contains("Rename it")
+    expect result.exit_code == 2 and read_file(leftover) == "a\nb"
   })
 }
 
@@ -161,7 +162,7 @@ test "the original survives under any name that a save uses, however it's reache
     name = each(names)
     write_file(name, "a\nb")
     file_details.make_symlink(system.any_path(name), "link")
-    _ = run_command("{each(name, "link")} {options}")
+    expect run_command("{each(name, "link")} {options}").stdout.contains("Explained")
     expect read_file(name) == "a\nb"
   })
 }

@@ -34,6 +34,10 @@ ln -s windows soft
 for name in windows hard soft; do explain 2 windows --out "$name"; done
 cmp windows before
 
+# A pipe can be restored too.
+cat windows | explain 0 /dev/stdin --out piped
+cmp original piped
+
 # Python writes what an upload service with the wrong character set would.
 python3 -c '
 import sys
