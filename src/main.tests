@@ -249,6 +249,14 @@ test "the owner is only reassured if no words changed" with scenarios {
   })
 }
 
+test "the owner isn't reassured about UTF-16 text that a conversion has garbled" with scenarios {
+  // This was "a\nb", and now reads "a਍戀".
+  with_file([0xff, 0xfe, 'a', 0, '\r', '\n', 0, 'b', 0], () => {
+    stdout = run_command(arguments_for([0xff, 0xfe, 'a', 0, '\n', 0, 'b', 0])).stdout
+    expect stdout.contains("from LF to CRLF") and not stdout.contains("no words changed")
+  })
+}
+
 test "a flipped bit in a converted line ending is placed in the damaged file" with scenarios {
   with_file("a\r\nb-\n", () => {
     stdout = run_command(arguments_for("a\nb\n")).stdout
