@@ -1,3 +1,8 @@
+import ./charset { Charset }
+import ./conversion { LineEndings }
+import ./edges { Padding }
+import ./model
+
 test "the warning starts at odds of 1 in 10,000" {
   expect coincidence_warning(:crc32, each(0, 1, (1 << 32) / 10_001)) == ""
   expect coincidence_warning(:crc32, (1 << 32) / 10_000).contains("for up to 1 file in 10,000.")
@@ -19,4 +24,77 @@ test "a quote starts and ends with whole characters" {
   side = "é".repeat(14)
   expect describe_flip_at(41, "{"é".repeat(20)} b {"é".repeat(20)}")
     .ends_with("Line 1 was: {side} c {side}\n      Line 1 now: {side} b {side}")
+}
+
+// Reports on a file whose original is known, as main would.
+fn report_on(damaged: [u8], original: [u8]) -> Text {
+  algorithm = Algorithm.crc64xz
+  expected = Expected { algorithm, size: original.size, checksum: algorithm.checksum(original) }
+  mismatch(damaged, expected, search.search(damaged, expected, 4))
+}
+
+table Encoding | width: Size | is_big_endian: Bool {
+  utf_8        | 1           | false
+  utf_16_le    | 2           | false
+  utf_16_be    | 2           | true
+  utf_32_le    | 4           | false
+  utf_32_be    | 4           | true
+}
+
+fn Encoding.encode(self, text: Str) -> List<u8> {
+  if self is :utf_8 { return copy text.bytes }
+  text.char_list().flat_map(char => {
+    unit = copy u32(Int(char)).le_bytes()[..@width]
+    if @is_big_endian { unit.reversed() } else { unit }
+  })
+}
+
+// What a reader sees, as the bytes of each word. Marks, spaces and control characters don't show.
+fn Encoding.words(self, bytes: [u8]) -> List<List<u8>> {
+  blanks = List.filled_by(0x21, code => @encode("{Char(u8(code))}"))
+  var rest = bytes, words: List<List<u8>> = [[]]
+  while rest.strip_prefix(@encode("\u{feff}")) is some(after) { rest = after }
+  for unit in rest.chunks(@width) {
+    if blanks.has(copy unit) { words.push([]) } else { words[words.size - 1].extend(unit) }
+  }
+
+  words.filter(word => not word.is_empty())
+}
+
+table Glyph | text: Str {
+  letter    | "a"
+  accent    | "é"
+  space     | " "
+  lf        | "\n"
+  crlf      | "\r\n"
+  above     | "上"  // In UTF-16, one of its bytes is an LF.
+}
+
+test "nobody is told that no words changed if a reader would see others" (
+  glyphs: List<Glyph>,
+  encoding: Encoding,
+  is_marked: Bool,
+  endings: LineEndings,
+  charset: Charset,
+  byte: u8,
+) {
+  // With no mark and no ASCII, nothing could tell UTF-16 from UTF-8.
+  start = if is_marked { "\u{feff}" } else { "a" }
+  original = encoding.encode(start + glyphs.map(glyph => glyph.text).join(""))
+  mishaps: List<Mishap> = [
+    :line_endings(endings),
+    :misread(charset),
+    :mark_added,
+    :mark_lost,
+    :final_newline(:lf_added),
+    :final_newline(:lf_lost),
+    :padded(Padding { byte, count: 3 }),
+  ]
+
+  for mishap in mishaps {
+    damaged = model.apply(original, mishap) else continue
+    if report_on(damaged, original).contains("no words changed") {
+      expect encoding.words(damaged) == encoding.words(original)
+    }
+  }
 }
