@@ -89,7 +89,7 @@ test "every restoration is shown in full, and a flipped bit comes last among equ
 
       Restoration 1, after 1 mishap:
         - Line endings were converted from LF to CRLF.
-        If the file is plain text, no words changed. Any other kind may be broken until it's restored.
+        The file looks like binary data, UTF-16 or UTF-32, which may be broken until it's restored.
 
       Restoration 2, after 2 mishaps:
         - A UTF-8 byte-order mark was removed from the start.

@@ -54,7 +54,7 @@ fn section(number: Int, file: [u8], candidate: Candidate) -> Text {
     text.add("  - {describe(mishap, file, candidate)}\n")
   }
 
-  text + "  {impact(candidate)}\n"
+  text + "  {impact(file, candidate)}\n"
 }
 
 // Warns if the chance of a wrong bit fitting is worse than 1 in 10,000.
@@ -152,7 +152,7 @@ fn printable(bytes: [u8]) -> Text {
 }
 
 // Answers the owner's question: did anything important change?
-fn impact(candidate: Candidate) -> Str {
+fn impact(file: [u8], candidate: Candidate) -> Str {
   if candidate.flip is not none {
     return "The content changed: check the place where the bit flipped."
   }
@@ -165,7 +165,18 @@ fn impact(candidate: Candidate) -> Str {
     return "The content changed: the padding shows as extra characters at the end."
   }
 
+  edges = candidate.edges
+  if is_binary_or_wide(file[edges.body_start()..edges.body_end(file.size)]) {
+    return "The file looks like binary data, UTF-16 or UTF-32, which may be broken until it's restored."
+  }
+
   "If the file is plain text, no words changed. Any other kind may be broken until it's restored."
+}
+
+// In UTF-16 and UTF-32, one byte more or less garbles all that follows. Such text starts with a
+// byte-order mark, or has zeros in each ASCII character.
+fn is_binary_or_wide(bytes: [u8]) -> Bool {
+  bytes.starts_with([0xff, 0xfe]) or bytes.starts_with([0xfe, 0xff]) or bytes.has(0)
 }
 
 fn show_byte(byte: u8) -> Text {
