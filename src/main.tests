@@ -249,6 +249,14 @@ test "the owner is only reassured if no words changed" with scenarios {
   })
 }
 
+test "a flipped bit doesn't hide the other changes to the content" with scenarios {
+  with_file("CafÃ© 2018 owes 100000", () => {
+    stdout = run_command(arguments_for("Café 2019 owes 100")).stdout
+    expect stdout.contains("where the bit flipped")
+    expect stdout.contains("accented letters") and stdout.contains("extra characters")
+  })
+}
+
 test "the owner isn't reassured about UTF-16 text that a conversion has garbled" with scenarios {
   // This was "a\nb", and now reads "a਍戀".
   with_file([0xff, 0xfe, 'a', 0, '\r', '\n', 0, 'b', 0], () => {
