@@ -98,3 +98,25 @@ test "nobody is told that no words changed if a reader would see others" (
     }
   }
 }
+
+test "a chain gets every warning that any of its mishaps would get alone" {
+  original = each(Encoding.utf_8, Encoding.utf_16_le).encode("é 100\n")
+  all: List<Mishap> = [
+    :flipped(:early(model.bit_at(0))),
+    :line_endings(:lf_to_crlf),
+    :misread(:latin_1),
+    :padded(Padding { byte: each(' ', '0'), count: 3 }),
+  ]
+
+  var chain = List<Mishap>()
+  for mishap in all {
+    if each(false, true) { chain.push(mishap) }
+  }
+
+  whole = report_on(try model.replay(original, chain), original)
+  for mishap in chain {
+    for line in report_on(try model.apply(original, mishap), original).lines() {
+      if line.starts_with("  The ") { expect whole.contains(line) }
+    }
+  }
+}
