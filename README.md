@@ -19,6 +19,7 @@ Build it with `stet build -o mismatch`. Then give it the file, and the length an
       - The text was read as Windows-1252 and encoded again as UTF-8.
       - The end was padded with 3 bytes of 0x00.
       The content changed: check the place where the bit flipped.
+      The content changed: characters outside ASCII, such as accented letters, were re-encoded.
 
     Wrote restoration 1 to restored.txt.
 

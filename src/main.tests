@@ -102,6 +102,7 @@ test "every restoration is shown in full, and a flipped bit comes last among equ
             Line 2 now: dededgdedffgggeddddd
         - The end was padded with 2 bytes of 0x00.
         The content changed: check the place where the bit flipped.
+        The file looks like binary data, UTF-16 or UTF-32, which may be broken until it's restored.
 
       """
     expect run_command("in -l 47 -c 123e44c7 -m 2") == CommandResult { exit_code: 3, stdout }
@@ -211,6 +212,7 @@ test "a chain is listed in order, and a flipped bit is quoted" with scenarios {
         - The text was read as Windows-1252 and encoded again as UTF-8.
         - The end was padded with 3 bytes of 0x00.
         The content changed: check the place where the bit flipped.
+        The content changed: characters outside ASCII, such as accented letters, were re-encoded.
 
       """
     expect result.exit_code == 0 and result.stdout.ends_with(ending)

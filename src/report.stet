@@ -54,7 +54,7 @@ fn section(number: Int, file: [u8], candidate: Candidate) -> Text {
     text.add("  - {describe(mishap, file, candidate)}\n")
   }
 
-  text + "  {impact(file, candidate)}\n"
+  text + "  {impact(file, candidate).join("\n  ")}\n"
 }
 
 // Warns if the chance of a wrong bit fitting is worse than 1 in 10,000.
@@ -151,26 +151,34 @@ fn printable(bytes: [u8]) -> Text {
   printf.replace_control_chars(bytes.replace("\t", " ").utf8_lossy())
 }
 
-// Answers the owner's question: did anything important change?
-fn impact(file: [u8], candidate: Candidate) -> Str {
-  if candidate.flip is not none {
-    return "The content changed: check the place where the bit flipped."
+// Answers the owner's question: did anything important change? Each kind of harm gets a line.
+fn impact(file: [u8], candidate: Candidate) -> List<Str> {
+  Candidate { conversion, edges, flip } = candidate
+  var lines = List<Str>()
+  if flip is not none {
+    lines.push("The content changed: check the place where the bit flipped.")
   }
 
-  if candidate.conversion.doubling is not :single {
-    return "The content changed: characters outside ASCII, such as accented letters, were re-encoded."
+  if conversion.doubling is not :single {
+    lines.push(
+      "The content changed: characters outside ASCII, such as accented letters, were re-encoded."
+    )
   }
 
-  if candidate.edges.padding is some(padding) and padding.byte > ' ' {
-    return "The content changed: the padding shows as extra characters at the end."
+  if edges.padding is some(padding) and padding.byte > ' ' {
+    lines.push("The content changed: the padding shows as extra characters at the end.")
   }
 
-  edges = candidate.edges
-  if is_binary_or_wide(file[edges.body_start()..edges.body_end(file.size)]) {
-    return "The file looks like binary data, UTF-16 or UTF-32, which may be broken until it's restored."
+  is_more_than_a_flip = conversion.mishap_count() + edges.mishap_count() > 0
+  if is_more_than_a_flip
+      and is_binary_or_wide(file[edges.body_start()..edges.body_end(file.size)]) {
+    lines.push(
+      "The file looks like binary data, UTF-16 or UTF-32, which may be broken until it's restored."
+    )
   }
 
-  "If the file is plain text, no words changed. Any other kind may be broken until it's restored."
+  if not lines.is_empty() { return lines }
+  ["If the file is plain text, no words changed. Any other kind may be broken until it's restored."]
 }
 
 // In UTF-16 and UTF-32, one byte more or less garbles all that follows. Such text starts with a
