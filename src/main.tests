@@ -44,6 +44,13 @@ test "converted line endings are explained" with scenarios {
   })
 }
 
+test "a file with CR line endings that lost its final newline is restored" with scenarios {
+  with_file(each("a\rb", "a\nb"), () => {
+    expect run_command("{arguments_for("a\rb\r")} -o new").exit_code == 0
+    expect read_file("new") == "a\rb\r"
+  })
+}
+
 test "a file that can't be explained exits with 1, and gets a hint" with scenarios {
   with_file("abc", () => {
     for (length, hint) in [(5, "2 bytes shorter"), (2, "1 byte longer"), (3, "length is right")] {
