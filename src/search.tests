@@ -141,6 +141,21 @@ test "any story that ends with a flipped bit is undone" (
   check_story(original, mishaps + [:flipped(:late(bit))], algorithm)
 }
 
+// This doesn't use `FinalNewline`, so it notices a line ending that's missing there.
+test "a final newline of any style can come or go, with or without a conversion" {
+  endings = each(LineEndings.all)
+  (without, ended) = ("a{endings.original}b", "a{endings.original}b{endings.original}")
+  (original, edited) = if each(true, false) { (ended, without) } else { (without, ended) }
+  file = if each(true, false) {
+    model.convert_line_endings(edited, endings)
+  } else {
+    copy edited.bytes
+  }
+
+  found = search(file, expected_of(original), 3).restorations
+  expect found.any(candidate => stream.collect(file, candidate) == original.bytes)
+}
+
 test "a flipped bit is found in the CR of a CRLF" {
   flip: Mishap = :flipped(:late(Change { offset: 1, mask: u8(1) << each(0..8) }))
   check_story("a\nb\n", [:line_endings(:lf_to_crlf), flip])
