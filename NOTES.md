@@ -19,7 +19,7 @@
 - A run that's stopped as it writes can leave a hidden file beside the output, which the next `--out` to that name removes. So `--out` is refused if the original is itself such a file.
 - The search goes on after the first fit, up to `--max-mishaps`, so a simple explanation can be ambiguous with a longer one.
 - Simpler means fewer mishaps. Among chains of one length, those with a flipped bit come last, and a bit in the original comes before one in the damaged file.
-- Of several explanations for the same bytes, only the simplest is shown. So if Windows-1252 and Latin-1 would garble a text alike, the report names Windows-1252, and one extra LF is called a final newline and not padding.
+- Of several explanations for the same bytes, only the simplest is shown. So if Windows-1252 and Latin-1 would garble a text alike, the report names Windows-1252, and one extra LF or CR is called a final newline and not padding.
 - A flipped bit is placed in the original if it can be without a longer chain, and otherwise in the damaged file. Offsets count from 0, and lines from 1 by their LFs. The quoted line shows what the flip alone did, without the other mishaps.
 - The warning about coincidence appears if a restoration has a flipped bit, and the estimated odds are 1 in 10,000 or worse.
 - The report says that no words changed only for line endings, byte-order marks, final newlines, and padding with spaces or control bytes below them. It never says so if the restoration has a zero byte or starts with a UTF-16 byte-order mark.

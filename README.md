@@ -39,7 +39,7 @@ A chain can have each of these once:
 - Every line ending converted from one of LF, CRLF and CR to another, or from LF to CR CR LF.
 - Text read as Windows-1252 or Latin-1 and encoded again as UTF-8. This one can happen twice.
 - A UTF-8 byte-order mark added or removed.
-- A final newline added or removed.
+- A final LF, CRLF or CR added or removed.
 - Padding at the end, with any one byte.
 - One flipped bit.
 

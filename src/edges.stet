@@ -16,8 +16,10 @@ pub table FinalNewline | in_file: Str | in_original: Str | description: Str {
   kept                 | ""           | ""               | "kept"
   lf_added             | "\n"         | ""               | "(LF) was added"
   crlf_added           | "\r\n"       | ""               | "(CRLF) was added"
+  cr_added             | "\r"         | ""               | "(CR) was added"
   lf_lost              | ""           | "\n"             | "(LF) was removed"
   crlf_lost            | ""           | "\r\n"           | "(CRLF) was removed"
+  cr_lost              | ""           | "\r"             | "(CR) was removed"
 }
 
 // Copies of one byte that were added at the end. They were then misread `misreadings` times, so

@@ -75,14 +75,14 @@ table kind(mishap: Mishap) -> Kind {
 
 // The first and last stages of a chain at which a mishap can happen.
 table stages(mishap: Mishap) -> (Int, Int) {
-  :flipped(:early(_))                   => (0, 0)
-  :mark_added or :mark_lost             => (1, 5)
-  :final_newline(:lf_lost | :crlf_lost) => (1, 1)
-  :line_endings(_)                      => (2, 2)
-  :padded(_)                            => (3, 5)
-  :misread(_)                           => (3, 3)
-  :final_newline(_)                     => (4, 4)
-  :flipped(:late(_))                    => (6, 6)
+  :flipped(:early(_))                              => (0, 0)
+  :mark_added or :mark_lost                        => (1, 5)
+  :final_newline(:lf_lost | :crlf_lost | :cr_lost) => (1, 1)
+  :line_endings(_)                                 => (2, 2)
+  :padded(_)                                       => (3, 5)
+  :misread(_)                                      => (3, 3)
+  :final_newline(_)                                => (4, 4)
+  :flipped(:late(_))                               => (6, 6)
 }
 
 fn can_precede(mishap: Mishap, chain: [Mishap]) -> Bool {

@@ -75,8 +75,10 @@ pub fn apply(bytes: [u8], mishap: Mishap) -> List<u8>? {
     :final_newline(:kept) => none
     :final_newline(:lf_added) => concat([bytes, "\n"])
     :final_newline(:crlf_added) => concat([bytes, "\r\n"])
+    :final_newline(:cr_added) => concat([bytes, "\r"])
     :final_newline(:lf_lost) => copy try bytes.strip_suffix("\n")
     :final_newline(:crlf_lost) => copy try bytes.strip_suffix("\r\n")
+    :final_newline(:cr_lost) => copy try bytes.strip_suffix("\r")
     :padded(padding) => concat([bytes, List.filled(padding.count, padding.byte)])
     :flipped(:early(bit)) | :flipped(:late(bit)) => flip(bytes, bit)
   }

@@ -201,14 +201,14 @@ fn Lead.rank(self) -> (Int, Bool) {
 }
 
 // All that decides what a lead streams, and how that's followed up.
-data Footprint { conversion: Conversion, body: (Int, Int), put_back: (Size, Size), shortfall: Int }
+data Footprint { conversion: Conversion, body: (Int, Int), put_back: (Text, Text), shortfall: Int }
 
 fn Lead.footprint(self, file_size: Size) -> Footprint {
   Candidate { conversion, edges: cut, .. } = @candidate
   Footprint {
     conversion,
     body: (cut.body_start(), cut.body_end(file_size)),
-    put_back: (cut.mark.in_original.size, cut.newline.in_original.size),
+    put_back: (cut.mark.in_original, cut.newline.in_original),
     shortfall: @shortfall,
   }
 }

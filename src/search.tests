@@ -50,12 +50,12 @@ data Story {
 // Returns those of the story's mishaps that can happen to this file without destroying information.
 fn Story.mishaps(self, original: [u8]) -> List<Mishap> {
   var wanted = List<Mishap>(), mishaps = List<Mishap>(), bytes = copy original
-  if @newline is :lf_lost | :crlf_lost { wanted.push(:final_newline(@newline)) }
+  if @newline is :lf_lost | :crlf_lost | :cr_lost { wanted.push(:final_newline(@newline)) }
   if @line_endings is some(endings) { wanted.push(:line_endings(endings)) }
   earliest_padding = wanted.size
   if @misread is some(charset) { wanted.push(:misread(charset)) }
   if @misread_again is some(charset) { wanted.push(:misread(charset)) }
-  if @newline is :lf_added | :crlf_added { wanted.push(:final_newline(@newline)) }
+  if @newline is :lf_added | :crlf_added | :cr_added { wanted.push(:final_newline(@newline)) }
   if @padding is some((filler, extra)) {
     position = wanted.size - Int(@padding_position) % (wanted.size - earliest_padding + 1)
     wanted.insert(position, :padded(Padding { byte: filler.byte, count: 1 + Int(extra) }))
