@@ -168,6 +168,10 @@ test "only as much padding is removed as was added" {
   check_story("a\r\n", [:padded(Padding { byte: 0, count: 2 }), :line_endings(:crlf_to_lf)])
 }
 
+test "blank lines that were added before the line endings were converted are removed" {
+  check_story("a\nb\n", [:padded(Padding { byte: '\n', count: 3 }), :line_endings(:lf_to_crlf)])
+}
+
 test "padding is found after text that looks like more of it" {
   // Misread, 0xc3 becomes 0xc3 0x83, and those two are one bit apart.
   mishaps: List<Mishap> = [:misread(:latin_1), :padded(Padding { byte: 0x83, count: each(1, 3) })]
