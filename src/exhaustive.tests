@@ -37,6 +37,7 @@ fn extend_back(
 
     // Padding can't complete a byte-order mark. NOTES.md has the question.
     if mishap is :padded(_) and chain.has(:mark_lost) and earlier.size < 3 { continue }
+    if mishap is :padded(padding) and model.completes_crlf(earlier, padding, chain) { continue }
     if earlier != bytes and model.apply(earlier, mishap) == bytes {
       extend_back(earlier, [mishap] + chain, max_mishaps, edit found)
     }
@@ -79,7 +80,7 @@ table stages(mishap: Mishap) -> (Int, Int) {
   :mark_added or :mark_lost                        => (1, 5)
   :final_newline(:lf_lost | :crlf_lost | :cr_lost) => (1, 1)
   :line_endings(_)                                 => (2, 2)
-  :padded(_)                                       => (3, 5)
+  :padded(_)                                       => (2, 5)
   :misread(_)                                      => (3, 3)
   :final_newline(_)                                => (4, 4)
   :flipped(:late(_))                               => (6, 6)

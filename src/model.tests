@@ -2,6 +2,7 @@
 import ./candidate { Mishap }
 import ./charset { Charset }
 import ./conversion { Conversion, LineEndings }
+import ./edges { Padding }
 import ./syndrome { Change }
 
 // Generated files are made of these, so that they're dense in the bytes that matter.
@@ -63,6 +64,14 @@ pub fn convert(original: [u8], conversion: Conversion) -> List<u8> {
   if conversion.line_endings is some(endings) { bytes = convert_line_endings(bytes, endings) }
   for charset in conversion.doubling.charsets() { bytes = misread(bytes, charset) }
   bytes
+}
+
+// Whether an LF of padding would join the file's last CR, and the chain would convert the two as a
+// CRLF. That isn't searched for, and NOTES.md has the question.
+pub fn completes_crlf(bytes: [u8], padding: Padding, chain: [Mishap]) -> Bool {
+  bytes.ends_with("\r")
+    and padding.byte == '\n'
+    and chain.any(mishap => mishap is :line_endings(:crlf_to_lf | :crlf_to_cr))
 }
 
 // Returns the file after the mishap, or none if it couldn't happen to this file.

@@ -35,7 +35,7 @@ table Filler   | byte: u8 {
 }
 
 // What may happen to a file. The mark's mishap goes anywhere in the chain, and the padding anywhere
-// after the change of line endings.
+// after the loss of a final newline.
 data Story {
   line_endings: LineEndings?,
   misread: Charset?,
@@ -51,8 +51,8 @@ data Story {
 fn Story.mishaps(self, original: [u8]) -> List<Mishap> {
   var wanted = List<Mishap>(), mishaps = List<Mishap>(), bytes = copy original
   if @newline is :lf_lost | :crlf_lost | :cr_lost { wanted.push(:final_newline(@newline)) }
-  if @line_endings is some(endings) { wanted.push(:line_endings(endings)) }
   earliest_padding = wanted.size
+  if @line_endings is some(endings) { wanted.push(:line_endings(endings)) }
   if @misread is some(charset) { wanted.push(:misread(charset)) }
   if @misread_again is some(charset) { wanted.push(:misread(charset)) }
   if @newline is :lf_added | :crlf_added | :cr_added { wanted.push(:final_newline(@newline)) }
@@ -68,8 +68,9 @@ fn Story.mishaps(self, original: [u8]) -> List<Mishap> {
     )
   }
 
-  for mishap in wanted {
+  for i, mishap in wanted {
     if mishap is :line_endings(endings) and not model.is_reversible(bytes, endings) { continue }
+    if mishap is :padded(padding) and model.completes_crlf(bytes, padding, wanted[i..]) { continue }
     bytes = model.apply(bytes, mishap) else continue
     mishaps.push(mishap)
   }
@@ -170,6 +171,13 @@ test "only as much padding is removed as was added" {
 
 test "blank lines that were added before the line endings were converted are removed" {
   check_story("a\nb\n", [:padded(Padding { byte: '\n', count: 3 }), :line_endings(:lf_to_crlf)])
+}
+
+test "a flipped bit is found anywhere in padding that was converted" {
+  endings = each(LineEndings.lf_to_crlf, LineEndings.cr_to_crlf, LineEndings.lf_to_crcrlf)
+  padding: Mishap = :padded(Padding { byte: endings.original[0], count: each(1..=3) })
+  check_every_late_flip("é{endings.original}", [padding, :line_endings(endings)])
+  check_every_late_flip("é", [padding, :line_endings(endings), :final_newline(:lf_added)])
 }
 
 test "padding is found after text that looks like more of it" {
