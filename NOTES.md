@@ -14,12 +14,12 @@
 6. If a short chain of the known mishaps damaged my file and destroyed no information, my real original is among the restorations. The chains that count are listed below.
 
 ## Other rules
-- Chains are certain to be found in this order: a flipped bit, a removed final newline, converted line endings, misreadings, an added final newline, a flipped bit. A byte-order mark can come or go anywhere between the flips, and padding anywhere after the line endings. Another order is found if one of these gives the same file, which is nearly always so.
+- Chains are certain to be found in this order: a flipped bit, a removed final newline, converted line endings, misreadings, an added final newline, a flipped bit. A byte-order mark can come or go anywhere between the flips, and padding anywhere after the removed newline. Another order is found if one of these gives the same file, which is nearly always so.
 - A file that already has the expected length and checksum is called intact. Nothing is searched for, and `--out` writes nothing.
 - A run that's stopped as it writes can leave a hidden file beside the output, which the next `--out` to that name removes. So `--out` is refused if the original is itself such a file.
 - The search goes on after the first fit, up to `--max-mishaps`, so a simple explanation can be ambiguous with a longer one.
 - Simpler means fewer mishaps. Among chains of one length, those with a flipped bit come last, and a bit in the original comes before one in the damaged file.
-- Of several explanations for the same bytes, only the simplest is shown. So if Windows-1252 and Latin-1 would garble a text alike, the report names Windows-1252, and one extra LF or CR is called a final newline and not padding.
+- Of several explanations for the same bytes, only the simplest is shown. So if Windows-1252 and Latin-1 would garble a text alike, the report names Windows-1252, and one extra LF or CR is called a final newline and not padding, unless it was then converted to CR CR LF.
 - A flipped bit is placed in the original if it can be without a longer chain, and otherwise in the damaged file. Offsets count from 0, and lines from 1 by their LFs. The quoted line shows what the flip alone did, without the other mishaps.
 - The warning about coincidence appears if a restoration has a flipped bit, and the estimated odds are 1 in 10,000 or worse.
 - The report says that no words changed only for line endings, byte-order marks, final newlines, and padding with spaces or control bytes below them. It never says so if the restoration has a zero byte or starts with a UTF-16 byte-order mark.

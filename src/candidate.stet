@@ -37,19 +37,20 @@ pub fn Candidate.mishaps(self) -> List<Mishap> {
   if @flip is some(:early(bit)) { mishaps.push(:flipped(:early(bit))) }
   if mark is :lost { mishaps.push(:mark_lost) }
   if not newline.in_original.is_empty() { mishaps.push(:final_newline(newline)) }
+  if padding is some(run) and run.is_converted { mishaps.push(:padded(run)) }
   if @conversion.line_endings is some(endings) { mishaps.push(:line_endings(endings)) }
 
-  // Whatever was added comes just before the misreadings that it went through.
+  // Whatever else was added comes just before the misreadings that it went through.
   charsets = @conversion.doubling.charsets()
   for left in reverse 0..=charsets.size {
     // The list stays short, so claims can rely on getting it.
-    invariant mishaps.size <= 4 + 5 * (charsets.size + 1 - left)
+    invariant mishaps.size <= 5 + 5 * (charsets.size + 1 - left)
 
     if not mark.in_file.is_empty() and mark.misreadings == left { mishaps.push(:mark_added) }
     if (padding?.misreadings else 0) == left {
       is_added = not newline.in_file.is_empty()
       if is_added and not is_newline_last { mishaps.push(:final_newline(newline)) }
-      if padding is some(run) { mishaps.push(:padded(run)) }
+      if padding is some(run) and not run.is_converted { mishaps.push(:padded(run)) }
       if is_added and is_newline_last { mishaps.push(:final_newline(newline)) }
     }
 

@@ -1,5 +1,5 @@
 // The mishaps at a file's start and end. Undoing them cuts bytes off the file, or puts bytes back.
-import ./conversion { Conversion, Doubling, max_flip_growth, max_token_size }
+import ./conversion { Conversion, Doubling, LineEndings, max_flip_growth, max_token_size }
 import ./syndrome { Change }
 
 // What happened to the byte-order mark. One that was added before the text was misread is garbled
@@ -22,9 +22,15 @@ pub table FinalNewline | in_file: Str | in_original: Str | description: Str {
   cr_lost              | ""           | "\r"             | "(CR) was removed"
 }
 
-// Copies of one byte that were added at the end. They were then misread `misreadings` times, so
-// that each takes `width` bytes of the file.
-pub data Padding { byte: u8, count: Size, misreadings: Size = 0, width: Size = 1 }
+// Copies of one byte that were added at the end. They were then misread `misreadings` times, or
+// converted as line endings, so that each takes `width` bytes of the file.
+pub data Padding {
+  byte: u8,
+  count: Size,
+  misreadings: Size = 0,
+  is_converted: Bool = false,
+  width: Size = 1,
+}
 
 pub data Edges {
   mark: Mark = :kept,
@@ -84,7 +90,10 @@ fn last_units(bytes: [u8], width: Size) -> List<List<u8>> {
   }
 
   doublings = Doubling.all()
-  units.filter(unit => doublings.any(doubling => doubling.undo(unit, 0)?.width == width))
+  units.filter(unit => {
+    doublings.any(doubling => doubling.undo(unit, 0)?.width == width)
+      or LineEndings.all.any(endings => endings.damaged.bytes == unit)
+  })
 }
 
 fn measure_run(bytes: [u8], unit: [u8], gap: Size) -> Run {
@@ -107,8 +116,21 @@ fn run_start(bytes: [u8], unit: [u8]) -> Size {
   bytes.size - unit.size - (repeated - repeated % unit.size)
 }
 
-// Returns the whole run as padding, if this doubling could have written it.
-fn Run.as_padding(self, doubling: Doubling) -> Padding? {
+// Returns the whole run as padding, if this conversion could have written it.
+fn Run.as_padding(self, conversion: Conversion) -> Padding? {
+  // An ending that was converted to one byte is the same as padding with that byte afterward.
+  if conversion.line_endings is some(endings)
+      and @unit.size > 1
+      and @unit == endings.damaged.bytes {
+    return Padding {
+      byte: endings.original[0],
+      count: @count,
+      is_converted: true,
+      width: @unit.size,
+    }
+  }
+
+  doubling = conversion.doubling
   var tails: List<Doubling> = [:single, doubling]
   if doubling is :twice(_, last) { tails.push(:once(last)) }
   for tail in tails {
@@ -178,7 +200,10 @@ pub fn find(file: [u8], tail_runs: [Run], conversion: Conversion, excess: Int) -
       if bare.cut(file, conversion, [], none) is some(cut) { cuts.push(cut) }
       for run in tail_runs {
         if run.gap != 0 and run.gap != newline.in_file.size { continue }
-        whole = run.as_padding(conversion.doubling) else continue
+        whole = run.as_padding(conversion) else continue
+
+        // A newline is added after the conversion, so it can't be under padding that came before.
+        if whole.is_converted and run.gap != newline.in_file.size { continue }
         for count in padding_counts(run, conversion, excess - bare.savings(conversion, [])) {
           edges = Edges {
             ..bare,
