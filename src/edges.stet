@@ -184,6 +184,11 @@ pub fn find(file: [u8], tail_runs: [Run], conversion: Conversion, excess: Int) -
     }
   }
 
+  // A mark or a newline is only cut off if the file has it.
+  claim every cut in result {
+    if cut.flip is none and cut.edges.padding is none { cut.edges.is_shown_by(file) }
+  }
+
   var cuts = List<Cut>()
   for mark_index, mark in Mark.all {
     if mark.misreadings > conversion.doubling.count() { continue }
@@ -248,6 +253,10 @@ fn Edges.cut(self, file: [u8], conversion: Conversion, unit: [u8], run_flip: Cha
       and cut.savings == @bare_savings(conversion)
   }
 
+  claim if result is some(cut) {
+    cut.edges == self and if cut.flip is none and @padding is none { @is_shown_by(file) }
+  }
+
   end = @body_end(file.size)
   if @body_start() > end { return none }
 
@@ -272,7 +281,7 @@ fn Edges.cut(self, file: [u8], conversion: Conversion, unit: [u8], run_flip: Cha
 }
 
 fn differences(file: [u8], at: Size, pattern: [u8]) -> List<Change> {
-  claim if appears_at(file, pattern, at) { result.is_empty() }
+  claim result.is_empty() == (pattern.is_empty() or appears_at(file, pattern, at))
 
   var found = List<Change>()
   for i, byte in pattern {

@@ -161,12 +161,13 @@ fn find_leads(file: [u8], size: Size, max_mishaps: Int) -> List<Lead> {
     }
   }
 
-  without_repeats(leads, file.size)
+  without_repeats(leads, file)
 }
 
 // Several chains can cut the file in the same places, as a byte of padding and a final newline do.
 // Only the simplest needs to be streamed, and of those two, the newline says more.
-fn without_repeats(leads: [Lead], file_size: Size) -> List<Lead> {
+fn without_repeats(leads: [Lead], file: [u8]) -> List<Lead> {
+  proved require every lead in leads { lead.is_true_to(file) }
   claim every lead in leads {
     if lead.is_bare() { has_lead(result, lead.candidate) }
   }
@@ -175,18 +176,18 @@ fn without_repeats(leads: [Lead], file_size: Size) -> List<Lead> {
   ranked = leads.sorted_by(lead => lead.rank())
   for i, lead in ranked {
     invariant every j, other in ranked {
-      if other.is_bare() and (j < i or seen.has(other.footprint(file_size))) {
+      if other.is_bare() and (j < i or seen.has(other.footprint(file.size))) {
         has_lead(kept, other.candidate)
       }
     }
 
-    footprint = lead.footprint(file_size)
+    footprint = lead.footprint(file.size)
     prove every j in i..ranked.size {
-      if ranked[j].is_bare() and ranked[j].footprint(file_size) == footprint {
+      if ranked[j].is_bare() and ranked[j].footprint(file.size) == footprint {
         lead.candidate == ranked[j].candidate and lead.shortfall == 0
       }
     } by {
-      bare_lead_wins(ranked[j], lead, file_size)
+      bare_lead_wins(ranked[j], lead, file)
     }
 
     if not seen.has(footprint) { kept.push(lead) }

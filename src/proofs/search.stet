@@ -48,10 +48,19 @@ spec fn Lead.is_bare(self) -> Bool {
   @shortfall == 0 and @candidate.flip is none and @candidate.edges.padding is none
 }
 
+// Two newlines of one length are cut off in the same place, but the file ends with only one of
+// them.
+spec fn Lead.is_true_to(self, file: [u8]) -> Bool {
+  if @candidate.flip is none and @candidate.edges.padding is none {
+    @candidate.edges.is_shown_by(file)
+  }
+}
+
 // No other chain that cuts the file in the same places is ranked as high.
-proof fn bare_lead_wins(bare: Lead, other: Lead, file_size: Size) {
+proof fn bare_lead_wins(bare: Lead, other: Lead, file: [u8]) {
+  require bare.is_true_to(file), other.is_true_to(file)
   require bare.is_bare(), other.rank() <= bare.rank()
-  claim if other.footprint(file_size) returns footprint and footprint == bare.footprint(file_size) {
+  claim if other.footprint(file.size) returns footprint and footprint == bare.footprint(file.size) {
     other.candidate == bare.candidate and other.shortfall == 0
   }
 }
