@@ -103,6 +103,17 @@ fn run(options: Options, expected: Expected) -> Outcome {
         and any search(_, _, _) returned found { found.restorations.size > 1 })
   }
 
+  claim if succeeds {
+    (result is :unexplained) == any search(_, _, _) returned found { found.restorations.is_empty() }
+  }
+
+  // A file that's asked for is written, unless there was nothing to restore or no one restoration.
+  claim if succeeds and result is :settled and options.out is some(out) {
+    search never called or any io.save_new(path, _, _) returned _ { path == out.path() }
+  }
+
+  claim if succeeds { result is not :failed }
+
   file = io.read(options.file.path())
   if expected.matches(file) {
     io.write_stdout(report.intact(expected))
@@ -141,6 +152,8 @@ fn main() -> u8 {
   }
 
   claim (result == 3) == (run returned :ambiguous)
+  claim (result == 1) == (run returned :unexplained)
+  claim if run called { (result == 0) == (run returned :settled) }
 
   options = cli.read<Options>("mismatch") catch e { return cli.report(e) }
   algorithm = options.algorithm

@@ -39,6 +39,13 @@ pub fn search(file: [u8], expected: Expected, max_mishaps: Int) -> Findings {
     }
   }
 
+  // Whatever following a lead turns up is offered if it fits, even with padding or a flipped bit.
+  claim every lead in find_leads(file, expected.size, max_mishaps) {
+    every candidate in follow(file, lead, expected).proposals {
+      if fits(file, candidate, expected) { offers(file, result.restorations, candidate) }
+    }
+  }
+
   leads = find_leads(file, expected.size, max_mishaps)
   trials = parallel.map(leads, lead => follow(file, lead, expected))
   Findings {
@@ -320,6 +327,13 @@ fn is_repeat(file: [u8], first: Candidate, second: Candidate) -> Bool {
 fn fits(file: [u8], candidate: Candidate, expected: Expected) -> Bool {
   claim if result { restores(file, candidate, expected) }
   claim if expected.algorithm.is_defined() and restores(file, candidate, expected) { result }
+
+  // The checksum is compared even where `restores` has no definition of it.
+  claim if result {
+    any stream.tally(_, _, used) returned tally {
+      used == expected.algorithm and used.finish(tally.register, tally.size) == expected.checksum
+    }
+  }
 
   algorithm = expected.algorithm
   tally = stream.tally(file, candidate, algorithm) catch Stuck(_) { return false }
