@@ -48,7 +48,7 @@ It can't undo a mishap that destroyed information, such as a file that was cut o
 A checksum is evidence and not proof. In a 1 MB file, each chain with a flipped bit fits CRC-32 by coincidence about once in 500 tries, so results for large files are often ambiguous. The report warns when that's a risk.
 
 ## How it works
-The file is read into memory once. A histogram of its bytes gives the length of every candidate, and only those of the right length, or within a flipped bit's effect of it, are streamed through a 32 KB buffer. A flipped bit is worked out from the checksum's algebra, and not by trying each one. Only `--out` makes a copy. On four cores, 200 MB of text takes 1 to 4 seconds, and 2 GB of binary data takes about 2.
+The file is read into memory once. A histogram of its bytes gives the length of every candidate, and only those of the right length, or within a flipped bit's effect of it, are streamed through a 32 KB buffer. A flipped bit is worked out from the checksum's algebra, and not by trying each one. Only `--out` makes a copy. On four cores, 200 MB of text takes 1 to 5 seconds, and 2 GB of binary data takes about 4. A file that's nothing but line endings or one accented letter fits many more chains by length, and 200 MB of it can take a minute.
 
 ## What's proved and what's tested
 The proofs judge the search by a plain definition of the bytes that an explanation stands for, in src/restoration.stet, and by the definitions of CRC-32, CRC-32C and CRC-64/XZ. They're about runs that finish, and don't rule out a panic.
@@ -60,14 +60,15 @@ Proved:
 - No two restorations that are offered have the same bytes. Every fit that the search comes across is offered, with an explanation that's at least as simple.
 - With those three checksums, the search misses no fit that takes only converted line endings, misreadings, a byte-order mark and a final newline, in the order that NOTES.md gives and within `--max-mishaps`. Finding padding and flipped bits is only tested.
 - Unless the file is intact or there's an error, the report is printed with every restoration, in order and numbered, and a description of each of its mishaps. If there are several, it says "Ambiguous".
+- After a search, it exits with 1 just when nothing fits and there's no error, and with 0 only if something does and any `--out` has been written. An error in reading or writing exits with none of 0, 1 and 3.
 - It exits with 3 just when there are several restorations, no `--pick` and no error. With several, no file is written without `--pick`, and what's written is the restoration with that number.
 
 Checked on every run, with a proof that the check can't be skipped:
 - Each restoration that's offered, and the bytes that are written, have the expected length and checksum.
-- The check itself is proved right for the length, and for those three checksums. For `crc64nvme` and `cksum`, the checksum's arithmetic is only tested.
+- The check itself is proved right for the length, and for those three checksums. For `crc64nvme` and `cksum`, it's proved that the checksum is compared, and working it out is only tested.
 
 Only tested:
 - That the search finds the original when there's padding or a flipped bit, or the checksum is `crc64nvme` or `cksum`. The tests damage generated files with a plain model of the mishaps, and compare the search with an exhaustive one on small files.
 - That each explanation turns its restoration back into the damaged file, and that undoing a real mishap gives the real original. The plain definition shares with the code its tables of marks and newlines, and the function that reads one converted character or line ending.
 - That a checksum is read correctly from the command line, and agrees with published values, zlib and `cksum`.
-- The rest of the report's wording, the other exit codes, and that a written file is whole or absent after a crash.
+- The rest of the report's wording, including whether the content changed, the exit code for a bad command line, and that a written file is whole or absent after a crash.

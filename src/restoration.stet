@@ -4,7 +4,8 @@ import ./candidate { Candidate, Flip }
 import ./syndrome { Change }
 
 // Takes back a late flip, cuts off what was added, undoes the conversion, puts back what was lost,
-// and takes back an early flip. Returns none if the mishaps couldn't have written this file.
+// and takes back an early flip. Returns none if the edges don't fit in the file, or the conversion
+// couldn't have written what's between them. It doesn't look at the bytes that it cuts off.
 pub spec fn restoration(file: [u8], candidate: Candidate) -> [u8]? {
   opaque
 
