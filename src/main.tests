@@ -175,6 +175,34 @@ test "the original survives under any name that a save uses, however it's reache
   })
 }
 
+const secret_options = "--length 7 --checksum e2ebb28c --out restored.txt"
+
+fn mode_of(name: Str) -> Int? {
+  file_details.metadata(system.any_path(name), follow: false)?.mode
+}
+
+test "the restoration of a private file is private" with scenarios {
+  with_file("secret\r\n", () => {
+    file_details.chmod("in", 0o600)
+    stdout = """
+      Expected: 7 bytes, CRC-32 e2ebb28c
+      Found:    8 bytes, CRC-32 997ab4ed
+
+      Explained: one restoration has the expected length and checksum.
+
+      Restoration 1, after 1 mishap:
+        - Line endings were converted from LF to CRLF.
+        If the file is plain text, no words changed. Any other kind may be broken until it's restored.
+
+      Wrote restoration 1 to restored.txt.
+
+      """
+    expect run_command("in {secret_options}") == CommandResult { stdout }
+    expect read_file("restored.txt") == "secret\n"
+    expect mode_of("restored.txt") == 0o600
+  })
+}
+
 test "nothing is written for a file that's intact or unexplained" with scenarios {
   with_file("a\nb\n", () => {
     expect run_command("in -l 4 -c 18572a97 -o new").stdout.contains("nothing was written")
