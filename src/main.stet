@@ -1,5 +1,6 @@
 // The command line: reads the file, prints the report, and decides whether to write a restoration.
 import cli
+import file_details
 import io
 import printf
 import ./checksum { Algorithm, Expected }
@@ -57,6 +58,16 @@ fn chosen(count: Size, pick: Number?) -> Size? {
   }
 }
 
+// Whether the mode of the open FILE was found out, and showed it to be public or, if not, private.
+spec fn was_found_public(options: Options, is_public: Bool) -> Bool {
+  any io.open(path) returned original {
+    path == options.file.path() and any file_details.metadata_of<io.File>(asked) returned details {
+      group_and_others_may_read = details.mode & 0o040 != 0 and details.mode & 0o004 != 0
+      asked == original and is_public == (details.kind is :file and group_and_others_may_read)
+    }
+  }
+}
+
 fn run(options: Options, expected: Expected) -> Outcome {
   claim before io.save_new(_, bytes, _) { expected.describes(bytes) }
   claim before io.save_new(_, bytes, _) {
@@ -81,6 +92,9 @@ fn run(options: Options, expected: Expected) -> Outcome {
         and bytes == whole
     }
   }
+
+  // Nothing that other users might read is created, unless they can all read FILE.
+  claim before io.save_new(_, _, _) { was_found_public(options, true) }
 
   // A file that isn't intact is searched as the user asked, and the whole report is printed.
   claim if succeeds {

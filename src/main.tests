@@ -17,6 +17,19 @@ fn with_file(contents: [u8], scene: fn()) {
   scenarios.run(main, autostart: false, files: [("in", contents)], scene)
 }
 
+// The two ways to write a restoration: for a file that everyone can read, and for a private one.
+const both_modes = [0o644, 0o600]
+
+const secret_options = "--length 7 --checksum e2ebb28c --out restored.txt"
+
+fn mode_of(name: Str) -> Int? {
+  file_details.metadata(system.any_path(name), follow: false)?.mode
+}
+
+fn set_umask(umask: Int) {
+  main_host().edit_disk(disk => { disk.default_umask = umask })
+}
+
 test "a file that matches needs no explanation" with scenarios {
   with_file("123456789", () => {
     expect run_command("in --length 9 --checksum cbf43926")
@@ -136,12 +149,15 @@ test "the restored file is written, and the original is left alone" with scenari
 test "no file is ever replaced" with scenarios {
   with_file("a\r\nb\r\n", () => {
     write_file("other", "precious")
+    mode = each(both_modes)
+    file_details.chmod("in", mode)
     for name in ["in", "./in", "other"] {
       result = run_command("in -l 4 -c 18572a97 -o {name}")
       expect result.exit_code == 2 and result.stderr.contains("exists")
     }
 
     expect read_file("in") == "a\r\nb\r\n" and read_file("other") == "precious"
+    expect mode_of("in") == mode and mode_of("other") == 0o644
   })
 }
 
@@ -159,6 +175,8 @@ test "the original survives under any name that a save uses, however it's reache
   with_file("a\r\nb\r\n", () => {
     options = "-l 4 -c 18572a97 -o {each("new", "folder/new", "n".repeat(250))}"
     write_file("folder/other", "")
+    mode = each(both_modes)
+    file_details.chmod("in", mode)
     set_disk_fault(:slow(1s))
     _ = start_command("in {options}")
     wait(500ms)
@@ -169,16 +187,11 @@ test "the original survives under any name that a save uses, however it's reache
     expect names.size > 2
     name = each(names)
     write_file(name, "a\nb")
+    file_details.chmod(system.any_path(name), mode)
     file_details.make_symlink(system.any_path(name), "link")
     expect run_command("{each(name, "link")} {options}").stdout.contains("Explained")
     expect read_file(name) == "a\nb"
   })
-}
-
-const secret_options = "--length 7 --checksum e2ebb28c --out restored.txt"
-
-fn mode_of(name: Str) -> Int? {
-  file_details.metadata(system.any_path(name), follow: false)?.mode
 }
 
 test "the restoration of a private file is private" with scenarios {
@@ -200,6 +213,79 @@ test "the restoration of a private file is private" with scenarios {
     expect run_command("in {secret_options}") == CommandResult { stdout }
     expect read_file("restored.txt") == "secret\n"
     expect mode_of("restored.txt") == 0o600
+  })
+}
+
+test "the file's mode decides, even through a link" with scenarios {
+  with_file("secret\r\n", () => {
+    (mode, umask, restored_mode) = each(
+      (0o600, 0o022, 0o600),
+      (0o400, 0o022, 0o600),
+      (0o640, 0o022, 0o600),
+      (0o604, 0o022, 0o600),
+      (0o700, 0o022, 0o600),
+      (0o600, 0o000, 0o600),
+      (0o600, 0o277, 0o600),
+      (0o644, 0o022, 0o644),
+      (0o444, 0o022, 0o644),
+      (0o666, 0o022, 0o644),
+      (0o755, 0o022, 0o644),
+      (0o644, 0o077, 0o600),
+    )
+    file_details.chmod("in", mode)
+    file_details.make_symlink("in", "link")
+    set_umask(umask)
+    expect run_command("{each("in", "link")} {secret_options}").exit_code == 0
+    expect mode_of("restored.txt") == restored_mode and mode_of("in") == mode
+  })
+}
+
+// One octal digit of a mode or a umask. From 4 up, it has the bit for reading.
+type Digit = Int where 0 <= it <= 7
+
+test "a restoration has mode 0600 unless both the group and the others can read the file" (
+  special: Digit,
+  owner: Digit,
+  group: Digit,
+  others: Digit,
+  umask: [Digit; 3],
+) with scenarios {
+  with_file("secret\r\n", () => {
+    mode = special * 0o1000 + owner * 0o100 + group * 0o10 + others
+    file_details.chmod("in", mode)
+    main_host().edit_disk(disk => { disk.ignores_modes = true })  // Root can restore any file.
+    set_umask(umask[0] * 0o100 + umask[1] * 0o10 + umask[2])
+    expect run_command("in {secret_options}").exit_code == 0
+
+    new_mode = (6 & ~umask[0]) * 0o100 + (6 & ~umask[1]) * 0o10 + (6 & ~umask[2])
+    expect mode_of("restored.txt") == if group >= 4 and others >= 4 { new_mode } else { 0o600 }
+    expect mode_of("in") == mode and read_file("in") == "secret\r\n"
+  })
+}
+
+test "wherever a private restoration is stopped, all that it leaves is private" with scenarios {
+  with_file("secret\r\n", () => {
+    file_details.chmod("in", 0o600)
+    set_umask(0)
+    simulate(() => { _ = run_command("in {secret_options}") })
+    for name in main_host().edit_disk(disk => disk.files.keys()) { expect mode_of(name) == 0o600 }
+  })
+}
+
+test "a private restoration doesn't reuse the hidden file that a public one left" with scenarios {
+  with_file("secret\r\n", () => {
+    for mode in [0o644, 0o600] {
+      file_details.chmod("in", mode)
+      set_disk_fault(:slow(1s))
+      _ = start_command("in {secret_options}")
+      wait(500ms)
+      kill()
+      set_disk_fault(:ok)
+
+      [hidden] = main_host().edit_disk(disk => disk.files.keys()).filter(name => name != "in")
+        else panic("a stopped run leaves one file")
+      expect read_file(hidden) == "secret\n" and mode_of(hidden) == mode
+    }
   })
 }
 
@@ -226,11 +312,15 @@ test "an ambiguous restoration is only written once it's picked" with scenarios 
 }
 
 test "whatever fails, the new file is whole or absent" with scenarios {
-  with_file("a\r\nb\r\n", () => check_all_or_nothing("in -l 4 -c 18572a97 -o new"))
+  with_file("a\r\nb\r\n", () => {
+    file_details.chmod("in", each(both_modes))
+    check_all_or_nothing("in -l 4 -c 18572a97 -o new")
+  })
 }
 
 test "of two runs that write the same name, only one does" with scenarios {
   with_file(ambiguous_file(), () => {
+    file_details.chmod("in", each(both_modes))
     check_concurrent("{ambiguous_arguments} -o new -p 1", "{ambiguous_arguments} -o new -p 2")
   })
 }

@@ -1,6 +1,7 @@
 #!/bin/sh
 # Tests the built program, $PROGRAM, against the system's own tools. It runs in an empty folder.
 set -eu
+umask 022
 
 # Runs the program on a file, with the length and checksum that cksum gives for `original`. It saves
 # what's printed in `out`, and checks the exit code.
@@ -18,6 +19,10 @@ expect_text() {
   grep -qF -- "$1" out || { echo "expected '$1', but got: $(cat out)"; exit 1; }
 }
 
+expect_mode() {
+  [ -n "$(find "$1" -perm "$2")" ] || { echo "expected mode $2, but got: $(ls -l "$1")"; exit 1; }
+}
+
 for line in $(seq 100); do echo "Résumé of Zoë, line $line — “quoted”"; done > original
 explain 0 original
 expect_text 'The file is intact'
@@ -26,6 +31,17 @@ sed 's/$/\r/' original > windows
 explain 0 windows --out restored
 expect_text 'from LF to CRLF'
 cmp original restored
+expect_mode restored 644
+
+# A private file's restoration has mode 0600, whether the umask allows more or less.
+cp windows private
+chmod 640 private
+for mask in 022 000 277; do
+  (umask "$mask" && explain 0 private --out "private$mask")
+  cmp original "private$mask"
+  expect_mode "private$mask" 600
+done
+expect_mode private 640
 
 # The original survives being named as the output, directly or through a link.
 cp windows before
@@ -34,9 +50,18 @@ ln -s windows soft
 for name in windows hard soft; do explain 2 windows --out "$name"; done
 cmp windows before
 
-# A pipe can be restored too.
+# A pipe can be restored too, and counts as private.
 cat windows | explain 0 /dev/stdin --out piped
 cmp original piped
+expect_mode piped 600
+
+# So does a named pipe that everyone can read, even if a public file takes its name meanwhile.
+mkfifo -m 644 named
+timeout 60 sh -c 'exec > named; rm named; cp windows named; cat windows' &
+explain 0 named --out replaced
+wait
+cmp original replaced
+expect_mode replaced 600
 
 # Python writes what an upload service with the wrong character set would.
 python3 -c '
