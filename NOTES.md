@@ -6,20 +6,22 @@
 - Is it a removed byte-order mark if the file never had one? A file of just the bytes EF BB that's padded with BF starts with a mark by accident, and could then lose it. That's taken to be cutting off the file's own bytes, so it's unexplained. It's the only such file, apart from a final newline and a flipped bit.
 - Likewise, is it a converted CRLF if the file never had one? A file that ends in CR can gain an LF, and then have the two converted as a CRLF. That isn't searched for.
 - SPEC.md doesn't say in which orders mishaps can come. Those below are searched, and about 1 in 200 random chains of up to four is missed. Half of those have a bit that flipped between two other mishaps, as when text is misread, hit in an accented letter, and misread again. In the rest, a final newline was added before a conversion made it longer, or part of one was removed afterward. Searching for those would make large files slower, and more often ambiguous.
-- Should a restored file have the original's permissions? It gets those of any new file, so the restoration of a private résumé can be readable by other users.
 
 ## Rules that must always hold
 1. Every restoration that I'm offered, and every file that's written for me, has exactly the length and checksum that I gave.
-2. My original is never overwritten or changed, and nor is any other file.
+2. My original is never overwritten or changed, and that includes its mode. Nor is any other file.
 3. Simpler explanations come first.
 4. If two different restorations fit, I'm shown both and told that it's ambiguous, and neither is written until I choose. Two explanations of the same bytes aren't an ambiguity.
 5. An explanation is true to my file: doing those mishaps to the restoration gives exactly the file that I have.
 6. If a short chain of the known mishaps damaged my file and destroyed no information, my real original is among the restorations. The chains that count are listed below.
+7. If my file's mode keeps its group or other users from reading it, nobody but me can read its restoration, even for a moment.
 
 ## Other rules
 - Chains are certain to be found in this order: a flipped bit, a removed final newline, converted line endings, misreadings, an added final newline, a flipped bit. A byte-order mark can come or go anywhere between the flips, and padding anywhere after the removed newline. Another order is found if one of these gives the same file.
 - A file that already has the expected length and checksum is called intact. Nothing is searched for, and `--out` writes nothing.
 - A run that's stopped as it writes can leave a hidden file beside the output, which the next `--out` to that name removes. So `--out` is refused if the original is itself such a file.
+- The mode that counts is that of the file that was read, just before its restoration is written, even if another file has taken its name. A run that writes nothing doesn't look it up.
+- A private restoration has mode 0600 even under a umask that would take rights from its owner, such as 0277.
 - The search goes on after the first fit, up to `--max-mishaps`, so a simple explanation can be ambiguous with a longer one.
 - Simpler means fewer mishaps. Among chains of one length, those with a flipped bit come last, and a bit in the original comes before one in the damaged file.
 - Of several explanations for the same bytes, only the simplest is shown. So if Windows-1252 and Latin-1 would garble a text alike, the report names Windows-1252, and one extra LF or CR is called a final newline and not padding, unless it was then converted to CR CR LF.

@@ -34,6 +34,11 @@ Build it with `stet build -o mismatch`. Then give it the file, and the length an
 
 It exits with 0 if the file is intact, has one restoration, or the one that you picked was written. It exits with 1 if nothing fits, 2 for an error and 3 if the result is ambiguous.
 
+## Who can read the restored file
+If FILE is a regular file whose mode lets both its group and all others read it, the restored file gets the mode of any new file. In every other case, such as 0600, 0640 or a pipe, it has mode 0600 whatever the umask, from its first byte. So does the hidden file that a stopped run can leave. If FILE is a symbolic link, the file that it leads to decides. If the mode can't be found out, that's an error, and nothing is written.
+
+Only FILE's own mode counts, and not its folder's or an access list. So a 0644 file in a private folder gets a restoration that others can read, if you write it where they can reach it. Nothing else is taken from FILE: not its owner, group or times, and never the right to execute. A disk that ignores modes, such as FAT, can't keep a file private.
+
 ## What it tries
 A chain can have each of these once:
 - Every line ending converted from one of LF, CRLF and CR to another, or from LF to CR CR LF.
@@ -54,7 +59,8 @@ The file is read into memory once. A histogram of its bytes gives the length of 
 The proofs judge the search by a plain definition of the bytes that an explanation stands for, in src/restoration.stet, and by the definitions of CRC-32, CRC-32C and CRC-64/XZ. They're about runs that finish, and don't rule out a panic.
 
 Proved:
-- The only things that the program does with files are to read one, to look up its real name, and to create one by a call that refuses an existing name. That call also clears away its own unfinished files, so it's only made after a check that the original isn't one. The check itself is only tested.
+- The only things that the program does with files are to read one, to look up its mode and its real name, and to create one by either of two calls that refuse an existing name. Those calls also clear away their own unfinished files, so they're only made after a check that the original isn't one. The check itself is only tested.
+- Nothing is written until the mode of the file that was read has been found out. The call that makes an ordinary file is only used if that's a regular file that its group and all others can read, and the call that makes a private file only if it isn't. The modes that those calls give are only tested.
 - The streams, the vector code and the comparison of two restorations all agree with that plain definition, wherever their blocks end.
 - Restorations with fewer listed mishaps come first, and among those with as many, a flipped bit comes last.
 - No two restorations that are offered have the same bytes. Every fit that the search comes across is offered, with an explanation that's at least as simple.
@@ -71,4 +77,5 @@ Only tested:
 - That the search finds the original when there's padding or a flipped bit, or the checksum is `crc64nvme` or `cksum`. The tests damage generated files with a plain model of the mishaps, and compare the search with an exhaustive one on small files.
 - That each explanation turns its restoration back into the damaged file, and that undoing a real mishap gives the real original. The plain definition shares with the code its tables of marks and newlines, and the function that reads one converted character or line ending.
 - That a checksum is read correctly from the command line, and agrees with published values, zlib and `cksum`.
+- That a private restoration has mode 0600 under any umask and wherever the run is stopped, that any other has the mode of a new file, and that links are followed.
 - The rest of the report's wording, including whether the content changed, the exit code for a bad command line, and that a written file is whole or absent after a crash.

@@ -11,7 +11,14 @@ import ./search { search }
 
 // The only way that this program changes the disk is by creating a file under a name that's free.
 // That also removes what an interrupted save of the same name left behind.
-claim never uses files except [io.read, io.real_path, io.save_new]
+claim never uses files except [
+  io.open,
+  io.File.read_all,
+  file_details.metadata_of,
+  io.real_path,
+  io.save_new,
+  io.save_new_private,
+]
 
 // Works out which mishaps made FILE fail its checksum, and undoes them when it can.
 data Options {
@@ -68,38 +75,46 @@ spec fn was_found_public(options: Options, is_public: Bool) -> Bool {
   }
 }
 
-fn run(options: Options, expected: Expected) -> Outcome {
-  claim before io.save_new(_, bytes, _) { expected.describes(bytes) }
-  claim before io.save_new(_, bytes, _) {
-    bytes.size == expected.size and expected.algorithm.checksum(bytes) == expected.checksum
-  }
+// What has to hold before every write, whether or not it's private.
+spec fn may_write(options: Options, expected: Expected, bytes: [u8]) -> Bool {
+  fits = expected.describes(bytes)
+    and bytes.size == expected.size
+    and expected.algorithm.checksum(bytes) == expected.checksum
 
   // The save never gets the chance to clear the original away.
-  claim before io.save_new(_, _, _) {
-    any restore.is_leftover(path) returned false { path == options.file.path() }
-  }
+  spares_original = any restore.is_leftover(path) returned false { path == options.file.path() }
 
   // If several restorations fit, none is written unless the user has picked one.
-  claim before io.save_new(_, _, _) {
-    options.pick is not none or any search(_, _, _) returned found { found.restorations.size == 1 }
-  }
+  is_decided = options.pick is not none
+    or any search(_, _, _) returned found { found.restorations.size == 1 }
 
   // What's written is the restoration that has the chosen number.
-  claim before io.save_new(_, bytes, _) {
-    any search(file, _, _) returned found {
-      found.restorations.get((options.pick else 1) - 1) is some(picked)
-        and restoration(file, picked) is some(whole)
-        and bytes == whole
-    }
+  is_chosen = any search(file, _, _) returned found {
+    found.restorations.get((options.pick else 1) - 1) is some(picked)
+      and restoration(file, picked) is some(whole)
+      and bytes == whole
   }
+
+  fits and spares_original and is_decided and is_chosen
+}
+
+fn run(options: Options, expected: Expected) -> Outcome {
+  claim before io.save_new(_, bytes, _) { may_write(options, expected, bytes) }
+  claim before io.save_new_private(_, bytes, _) { may_write(options, expected, bytes) }
 
   // Nothing that other users might read is created, unless they can all read FILE.
   claim before io.save_new(_, _, _) { was_found_public(options, true) }
 
+  // A private file isn't a fallback for a public FILE, or for one whose mode is unknown.
+  claim before io.save_new_private(_, _, _) { was_found_public(options, false) }
+
+  // FILE is opened once, so the mode is that of the file whose bytes were read.
+  claim io.open.calls.size <= 1
+
   // A file that isn't intact is searched as the user asked, and the whole report is printed.
   claim if succeeds {
-    any io.read(path, _) returned file {
-      path == options.file.path()
+    any io.File.read_all(source, _) returned file {
+      any io.open(path) returned original { path == options.file.path() and original == source }
         and (expected.matches(file) or any search(searched, wanted, limit) returned found {
           searched == file
             and wanted == expected
@@ -123,12 +138,15 @@ fn run(options: Options, expected: Expected) -> Outcome {
 
   // A file that's asked for is written, unless there was nothing to restore or no one restoration.
   claim if succeeds and result is :settled and options.out is some(out) {
-    search never called or any io.save_new(path, _, _) returned _ { path == out.path() }
+    search never called
+      or any io.save_new(path, _, _) returned _ { path == out.path() }
+      or any io.save_new_private(path, _, _) returned _ { path == out.path() }
   }
 
   claim if succeeds { result is not :failed }
 
-  file = io.read(options.file.path())
+  original = io.open(options.file.path())
+  file = original.read_all()
   if expected.matches(file) {
     io.write_stdout(report.intact(expected))
     if options.out is not none {
@@ -151,7 +169,7 @@ fn run(options: Options, expected: Expected) -> Outcome {
   }
 
   if restore.is_leftover(options.file.path()) { fail OriginalIsLeftover {} }
-  restore.write(out.path(), file, restorations[index], expected)
+  restore.write(out.path(), file, restorations[index], expected, restore.is_public(original))
   io.write_stdout(
     "\nWrote restoration {index + 1} to {printf.replace_control_chars(out.text())}.\n"
   )

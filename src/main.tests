@@ -5,6 +5,7 @@ import server/scenarios {
 }
 import file_details
 import system
+import unix { FileInfo }
 import ./model
 
 // Returns the arguments that ask for "in" to be restored to this.
@@ -266,6 +267,7 @@ test "a restoration has mode 0600 unless both the group and the others can read 
 test "wherever a private restoration is stopped, all that it leaves is private" with scenarios {
   with_file("secret\r\n", () => {
     file_details.chmod("in", 0o600)
+    io.sync("in")  // Otherwise a power cut can undo the chmod.
     set_umask(0)
     simulate(() => { _ = run_command("in {secret_options}") })
     for name in main_host().edit_disk(disk => disk.files.keys()) { expect mode_of(name) == 0o600 }
@@ -286,6 +288,16 @@ test "a private restoration doesn't reuse the hidden file that a public one left
         else panic("a stopped run leaves one file")
       expect read_file(hidden) == "secret\n" and mode_of(hidden) == mode
     }
+  })
+}
+
+test "nothing is written if the file's mode can't be found out" with scenarios {
+  with_file("secret\r\n", () => {
+    FileInfo.stat_of.answer_next(:failed(:denied))
+    result = run_command("in {secret_options}")
+    expect result.stdout.contains("Explained")
+    expect result.exit_code == 2 and result.stderr == "mismatch: \"in\": access is denied\n"
+    expect main_host().edit_disk(disk => disk.files.keys()) == ["in"]
   })
 }
 

@@ -1,15 +1,30 @@
 // Writes a restored file. Nothing else in the program writes one.
+import file_details
 import file_trees
 import io
+import unix { ProcessControl }
 import ./candidate { Candidate }
 import ./checksum { Expected }
 import ./stream { Stuck }
 
 // Fails if anything has that name already, so the original can't be replaced by any route.
-pub fn write(path: Path, file: [u8], candidate: Candidate, expected: Expected) {
+pub fn write(path: Path, file: [u8], candidate: Candidate, expected: Expected, is_public: Bool) {
   bytes = stream.collect(file, candidate) catch Stuck(_) { panic("it was streamed before") }
   if not expected.matches(bytes) { panic("the search offered a restoration that doesn't fit") }
-  io.save_new(path, bytes)
+  if is_public {
+    io.save_new(path, bytes)
+  } else {
+    // The user's umask could take the owner's own rights out of 0600, as 0277 does.
+    _ = ProcessControl.umask(0o077)
+    io.save_new_private(path, bytes)
+  }
+}
+
+// Whether this is a regular file that both its group and all others can read. It takes the open
+// file, since the name may lead to another one by now.
+pub fn is_public(original: io.File) -> Bool {
+  details = file_details.metadata_of(original)
+  details.kind is :file and details.mode & 0o040 != 0 and details.mode & 0o004 != 0
 }
 
 // Whether this file is what an interrupted save left behind. A later save may remove such a file.
