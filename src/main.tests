@@ -198,7 +198,7 @@ test "the original survives under any name that a save uses, however it's reache
 test "the restoration of a private file is private" with scenarios {
   with_file("secret\r\n", () => {
     file_details.chmod("in", 0o600)
-    stdout = """
+    explanation = """
       Expected: 7 bytes, CRC-32 e2ebb28c
       Found:    8 bytes, CRC-32 997ab4ed
 
@@ -208,12 +208,19 @@ test "the restoration of a private file is private" with scenarios {
         - Line endings were converted from LF to CRLF.
         If the file is plain text, no words changed. Any other kind may be broken until it's restored.
 
-      Wrote restoration 1 to restored.txt.
-
       """
-    expect run_command("in {secret_options}") == CommandResult { stdout }
+    expect run_command("in {secret_options}")
+      == CommandResult { stdout: "{explanation}\nWrote restoration 1 to restored.txt.\n" }
     expect read_file("restored.txt") == "secret\n"
     expect mode_of("restored.txt") == 0o600
+    expect run_command("restored.txt --length 7 --checksum e2ebb28c")
+      == CommandResult { stdout: "The file is intact: 7 bytes, CRC-32 e2ebb28c.\n" }
+
+    stderr = "mismatch: \"in\": it already exists\n"
+    expect run_command("in --length 7 --checksum e2ebb28c --out in")
+      == CommandResult { exit_code: 2, stdout: explanation, stderr }
+    expect run_command("in --length 8 --checksum 997ab4ed")
+      == CommandResult { stdout: "The file is intact: 8 bytes, CRC-32 997ab4ed.\n" }
   })
 }
 

@@ -55,7 +55,25 @@ cat windows | explain 0 /dev/stdin --out piped
 cmp original piped
 expect_mode piped 600
 
-# So does a named pipe that everyone can read, even if a public file takes its name meanwhile.
+printf 'CafÃ©\n' | "$PROGRAM" /dev/stdin --length 6 --checksum 8ee8e9e4 --out piped.txt > out
+"$PROGRAM" piped.txt --length 6 --checksum 8ee8e9e4 >> out
+diff - out << 'END'
+Expected: 6 bytes, CRC-32 8ee8e9e4
+Found:    8 bytes, CRC-32 6d3e963f
+
+Explained: one restoration has the expected length and checksum.
+
+Restoration 1, after 1 mishap:
+  - The text was read as Windows-1252 and encoded again as UTF-8.
+  The content changed: characters outside ASCII, such as accented letters, were re-encoded.
+
+Wrote restoration 1 to piped.txt.
+The file is intact: 6 bytes, CRC-32 8ee8e9e4.
+END
+printf 'Café\n' | cmp - piped.txt
+expect_mode piped.txt 600
+
+# A named pipe is private even if everyone can read it, or a public file takes its name meanwhile.
 mkfifo -m 644 named
 timeout 60 sh -c 'exec > named; rm named; cp windows named; cat windows' &
 explain 0 named --out replaced
