@@ -1,12 +1,5 @@
 # Notes
 
-## Open questions
-- SPEC.md doesn't say which cyclic checksum is meant. The default is CRC-32, and `--algorithm` offers the other common ones.
-- SPEC.md doesn't say how short a chain is. The default is four mishaps, so that the four causes that it names can all happen to one file.
-- Is it a removed byte-order mark if the file never had one? A file of just the bytes EF BB that's padded with BF starts with a mark by accident, and could then lose it. That's taken to be cutting off the file's own bytes, so it's unexplained. It's the only such file, apart from a final newline and a flipped bit.
-- Likewise, is it a converted CRLF if the file never had one? A file that ends in CR can gain an LF, and then have the two converted as a CRLF. That isn't searched for.
-- SPEC.md doesn't say in which orders mishaps can come. Those below are searched, and about 1 in 200 random chains of up to four is missed. Half of those have a bit that flipped between two other mishaps, as when text is misread, hit in an accented letter, and misread again. In the rest, a final newline was added before a conversion made it longer, or part of one was removed afterward. Searching for those would make large files slower, and more often ambiguous.
-
 ## Rules that must always hold
 1. Every restoration that I'm offered, and every file that's written for me, has exactly the length and checksum that I gave.
 2. My original is never overwritten or changed, and that includes its mode. Nor is any other file.
@@ -17,7 +10,10 @@
 7. If my file's mode keeps its group or other users from reading it, nobody but me can read its restoration, even for a moment.
 
 ## Other rules
+- The default checksum is CRC-32, and the default limit is four mishaps.
 - Chains are certain to be found in this order: a flipped bit, a removed final newline, converted line endings, misreadings, an added final newline, a flipped bit. A byte-order mark can come or go anywhere between the flips, and padding anywhere after the removed newline. Another order is found if one of these gives the same file.
+- Those orders are the promise, and others may be missed, as about 1 in 200 random chains of up to four is. Half of those have a bit that flipped between two other mishaps. In the rest, a final newline was added before a conversion made it longer, or part of one was removed afterward.
+- A byte-order mark or a CRLF that only came about by accident, from padding or an added newline, needn't be searched for. So the bytes EF BB that were padded with BF and then lost that mark are unexplained, and so may be a final CR that gained an LF and was then converted as a CRLF.
 - A file that already has the expected length and checksum is called intact. Nothing is searched for, and `--out` writes nothing.
 - A run that's stopped as it writes can leave a hidden file beside the output, which the next `--out` to that name removes. So `--out` is refused if the original is itself such a file.
 - The mode that counts is that of the file that was read, just before its restoration is written, even if another file has taken its name. A run that writes nothing doesn't look it up.
