@@ -35,7 +35,7 @@ fn extend_back(
     if not can_precede(mishap, chain) { continue }
     earlier = guess_before(bytes, mishap) else continue
 
-    // Padding can't complete a byte-order mark. NOTES.md has the question.
+    // Padding can't complete a byte-order mark. NOTES.md gives that limit.
     if mishap is :padded(_) and chain.has(:mark_lost) and earlier.size < 3 { continue }
     if mishap is :padded(padding) and model.completes_crlf(earlier, padding, chain) { continue }
     if earlier != bytes and model.apply(earlier, mishap) == bytes {

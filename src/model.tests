@@ -67,7 +67,7 @@ pub fn convert(original: [u8], conversion: Conversion) -> List<u8> {
 }
 
 // Whether an LF of padding would join the file's last CR, and the chain would convert the two as a
-// CRLF. That isn't searched for, and NOTES.md has the question.
+// CRLF. That isn't searched for, as NOTES.md says.
 pub fn completes_crlf(bytes: [u8], padding: Padding, chain: [Mishap]) -> Bool {
   bytes.ends_with("\r")
     and padding.byte == '\n'
