@@ -1,5 +1,8 @@
 # Notes
 
+## Open questions
+- In an upload form, what if CRLF, `--`, the boundary and CRLF are followed by something that isn't a part, such as a line with no colon? That could be called content that resembles a boundary. For now it's a damaged form, which isn't unwrapped, since no uploader may choose a boundary that the content has on a line of its own.
+
 ## Rules that must always hold
 1. Every restoration that I'm offered, and every file that's written for me, has exactly the length and checksum that I gave.
 2. My original is never overwritten or changed, and that includes its mode. Nor is any other file.
@@ -8,10 +11,12 @@
 5. An explanation is true to my file: doing those mishaps to the restoration gives exactly the file that I have.
 6. If a short chain of the known mishaps damaged my file and destroyed no information, my real original is among the restorations. The chains that count are listed below.
 7. If my file's mode keeps its group or other users from reading it, nobody but me can read its restoration, even for a moment.
+8. A wrapper is only taken off if it's whole and well formed: no stray byte is skipped, and none is guessed. Wrapping the contents again, with that wrapper's own alphabet, padding, prefix, line breaks, boundary, headers and other parts, gives exactly the file that I have.
+9. Looking inside a wrapper never costs me an answer. Every restoration that fits without unwrapping is still offered, even if my original is itself base64 or a form.
 
 ## Other rules
 - The default checksum is CRC-32, and the default limit is four mishaps.
-- Chains are certain to be found in this order: a flipped bit, a removed final newline, converted line endings, misreadings, an added final newline, a flipped bit. A byte-order mark can come or go anywhere between the flips, and padding anywhere after the removed newline. Another order is found if one of these gives the same file.
+- Chains are certain to be found in this order: a flipped bit, a removed final newline, converted line endings, misreadings, an added final newline, a flipped bit, and up to two wrappers. A byte-order mark can come or go anywhere between the flips, and padding anywhere after the removed newline. Another order is found if one of these gives the same file.
 - Those orders are the promise, and others may be missed, as about 1 in 200 random chains of up to four is. Half of those have a bit that flipped between two other mishaps. In the rest, a final newline was added before a conversion made it longer, or part of one was removed afterward.
 - A byte-order mark or a CRLF that only came about by accident, from padding or an added newline, needn't be searched for. So the bytes EF BB that were padded with BF and then lost that mark are unexplained, and so may be a final CR that gained an LF and was then converted as a CRLF.
 - A file that already has the expected length and checksum is called intact. Nothing is searched for, and `--out` writes nothing.
@@ -19,8 +24,13 @@
 - The mode that counts is that of the file that was read, just before its restoration is written, even if another file has taken its name. A run that writes nothing doesn't look it up.
 - A private restoration has mode 0600 even under a umask that would take rights from its owner, such as 0277.
 - The search goes on after the first fit, up to `--max-mishaps`, so a simple explanation can be ambiguous with a longer one.
-- Simpler means fewer mishaps. Among chains of one length, those with a flipped bit come last, and a bit in the original comes before one in the damaged file.
+- Simpler means fewer mishaps. Among chains of one length, those with a flipped bit come last, and a bit in the original comes before one in the damaged file. After that, fewer wrappers come first, and then the earlier part. Of a form in a form, the outer part decides first.
 - Of several explanations for the same bytes, only the simplest is shown. So if Windows-1252 and Latin-1 would garble a text alike, the report names Windows-1252, and one extra LF or CR is called a final newline and not padding, unless it was then converted to CR CR LF.
-- A flipped bit is placed in the original if it can be without a longer chain, and otherwise in the damaged file. Offsets count from 0, and lines from 1 by their LFs. The quoted line shows what the flip alone did, without the other mishaps.
-- The warning about coincidence appears if a restoration has a flipped bit, and the estimated odds are 1 in 10,000 or worse.
+- A flipped bit is placed in the original if it can be without a longer chain, and otherwise in the damaged file, or in the unwrapped file if the chain has wrappers. Offsets count from 0, and lines from 1 by their LFs. The quoted line shows what the flip alone did, without the other mishaps.
+- The warning about coincidence appears if a restoration has a flipped bit, and the estimated odds are 1 in 10,000 or worse. They count what was tried inside every wrapper and part.
 - The report says that no words changed only for line endings, byte-order marks, final newlines, and padding with spaces or control bytes below them. It never says so if the restoration has a zero byte or starts with a UTF-16 byte-order mark.
+- Of a chain with wrappers, the report says what it would of the unwrapped file, or that no byte changed if there's no other mishap. Then it says that the file is wrapped.
+- If nothing fits and the whole file is a wrapper, the report's last line says which kind. A data URL is called base64 there.
+- A data URL's `data:` and `;base64,` are in lower case, and no line break comes before its comma. Printable ASCII includes the space, there and in a boundary.
+- In a form, only CRLF ends a header line. The CRLF that ends the headers isn't also the start of a boundary, so content can begin with `--` and the boundary. A closing boundary that isn't at the end of the file is content too.
+- Parts are numbered from 1, without commas, as lines and restorations are.
