@@ -39,3 +39,70 @@ pub fn from_base64(text: [u8]) -> List<u8>? {
   contents = bits[..bits.size / 8 * 8].chunks(8).map(eight => u8(number_of(eight, 8)))
   if not contents.is_empty() and style.encode(contents) == unbroken { contents } else { none }
 }
+
+// Generated parts are made of these, so that much of them resembles a boundary or a header.
+pub table Scrap | text: Str {
+  letter        | "a"
+  colon         | ":"
+  cr            | "\r"
+  lf            | "\n"
+  crlf          | "\r\n"
+  dashes        | "--"
+  boundary      | "--b"
+  boundary_line | "\r\n--b"
+}
+
+pub fn join(scraps: [Scrap]) -> List<u8> { scraps.flat_map(scrap => copy scrap.text.bytes) }
+
+type OtherParts = List<List<Scrap>> where it.size <= 2
+
+pub data FormStyle { before: OtherParts, after: OtherParts, has_two_headers: Bool, ends_line: Bool }
+
+pub fn FormStyle.contents(self, content: [u8]) -> List<List<u8>> {
+  @before.map(join) + [copy content] + @after.map(join)
+}
+
+// Returns none if the boundary wouldn't do, since it would split a part.
+pub fn FormStyle.wrap(self, content: [u8]) -> List<u8>? {
+  headers = if @has_two_headers { "A: 1\r\n--b:\n\r\n" } else { ":\r\n" }
+  var file = List<u8>()
+  for i, part in @contents(content) {
+    is_last = i == @before.size + @after.size
+    if concat([part, if is_last { "" } else { "\r\n" }]).contains("\r\n--b\r\n") { return none }
+    file.append(concat(["--b\r\n", headers, "\r\n", part, "\r\n"]))
+  }
+
+  concat([file, if @ends_line { "--b--\r\n" } else { "--b--" }])
+}
+
+// Reads a form a line at a time. Each line that's left in a part belongs to its content.
+pub fn form_contents(file: [u8]) -> List<List<u8>>? {
+  var lines: List<List<u8>> = [[]]
+  for byte in file {
+    edit line = lines[lines.size - 1]
+    line.push(byte)
+    if line.ends_with("\r\n") {
+      line.truncate(line.size - 2)
+      lines.push([])
+    }
+  }
+
+  opening = lines.remove(0)
+  boundary = try opening.strip_prefix("--")
+  if boundary.size is not 1..=70 or boundary.any(byte => byte < 32 or byte > 126) { return none }
+  if lines.last()?.size == 0 { _ = lines.pop() }
+  if lines.pop() != concat([opening, "--"]) { return none }
+
+  var contents = List<List<u8>>(), rest = lines[..]
+  loop {
+    blank = try rest.find_where(line => not line.has(':'))
+    if blank == 0 or not rest[blank].is_empty() or blank + 1 == rest.size { return none }
+
+    // Content has at least one line, and a boundary line needs another line after it.
+    var end = blank + 2
+    while end < rest.size and (rest[end] != opening or end + 1 == rest.size) { end += 1 }
+    contents.push(rest[blank + 1..end].join("\r\n".bytes))
+    if end == rest.size { return contents }
+    rest = rest[end + 1..]
+  }
+}
