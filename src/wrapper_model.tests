@@ -1,4 +1,5 @@
 // The wrappers as an upload writes them, and slow readers with none of the real ones' code.
+import ./layer { Wrapper }
 
 // Each break is a position in the text, and whether it's a CR or an LF.
 pub data Base64Style { is_url_safe: Bool, is_padded: Bool, breaks: List<(u8, Bool)> = [] }
@@ -63,16 +64,17 @@ pub fn FormStyle.contents(self, content: [u8]) -> List<List<u8>> {
 }
 
 // Returns none if the boundary wouldn't do, since it would split a part.
-pub fn FormStyle.wrap(self, content: [u8]) -> List<u8>? {
+pub fn FormStyle.wrap(self, content: [u8], boundary: Str = "b") -> List<u8>? {
   headers = if @has_two_headers { "A: 1\r\n--b:\n\r\n" } else { ":\r\n" }
   var file = List<u8>()
   for i, part in @contents(content) {
     is_last = i == @before.size + @after.size
-    if concat([part, if is_last { "" } else { "\r\n" }]).contains("\r\n--b\r\n") { return none }
-    file.append(concat(["--b\r\n", headers, "\r\n", part, "\r\n"]))
+    followed = concat([part, if is_last { "" } else { "\r\n" }])
+    if followed.contains("\r\n--{boundary}\r\n") { return none }
+    file.append(concat(["--{boundary}\r\n", headers, "\r\n", part, "\r\n"]))
   }
 
-  concat([file, if @ends_line { "--b--\r\n" } else { "--b--" }])
+  concat([file, "--{boundary}--", if @ends_line { "\r\n" } else { "" }])
 }
 
 // Reads a form a line at a time. Each line that's left in a part belongs to its content.
@@ -105,4 +107,55 @@ pub fn form_contents(file: [u8]) -> List<List<u8>>? {
     if end == rest.size { return contents }
     rest = rest[end + 1..]
   }
+}
+
+pub type Wrapping = base64(Base64Style) | data_url(Base64Style) | form(FormStyle)
+
+fn Wrapping.apply(self, content: [u8], boundary: Str) -> (List<u8>, Wrapper)? {
+  match self {
+    :base64(_) | :data_url(_) if content.is_empty() => none
+    :base64(style) => (style.encode(content), :base64)
+    :data_url(style) => (concat(["data:text/plain;base64,", style.encode(content)]), :data_url)
+    :form(style) => (
+      try style.wrap(content, boundary),
+      :form_part(style.before.size + 1, style.contents(content).size),
+    )
+  }
+}
+
+// Returns the file and its wrappers, or none if they couldn't hold this content.
+pub fn wrap(content: [u8], inner: Wrapping, outer: Wrapping?) -> (List<u8>, List<Wrapper>)? {
+  (once, first) = try inner.apply(content, "b")
+  (twice, second) = try (outer else return (once, [first])).apply(once, "bb")
+  (twice, [first, second])
+}
+
+fn unwrap(file: [u8]) -> List<(Wrapper, List<u8>)> {
+  var found = List<(Wrapper, List<u8>)>()
+  if from_base64(file) is some(contents) { found.push((:base64, contents)) }
+  if file.cut(',') is (prefix, some(text))
+      and prefix.size <= 212
+      and prefix.starts_with("data:")
+      and prefix.ends_with(";base64")
+      and prefix.all(byte => 32 <= byte <= 126)
+      and from_base64(text) is some(contents) {
+    found.push((:data_url, contents))
+  }
+
+  if form_contents(file) is some(parts) {
+    for i, part in parts { found.push((:form_part(i + 1, parts.size), part)) }
+  }
+
+  found
+}
+
+// Returns the file and all that's inside it, with fewer wrappers first, and then the earlier part.
+pub fn layers(file: [u8]) -> List<(List<Wrapper>, List<u8>)> {
+  var found: List<(List<Wrapper>, List<u8>)> = [([], copy file)]
+  for (only, contents) in unwrap(file) { found.push(([only], contents)) }
+  for (outer, middle) in unwrap(file) {
+    for (inner, contents) in unwrap(middle) { found.push(([inner, outer], contents)) }
+  }
+
+  found
 }
