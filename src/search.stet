@@ -320,7 +320,7 @@ fn is_repeat(file: [u8], first: Candidate, second: Candidate) -> Bool {
     result == is_same(file, first, second)
   }
 
-  stream.same_bytes(file, first, second) catch Stuck(_) { panic("both were streamed before") }
+  stream.same_bytes(file, first, file, second) catch Stuck(_) { panic("both were streamed before") }
 }
 
 // Streams the whole restoration, and compares its length and checksum.

@@ -224,21 +224,23 @@ pub fn collect(
 
 // Compares two restorations exactly, side by side.
 pub fn same_bytes(
-  file: [u8],
+  first_file: [u8],
   first: Candidate,
+  second_file: [u8],
   second: Candidate,
   block_size: Size = default_block_size,
 ) -> Bool {
   claim if succeeds
-      and restoration(file, first) is some(a)
-      and restoration(file, second) is some(b) {
+      and restoration(first_file, first) is some(a)
+      and restoration(second_file, second) is some(b) {
     result == (a == b)
   }
 
-  spec a = restoration(file, first) else []
-  spec b = restoration(file, second) else []
-  spec are_whole = restoration(file, first) is not none and restoration(file, second) is not none
-  var left = Stream(file, first, block_size), right = Stream(file, second, block_size)
+  spec a = restoration(first_file, first) else []
+  spec b = restoration(second_file, second) else []
+  spec are_whole =
+    restoration(first_file, first) is not none and restoration(second_file, second) is not none
+  var left = Stream(first_file, first, block_size), right = Stream(second_file, second, block_size)
   var matched: Size = 0  // This much of the right piece has been compared.
   while left.advance() {
     invariant if are_whole {

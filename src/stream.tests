@@ -27,9 +27,20 @@ test "streams compare as their bytes do" (pieces: List<Piece>, size: SmallBlock)
     left = collect(file, first) catch Stuck(_) { continue }
     for second in Conversion.all().map(conversion => Candidate { conversion }) {
       right = collect(file, second) catch Stuck(_) { continue }
-      expect same_bytes(file, first, second, size) == (left == right)
+      expect same_bytes(file, first, file, second, size) == (left == right)
     }
   }
+}
+
+test "streams of different files compare as their bytes do" (
+  pieces: List<Piece>,
+  size: SmallBlock,
+) {
+  (original, candidate) =
+    (join(pieces), Candidate { conversion: Conversion { line_endings: :lf_to_crlf } })
+  damaged = model.convert(original, candidate.conversion)
+  expect same_bytes(original, Candidate {}, damaged, candidate, size)
+  expect not same_bytes(original, Candidate {}, concat([damaged, "a"]), candidate, size)
 }
 
 test "a flipped bit is undone in any piece" (pieces: List<Piece>, size: SmallBlock, position: u16) {
