@@ -13,7 +13,7 @@ pub data Candidate {
 // An early flip is counted as the first mishap, so its offset is in the original. That also covers
 // one that came later, if it hit a byte that the other mishaps had only carried along. A late
 // flip is the last mishap, and hit something that they had written. Its offset is in the damaged
-// file.
+// file, without any wrappers.
 pub type Flip = early(Change) | late(Change)
 
 pub type Mishap =
@@ -63,27 +63,14 @@ pub fn Candidate.mishaps(self) -> List<Mishap> {
 
 pub spec fn has_flip(chain: [Mishap]) -> Bool { chain.any(mishap => mishap is :flipped(_)) }
 
-// The order that's promised, in terms of the chains that the user is shown: fewer mishaps first,
-// and among chains of one length, those with a flipped bit last.
-pub spec fn is_as_simple(first: Candidate, second: Candidate) -> Bool {
-  opaque
-
-  (chain, other) = (first.mishaps(), second.mishaps())
-  chain.size < other.size or (chain.size == other.size and (has_flip(other) or not has_flip(chain)))
-}
-
 pub fn Candidate.mishap_count(self) -> Int {
   @conversion.mishap_count() + @edges.mishap_count() + Int(@flip is not none)
 }
 
-// Simpler candidates have lower numbers. Among chains of one length, those with a flipped bit come
-// last, since they're far likelier to fit by coincidence. An early flip goes before a late one,
-// since the report can quote the line that it changed.
-pub fn Candidate.complexity(self) -> Int {
-  3 * @mishap_count() + Int(@flip is not none) + Int(@flip is some(:late(_)))
-}
+// Simpler candidates have lower numbers.
+pub fn Candidate.complexity(self) -> Int { 3 * @mishap_count() + @flip_rank() }
 
-pub proof fn complexity_ranks(first: Candidate, second: Candidate) {
-  about is_as_simple
-  claim if first.complexity() <= second.complexity() { is_as_simple(first, second) }
-}
+// Among chains of one length, those with a flipped bit come last, since they're far likelier to fit
+// by coincidence. An early flip goes before a late one, since the report can quote the line that it
+// changed.
+pub fn Candidate.flip_rank(self) -> Int { Int(@flip is not none) + Int(@flip is some(:late(_))) }

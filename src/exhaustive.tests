@@ -4,17 +4,43 @@ import ./candidate { Mishap }
 import ./charset { Charset }
 import ./conversion { LineEndings }
 import ./edges { FinalNewline, Padding }
+import ./layer { Wrapper }
 import ./model
+import ./wrapper_model
+
+pub data Chain { mishaps: List<Mishap>, wrappers: List<Wrapper> = [] }
+
+pub fn Chain.size(self) -> Int { @mishaps.size + @wrappers.size }
+
+// Where the mishaps leave a tie, fewer wrappers come first, and then the earlier part.
+pub fn Chain.rank(self) -> (Int, Bool, Bool, Int, List<Size>) {
+  (_, has_flip, has_late_flip) = rank(@mishaps)
+  parts = @wrappers.reversed().filter_map(wrapper => {
+    if wrapper is :form_part(number, _) { number } else { none }
+  })
+
+  (@size(), has_flip, has_late_flip, @wrappers.size, parts)
+}
 
 // Returns every file that a chain could have turned into this one, with the simplest such chain.
-pub fn originals(file: [u8], max_mishaps: Int) -> Map<List<u8>, List<Mishap>> {
-  var found = Map<List<u8>, List<Mishap>>()
-  extend_back(file, [], max_mishaps, edit found)
+pub fn originals(file: [u8], max_mishaps: Int) -> Map<List<u8>, Chain> {
+  var found = Map<List<u8>, Chain>()
+  for (wrappers, contents) in wrapper_model.layers(file) {
+    if wrappers.size > max_mishaps { continue }
+    var inside = Map<List<u8>, List<Mishap>>()
+    extend_back(contents, [], max_mishaps - wrappers.size, edit inside)
+    for original, mishaps in inside {
+      chain = Chain { mishaps, wrappers }
+      edit simplest = found.get_or_insert(original, chain)
+      if chain.rank() < simplest.rank() { simplest = chain }
+    }
+  }
+
   found
 }
 
 // Lower is simpler: fewer mishaps, then no flipped bit, and then one that's in the original.
-pub fn rank(chain: [Mishap]) -> (Int, Bool, Bool) {
+fn rank(chain: [Mishap]) -> (Int, Bool, Bool) {
   (
     chain.size,
     chain.any(mishap => mishap is :flipped(_)),
@@ -120,8 +146,8 @@ const characters: List<List<Char>> = Charset.all.map(charset => {
 
 test "the originals of a small file, by hand" {
   found = originals("a\r\n", 1)
-  expect found.get("a\n".bytes) == [Mishap.line_endings(:lf_to_crlf)]
-  expect found.get("a".bytes) == [Mishap.final_newline(:crlf_added)]
-  expect found.get("c\r\n".bytes) == [Mishap.flipped(:early(model.bit_at(1)))]
+  expect found.get("a\n".bytes) == Chain { mishaps: [:line_endings(:lf_to_crlf)] }
+  expect found.get("a".bytes) == Chain { mishaps: [:final_newline(:crlf_added)] }
+  expect found.get("c\r\n".bytes) == Chain { mishaps: [:flipped(:early(model.bit_at(1)))] }
   expect not found.has("c\n".bytes) and originals("a\r\n", 2).has("c\n".bytes)
 }

@@ -31,6 +31,15 @@ pub fn Layer.whole(file: [u8]) -> Layer {
 
 pub fn Layer.bytes(self) -> [u8] { @source.bytes()[@start..@end] }
 
+// Which part of the outer wrapper this is, and which of the inner one. Base64 has just one.
+pub fn Layer.part_numbers(self) -> (Size, Size) {
+  (part_number(@wrappers.last()), part_number(@wrappers.first()))
+}
+
+fn part_number(wrapper: Wrapper?) -> Size {
+  if wrapper is some(:form_part(number, _)) { number } else { 1 }
+}
+
 // Whether this wrapper, put around these contents, can give exactly this file.
 spec fn Wrapper.wraps(self, contents: [u8], file: [u8]) -> Bool {
   opaque

@@ -5,7 +5,6 @@ import io
 import printf
 import ./checksum { Algorithm, Expected }
 import ./report
-import ./restoration { restoration }
 import ./restore
 import ./search { search }
 
@@ -89,9 +88,9 @@ spec fn may_write(options: Options, expected: Expected, bytes: [u8]) -> Bool {
     or any search(_, _, _) returned found { found.restorations.size == 1 }
 
   // What's written is the restoration that has the chosen number.
-  is_chosen = any search(file, _, _) returned found {
+  is_chosen = any search(_, _, _) returned found {
     found.restorations.get((options.pick else 1) - 1) is some(picked)
-      and restoration(file, picked) is some(whole)
+      and picked.restored() is some(whole)
       and bytes == whole
   }
 
@@ -169,7 +168,7 @@ fn run(options: Options, expected: Expected) -> Outcome {
   }
 
   if restore.is_leftover(options.file.path()) { fail OriginalIsLeftover {} }
-  restore.write(out.path(), file, restorations[index], expected, restore.is_public(original))
+  restore.write(out.path(), restorations[index], expected, restore.is_public(original))
   io.write_stdout(
     "\nWrote restoration {index + 1} to {printf.replace_control_chars(out.text())}.\n"
   )

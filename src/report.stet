@@ -2,6 +2,8 @@
 import printf
 import ./candidate { Candidate, Mishap }
 import ./checksum { Algorithm, Expected }
+import ./explanation { Explanation }
+import ./layer { Wrapper }
 import ./search { Findings }
 import ./stream { Stuck }
 import ./syndrome { Change }
@@ -12,7 +14,7 @@ const excerpt_radius = 30
 pub fn intact(expected: Expected) -> Text { "The file is intact: {summary(expected)}.\n" }
 
 pub fn mismatch(file: [u8], expected: Expected, findings: Findings) -> Text {
-  claim result.contains(listing(file, findings.restorations))
+  claim result.contains(listing(findings.restorations))
   claim if findings.restorations.size > 1 {
     result.contains("Ambiguous: {findings.restorations.size} different restorations")
   }
@@ -23,38 +25,43 @@ pub fn mismatch(file: [u8], expected: Expected, findings: Findings) -> Text {
   if restorations.is_empty() { return text + unexplained(file.size, expected.size) }
 
   text.add(verdict(restorations.size))
-  text.add(listing(file, restorations))
-  if restorations.any(candidate => candidate.flip is not none) {
+  text.add(listing(restorations))
+  if restorations.any(found => found.candidate.flip is not none) {
     text.add(coincidence_warning(expected.algorithm, findings.flips_tried))
   }
 
   text
 }
 
-fn listing(file: [u8], restorations: [Candidate]) -> Text {
+fn listing(restorations: [Explanation]) -> Text {
   // Each restoration is shown once, in the search's order, under the number that --pick takes.
   claim result
-    == range_list(0, restorations.size).flat_map(i => section(i + 1, file, restorations[i]).bytes)
+    == range_list(0, restorations.size).flat_map(i => section(i + 1, restorations[i]).bytes)
 
   var text = ""
-  for i, candidate in restorations { text.add(section(i + 1, file, candidate)) }
+  for i, explanation in restorations { text.add(section(i + 1, explanation)) }
   text
 }
 
-fn section(number: Int, file: [u8], candidate: Candidate) -> Text {
+fn section(number: Int, explanation: Explanation) -> Text {
   claim result.starts_with("\nRestoration {number}, ")
-  claim every mishap in candidate.mishaps() { result.contains(describe(mishap, file, candidate)) }
-
-  var text =
-    "\nRestoration {number}, after {candidate.mishap_count().with_noun("mishap", "mishaps")}:\n"
-  mishaps = candidate.mishaps()
-  for i, mishap in mishaps {
-    invariant every k in 0..i { text.contains(describe(mishaps[k], file, candidate)) }
-
-    text.add("  - {describe(mishap, file, candidate)}\n")
+  claim every mishap in explanation.candidate.mishaps() {
+    result.contains(describe(mishap, explanation))
   }
 
-  text + "  {impact(file, candidate).join("\n  ")}\n"
+  claim every wrapper in explanation.layer.wrappers { result.contains(describe_wrapper(wrapper)) }
+
+  var text =
+    "\nRestoration {number}, after {explanation.mishap_count().with_noun("mishap", "mishaps")}:\n"
+  lines = explanation.candidate.mishaps().map(mishap => describe(mishap, explanation))
+    + explanation.layer.wrappers.map(describe_wrapper)
+  for i, line in lines {
+    invariant every k in 0..i { text.contains(lines[k]) }
+
+    text.add("  - {line}\n")
+  }
+
+  text + "  {impact(explanation).join("\n  ")}\n"
 }
 
 // Warns if the chance of a wrong bit fitting is worse than 1 in 10,000.
@@ -100,7 +107,9 @@ fn unexplained(size: Size, expected_size: Size) -> Text {
   "Unexplained: no short chain of the known mishaps fits this file.\n{hint}\n"
 }
 
-fn describe(mishap: Mishap, file: [u8], candidate: Candidate) -> Text {
+fn describe(mishap: Mishap, explanation: Explanation) -> Text {
+  Explanation { layer, candidate } = explanation
+  file = layer.bytes()
   match mishap {
     :line_endings(endings) => "Line endings were converted {endings.description}."
     :misread(charset) => "The text was read as {charset.title} and encoded again as UTF-8."
@@ -110,7 +119,18 @@ fn describe(mishap: Mishap, file: [u8], candidate: Candidate) -> Text {
     :padded(padding) =>
       "The end was padded with {byte_count(padding.count)} of {show_byte(padding.byte)}."
     :flipped(:early(bit)) => describe_early_flip(bit, file, candidate)
-    :flipped(:late(bit)) => describe_flip(bit, "this file", file[bit.offset] ^ bit.mask)
+    :flipped(:late(bit)) => {
+      place = if layer.wrappers.is_empty() { "this file" } else { "the unwrapped file" }
+      describe_flip(bit, place, file[bit.offset] ^ bit.mask)
+    }
+  }
+}
+
+fn describe_wrapper(wrapper: Wrapper) -> Text {
+  match wrapper {
+    :base64 => "The file was encoded as base64."
+    :data_url => "The file was encoded as a base64 data URL."
+    :form_part(number, count) => "The file was sent as part {number} of {count} of an upload form."
   }
 }
 
@@ -152,7 +172,20 @@ fn printable(bytes: [u8]) -> Text {
 }
 
 // Answers the owner's question: did anything important change? Each kind of harm gets a line.
-fn impact(file: [u8], candidate: Candidate) -> List<Str> {
+fn impact(explanation: Explanation) -> List<Str> {
+  Explanation { layer, candidate } = explanation
+  if layer.wrappers.is_empty() { return unwrapped_impact(layer.bytes(), candidate) }
+  var lines: List<Str> = if candidate.mishap_count() == 0 {
+    ["No byte of the content changed."]
+  } else {
+    unwrapped_impact(layer.bytes(), candidate)
+  }
+
+  lines.push("The file is wrapped, so it may not open until it's restored.")
+  lines
+}
+
+fn unwrapped_impact(file: [u8], candidate: Candidate) -> List<Str> {
   Candidate { conversion, edges, flip } = candidate
   var lines = List<Str>()
   if flip is not none {

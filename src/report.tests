@@ -1,6 +1,7 @@
 import ./charset { Charset }
 import ./conversion { LineEndings }
 import ./edges { Padding }
+import ./layer { Layer }
 import ./model
 
 test "the warning starts at odds of 1 in 10,000" {
@@ -12,7 +13,10 @@ test "the warning starts at odds of 1 in 10,000" {
 
 fn describe_flip_at(offset: Size, file: [u8]) -> Text {
   bit = Change { offset, mask: 1 }
-  describe(:flipped(:early(bit)), file, Candidate { flip: :early(bit) })
+  describe(:flipped(:early(bit)), Explanation {
+    layer: Layer.whole(file),
+    candidate: Candidate { flip: :early(bit) },
+  })
 }
 
 test "binary data isn't quoted" {

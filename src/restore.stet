@@ -3,13 +3,16 @@ import file_details
 import file_trees
 import io
 import unix { ProcessControl }
-import ./candidate { Candidate }
 import ./checksum { Expected }
+import ./explanation { Explanation }
 import ./stream { Stuck }
 
 // Fails if anything has that name already, so the original can't be replaced by any route.
-pub fn write(path: Path, file: [u8], candidate: Candidate, expected: Expected, is_public: Bool) {
-  bytes = stream.collect(file, candidate) catch Stuck(_) { panic("it was streamed before") }
+pub fn write(path: Path, explanation: Explanation, expected: Expected, is_public: Bool) {
+  bytes = stream.collect(explanation.layer.bytes(), explanation.candidate) catch Stuck(_) {
+    panic("it was streamed before")
+  }
+
   if not expected.matches(bytes) { panic("the search offered a restoration that doesn't fit") }
   if is_public {
     io.save_new(path, bytes)

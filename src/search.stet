@@ -1,59 +1,101 @@
 // Finds the restorations that have the expected length and checksum.
 //
 // One pass counts the file's bytes, which gives every candidate's length. Only candidates of the
-// right length are streamed.
+// right length are streamed. What's inside the file's wrappers is searched in the same way.
 part proofs/search
 
 import parallel
-import ./candidate { Candidate, Flip, is_as_simple }
+import ./candidate { Candidate, Flip }
 import ./checksum { Algorithm, Expected }
 import ./conversion { Conversion, histogram }
 import ./edges
 import ./ending_flips
+import ./explanation { Explanation, is_as_simple }
 import ./late_flips
+import ./layer { Layer }
 import ./restoration { restoration }
 import ./stream { Stuck }
 import ./syndrome { Change }
 
 pub data Findings {
-  // One candidate for each restoration that fits: the simplest that gives those bytes. The simplest
-  // come first.
-  restorations: List<Candidate>,
+  // One explanation for each restoration that fits: the simplest that gives those bytes. The
+  // simplest come first.
+  restorations: List<Explanation>,
 
   // How many single-bit changes were considered. Each had a small chance of fitting by accident.
   flips_tried: Int,
 }
 
 pub fn search(file: [u8], expected: Expected, max_mishaps: Int) -> Findings {
-  claim every candidate in result.restorations { fits(file, candidate, expected) }
-  claim every candidate in result.restorations { restores(file, candidate, expected) }
-  claim is_simplest_first(result.restorations)
-  claim are_different(file, result.restorations)
+  claim every found in result.restorations { fits(found.layer.bytes(), found.candidate, expected) }
+  claim every found in result.restorations {
+    restores(found.layer.bytes(), found.candidate, expected)
+  }
 
-  // A chain with no padding and no flipped bit is never missed, however many others fit too.
+  claim every found in result.restorations { found.layer.is_inside(file) }
+  claim is_simplest_first(result.restorations)
+  claim are_different(result.restorations)
+
+  // A chain with no padding and no flipped bit is never missed, however many others fit too. That
+  // goes for each layer, and the first of those is the file itself.
+  claim every layer in layer.all(file, max_mishaps) {
+    every candidate: Candidate {
+      if expected.algorithm.is_defined()
+          and is_evident(layer.bytes(), candidate, max_mishaps - layer.wrappers.size)
+          and restores(layer.bytes(), candidate, expected) {
+        offers(result.restorations, Explanation { layer, candidate })
+      }
+    }
+  }
+
+  // Whatever is proposed for a layer is offered if it fits, even with padding or a flipped bit.
+  claim every layer in layer.all(file, max_mishaps) {
+    every candidate in propose(
+      layer.bytes(),
+      expected,
+      max_mishaps - layer.wrappers.size,
+    ).proposals {
+      if fits(layer.bytes(), candidate, expected) {
+        offers(result.restorations, Explanation { layer, candidate })
+      }
+    }
+  }
+
+  layers = layer.all(file, max_mishaps)
+  trials = parallel.map(
+    layers,
+    layer => propose(layer.bytes(), expected, max_mishaps - layer.wrappers.size),
+  )
+  var proposals = List<Explanation>()
+  for i, layer in layers {
+    proposals.append(trials[i].proposals.map(candidate => Explanation { layer, candidate }))
+  }
+
+  Findings {
+    restorations: distinct_restorations(proposals, expected),
+    flips_tried: trials.sum(trial => trial.flips_tried),
+  }
+}
+
+// Searches one layer. From here down, that's what `file` means.
+fn propose(file: [u8], expected: Expected, max_mishaps: Int) -> Trial {
   claim every candidate: Candidate {
     if expected.algorithm.is_defined()
         and is_evident(file, candidate, max_mishaps)
         and restores(file, candidate, expected) {
-      offers(file, result.restorations, candidate)
+      result.proposals.has(candidate)
     }
   }
 
-  // Whatever following a lead turns up is offered if it fits, even with padding or a flipped bit.
+  // Whatever following a lead turns up is proposed.
   claim every lead in find_leads(file, expected.size, max_mishaps) {
-    every candidate in follow(file, lead, expected).proposals {
-      if fits(file, candidate, expected) { offers(file, result.restorations, candidate) }
-    }
+    every candidate in follow(file, lead, expected).proposals { result.proposals.has(candidate) }
   }
 
   leads = find_leads(file, expected.size, max_mishaps)
   trials = parallel.map(leads, lead => follow(file, lead, expected))
-  Findings {
-    restorations: distinct_restorations(
-      file,
-      trials.flat_map(trial => copy trial.proposals),
-      expected,
-    ),
+  Trial {
+    proposals: trials.flat_map(trial => copy trial.proposals),
     flips_tried: trials.sum(trial => trial.flips_tried),
   }
 }
@@ -76,27 +118,27 @@ spec fn is_evident(file: [u8], candidate: Candidate, max_mishaps: Int) -> Bool {
     and if conversion.line_endings is some(endings) { file.has(endings.key) }
 }
 
-spec fn is_simplest_first(candidates: [Candidate]) -> Bool {
-  every j in 0..candidates.size {
-    every i in 0..j { is_as_simple(candidates[i], candidates[j]) }
+spec fn is_simplest_first(explanations: [Explanation]) -> Bool {
+  every j in 0..explanations.size {
+    every i in 0..j { is_as_simple(explanations[i], explanations[j]) }
   }
 }
 
-spec fn are_different(file: [u8], candidates: [Candidate]) -> Bool {
-  every j in 0..candidates.size {
-    every i in 0..j { not is_same(file, candidates[i], candidates[j]) }
+spec fn are_different(explanations: [Explanation]) -> Bool {
+  every j in 0..explanations.size {
+    every i in 0..j { not is_same(explanations[i], explanations[j]) }
   }
 }
 
-// Whether this candidate's bytes are offered, with an explanation that's at least as simple.
-spec fn offers(file: [u8], offered: [Candidate], candidate: Candidate) -> Bool {
+// Whether this explanation's bytes are offered, with one that's at least as simple.
+spec fn offers(offered: [Explanation], explanation: Explanation) -> Bool {
   any other in offered {
-    is_same(file, other, candidate) and is_as_simple(other, candidate)
+    is_same(other, explanation) and is_as_simple(other, explanation)
   }
 }
 
-spec fn is_same(file: [u8], first: Candidate, second: Candidate) -> Bool {
-  restoration(file, first) is some(a) and restoration(file, second) is some(b) and a == b
+spec fn is_same(first: Explanation, second: Explanation) -> Bool {
+  first.restored() is some(a) and second.restored() is some(b) and a == b
 }
 
 // A candidate that's worth streaming. It's `shortfall` bytes too short, which is 0 unless a flipped
@@ -263,42 +305,42 @@ fn with_late_flips(candidate: Candidate, flips: [Change]) -> List<Candidate> {
 
 // Nothing is offered without passing through here.
 fn distinct_restorations(
-  file: [u8],
-  proposals: [Candidate],
+  take proposals: List<Explanation>,
   expected: Expected,
-) -> List<Candidate> {
-  claim every candidate in result { fits(file, candidate, expected) }
-  claim every candidate in result { restores(file, candidate, expected) }
+) -> List<Explanation> {
+  claim every found in result { fits(found.layer.bytes(), found.candidate, expected) }
+  claim every found in result { restores(found.layer.bytes(), found.candidate, expected) }
+  claim every found in result { proposals.has(found) }
   claim is_simplest_first(result)
-  claim are_different(file, result)
-  claim every candidate in proposals {
-    if fits(file, candidate, expected) { offers(file, result, candidate) }
+  claim are_different(result)
+  claim every found in proposals {
+    if fits(found.layer.bytes(), found.candidate, expected) { offers(result, found) }
   }
 
-  fitting = parallel.filter(proposals, candidate => fits(file, candidate, expected))
+  fitting =
+    parallel.filter(proposals, found => fits(found.layer.bytes(), found.candidate, expected))
   if fitting.size < 2 { return fitting }
-  ranked = fitting.sorted_by(candidate => candidate.complexity())
+  ranked = fitting.sorted_by(found => found.rank())
   prove is_simplest_first(ranked)
 
   // A second checksum tells nearly all different restorations apart, so few pairs are compared.
   second: Algorithm = if expected.algorithm is :crc64xz { :crc32c } else { :crc64xz }
-  fingerprints = parallel.map(ranked, candidate => fingerprint(file, candidate, second))
+  fingerprints =
+    parallel.map(ranked, found => fingerprint(found.layer.bytes(), found.candidate, second))
   var kept = List<Size>()
-  for i, candidate in ranked {
+  for i, found in ranked {
     invariant every k in kept { k < i }
     invariant every b in 0..kept.size {
       every a in 0..b {
-        kept[a] < kept[b] and not is_same(file, ranked[kept[a]], ranked[kept[b]])
+        kept[a] < kept[b] and not is_same(ranked[kept[a]], ranked[kept[b]])
       }
     }
 
     invariant every j in 0..i {
-      any k in kept { k <= j and is_same(file, ranked[k], ranked[j]) }
+      any k in kept { k <= j and is_same(ranked[k], ranked[j]) }
     }
 
-    is_new = not kept.any(
-      k => fingerprints[k] == fingerprints[i] and is_repeat(file, ranked[k], candidate)
-    )
+    is_new = not kept.any(k => fingerprints[k] == fingerprints[i] and is_repeat(ranked[k], found))
     if is_new { kept.push(i) }
   }
 
@@ -315,12 +357,19 @@ fn fingerprint(file: [u8], candidate: Candidate, algorithm: Algorithm) -> u64 {
   tally.register
 }
 
-fn is_repeat(file: [u8], first: Candidate, second: Candidate) -> Bool {
-  claim if restoration(file, first) is not none and restoration(file, second) is not none {
-    result == is_same(file, first, second)
+fn is_repeat(first: Explanation, second: Explanation) -> Bool {
+  claim if first.restored() is not none and second.restored() is not none {
+    result == is_same(first, second)
   }
 
-  stream.same_bytes(file, first, file, second) catch Stuck(_) { panic("both were streamed before") }
+  stream.same_bytes(
+    first.layer.bytes(),
+    first.candidate,
+    second.layer.bytes(),
+    second.candidate,
+  ) catch Stuck(_) {
+    panic("both were streamed before")
+  }
 }
 
 // Streams the whole restoration, and compares its length and checksum.

@@ -5,23 +5,44 @@ import ./conversion { LineEndings }
 import ./edges { FinalNewline, Padding }
 import ./exhaustive
 import ./model { Piece, join }
+import ./wrapper_model
 
 fn expected_of(original: [u8], algorithm: Algorithm = :crc32) -> Expected {
   Expected { algorithm, size: original.size, checksum: algorithm.checksum(original) }
 }
 
+fn bytes_of(found: Explanation) -> List<u8> { stream.collect(found.layer.bytes(), found.candidate) }
+
+fn unwrapped(file: [u8], candidate: Candidate) -> Explanation {
+  Explanation { layer: Layer.whole(file), candidate }
+}
+
+fn chain_of(found: Explanation) -> exhaustive.Chain {
+  exhaustive.Chain { mishaps: found.candidate.mishaps(), wrappers: found.layer.wrappers }
+}
+
+// Whether doing the explanation's mishaps to its restoration gives what its wrappers hold.
+fn is_true_to(found: Explanation, file: [u8]) -> Bool {
+  damaged = model.replay(bytes_of(found), found.candidate.mishaps()) else return false
+  wrapper_model.layers(file).has((found.layer.wrappers, damaged))
+}
+
 // Damages the original, and checks every rule of the search with a chain of just that length.
 fn check_story(original: [u8], mishaps: [Mishap], algorithm: Algorithm = :crc32) {
   damaged = model.replay(original, mishaps) else panic("those mishaps couldn't happen")
-  found = search(damaged, expected_of(original, algorithm), mishaps.size).restorations
-  restorations = found.map(candidate => stream.collect(damaged, candidate))
+  check_search(original, damaged, mishaps.size, algorithm)
+}
+
+fn check_search(original: [u8], damaged: [u8], max_mishaps: Int, algorithm: Algorithm) {
+  found = search(damaged, expected_of(original, algorithm), max_mishaps).restorations
+  restorations = found.map(bytes_of)
   expect restorations.has(copy original)
   expect Set.of(restorations).size == restorations.size
-  expect found.is_sorted_by(candidate => candidate.mishaps().size)
-  for i, candidate in found {
+  expect found.is_sorted_by(explanation => chain_of(explanation).size())
+  for i, explanation in found {
     expect expected_of(restorations[i], algorithm) == expected_of(original, algorithm)
-    expect model.replay(restorations[i], candidate.mishaps()) == damaged
-    expect candidate.mishaps().size == candidate.mishap_count() <= mishaps.size
+    expect is_true_to(explanation, damaged)
+    expect chain_of(explanation).size() == explanation.mishap_count() <= max_mishaps
   }
 }
 
@@ -102,7 +123,8 @@ test "simpler explanations come first, whatever order they were found in" {
   }
 
   expected = expected_of(model.colliding_text('\n'))
-  expect distinct_restorations(file, [second, Candidate {}, first], expected) == [first, second]
+  proposals = [second, Candidate {}, first].map(candidate => unwrapped(file, candidate))
+  expect distinct_restorations(proposals, expected).map(found => found.candidate) == [first, second]
 }
 
 // Checks the story once for each bit of the damaged file, with that bit flipped at the end.
@@ -154,7 +176,7 @@ test "a final newline of any style can come or go, with or without a conversion"
   }
 
   found = search(file, expected_of(original), 3).restorations
-  expect found.any(candidate => stream.collect(file, candidate) == original.bytes)
+  expect found.any(explanation => bytes_of(explanation) == original.bytes)
 }
 
 test "a flipped bit is found in the CR of a CRLF" {
@@ -223,18 +245,19 @@ test "the right length isn't enough, and nor is the right checksum" {
 test "two restorations that both fit are both returned" {
   damaged = model.colliding_text('\n').replace("\n", "\r\n")
   found = search(damaged, expected_of(model.colliding_text('\n')), 4).restorations
-  expect found.map(candidate => stream.collect(damaged, candidate))
-    == [model.colliding_text('\n'), model.colliding_text('\r')]
+  expect found.map(bytes_of) == [model.colliding_text('\n'), model.colliding_text('\r')]
 }
 
 test "two explanations of the same bytes are one restoration, and the simpler is kept" {
   needless = Candidate { conversion: Conversion { line_endings: :lf_to_cr } }
-  expect distinct_restorations("a", [needless, Candidate {}], expected_of("a")) == [Candidate {}]
+  proposals = [unwrapped("a", needless), unwrapped("a", Candidate {})]
+  expect distinct_restorations(proposals, expected_of("a")).map(found => found.candidate)
+    == [Candidate {}]
 }
 
 test "a flipped bit is placed in the original, even if that takes another character set" {
   found = search([0xc2, 0x99], expected_of([0xb9]), 2).restorations
-  expect found.map(candidate => candidate.mishaps())
+  expect found.map(explanation => explanation.candidate.mishaps())
     == [[Mishap.flipped(:early(Change { offset: 0, mask: 0x20 })), :misread(:latin_1)]]
 }
 
@@ -247,18 +270,18 @@ fn check_originals(file: [u8], max_mishaps: Int, algorithm: Algorithm, bit: Int)
   chains = exhaustive.originals(file, max_mishaps)
   for expected, fitting in chains.keys().group_by(original => expected_of(original, algorithm)) {
     if fitting is [only]
-        and chains[only].first() is some(:flipped(:early(flip)))
+        and chains[only].mishaps.first() is some(:flipped(:early(flip)))
         and flip.mask != u8(1) << bit {
       continue
     }
 
     found = search(file, expected, max_mishaps).restorations
-    restorations = found.map(candidate => stream.collect(file, candidate))
+    restorations = found.map(bytes_of)
     expect restorations.sorted() == fitting.sorted()
-    expect found.is_sorted_by(candidate => exhaustive.rank(candidate.mishaps()))
-    for i, candidate in found {
-      expect model.replay(restorations[i], candidate.mishaps()) == file
-      expect exhaustive.rank(candidate.mishaps()) <= exhaustive.rank(chains[restorations[i]])
+    expect found.is_sorted_by(explanation => chain_of(explanation).rank())
+    for i, explanation in found {
+      expect is_true_to(explanation, file)
+      expect chain_of(explanation).rank() <= chains[restorations[i]].rank()
     }
   }
 }
@@ -299,6 +322,6 @@ test "the search goes on after a fit, to chains of every length that's allowed" 
   (max_mishaps, count) = each((1, 1), (2, 3), (3, 3), (4, 4))
   file = model.four_way_file
   found = search(file, expected_of(model.four_restorations[0]), max_mishaps).restorations
-  expect found.map(candidate => stream.collect(file, candidate).utf8_lossy())
+  expect found.map(explanation => bytes_of(explanation).utf8_lossy())
     == model.four_restorations[..count]
 }
