@@ -576,3 +576,34 @@ test "base64 with bits left over isn't a wrapper" with scenarios {
       == CommandResult { exit_code: 1, stdout }
   })
 }
+
+test "each wrapper counts toward --max-mishaps" with scenarios {
+  with_file(encoded_form, () => {
+    stdout = """
+      Expected: 34 bytes, CRC-32 a3d26935
+      Found:    202 bytes, CRC-32 60950c44
+
+      Unexplained: no short chain of the known mishaps fits this file.
+      It's 168 bytes longer, so it may have been edited.
+      It looks like base64, but no chain fits what's inside.
+
+      """
+    expect run_command("in --length 34 --checksum a3d26935 --max-mishaps 3")
+      == CommandResult { exit_code: 1, stdout }
+  })
+}
+
+test "an unexplained wrapper is named by its outside" with scenarios {
+  (file, kind) = each(
+    ("QUJD\n", "base64"),
+    ("data:;base64,QUJD", "base64"),
+    ("--b\r\n:\r\n\r\nQUJD\r\n--b--", "an upload form"),
+  )
+  with_file(file, () => {
+    result = run_command("in -l 100 -c 0 -m {each(1, 4)}")
+    expect result.exit_code == 1
+    expect result.stdout.ends_with(
+      "edited.\nIt looks like {kind}, but no chain fits what's inside.\n"
+    )
+  })
+}

@@ -22,7 +22,9 @@ pub fn mismatch(file: [u8], expected: Expected, findings: Findings) -> Text {
   restorations = findings.restorations
   actual = Expected { ..expected, size: file.size, checksum: expected.algorithm.checksum(file) }
   var text = "Expected: {summary(expected)}\nFound:    {summary(actual)}\n\n"
-  if restorations.is_empty() { return text + unexplained(file.size, expected.size) }
+  if restorations.is_empty() {
+    return text + unexplained(file.size, expected.size) + wrapper_hint(findings.outer_wrapper)
+  }
 
   text.add(verdict(restorations.size))
   text.add(listing(restorations))
@@ -105,6 +107,16 @@ fn unexplained(size: Size, expected_size: Size) -> Text {
   }
 
   "Unexplained: no short chain of the known mishaps fits this file.\n{hint}\n"
+}
+
+fn wrapper_hint(wrapper: Wrapper?) -> Text {
+  kind = match wrapper {
+    none => return ""
+    some(:base64 | :data_url) => "base64"
+    some(:form_part(_, _)) => "an upload form"
+  }
+
+  "It looks like {kind}, but no chain fits what's inside.\n"
 }
 
 fn describe(mishap: Mishap, explanation: Explanation) -> Text {

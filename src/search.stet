@@ -12,7 +12,7 @@ import ./edges
 import ./ending_flips
 import ./explanation { Explanation, is_as_simple }
 import ./late_flips
-import ./layer { Layer }
+import ./layer { Wrapper }
 import ./restoration { restoration }
 import ./stream { Stuck }
 import ./syndrome { Change }
@@ -24,6 +24,9 @@ pub data Findings {
 
   // How many single-bit changes were considered. Each had a small chance of fitting by accident.
   flips_tried: Int,
+
+  // The wrapper that the whole file is, whether or not anything in it fits.
+  outer_wrapper: Wrapper?,
 }
 
 pub fn search(file: [u8], expected: Expected, max_mishaps: Int) -> Findings {
@@ -74,6 +77,7 @@ pub fn search(file: [u8], expected: Expected, max_mishaps: Int) -> Findings {
   Findings {
     restorations: distinct_restorations(proposals, expected),
     flips_tried: trials.sum(trial => trial.flips_tried),
+    outer_wrapper: layers.last()?.wrappers.last(),
   }
 }
 

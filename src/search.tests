@@ -4,6 +4,7 @@ import ./checksum { Algorithm }
 import ./conversion { LineEndings }
 import ./edges { FinalNewline, Padding }
 import ./exhaustive
+import ./layer { Layer }
 import ./model { Piece, join }
 import ./wrapper_model
 
