@@ -51,15 +51,13 @@ pub fn search(file: [u8], expected: Expected, max_mishaps: Int) -> Findings {
     }
   }
 
-  // Whatever is proposed for a layer is offered if it fits, even with padding or a flipped bit.
+  // Whatever following a lead turns up is offered if it fits, even with padding or a flipped bit.
   claim every layer in layer.all(file, max_mishaps) {
-    every candidate in propose(
-      layer.bytes(),
-      expected,
-      max_mishaps - layer.wrappers.size,
-    ).proposals {
-      if fits(layer.bytes(), candidate, expected) {
-        offers(result.restorations, Explanation { layer, candidate })
+    every lead in find_leads(layer.bytes(), expected.size, max_mishaps - layer.wrappers.size) {
+      every candidate in follow(layer.bytes(), lead, expected).proposals {
+        if fits(layer.bytes(), candidate, expected) {
+          offers(result.restorations, Explanation { layer, candidate })
+        }
       }
     }
   }
@@ -67,22 +65,25 @@ pub fn search(file: [u8], expected: Expected, max_mishaps: Int) -> Findings {
   layers = layer.all(file, max_mishaps)
   trials = parallel.map(
     layers,
-    layer => propose(layer.bytes(), expected, max_mishaps - layer.wrappers.size),
+    layer => search_layer(layer.bytes(), expected, max_mishaps - layer.wrappers.size),
   )
-  var proposals = List<Explanation>()
+  var fitting = List<Explanation>()
   for i, layer in layers {
-    proposals.append(trials[i].proposals.map(candidate => Explanation { layer, candidate }))
+    fitting.append(trials[i].proposals.map(candidate => Explanation { layer, candidate }))
   }
 
   Findings {
-    restorations: distinct_restorations(proposals, expected),
+    restorations: distinct_restorations(fitting, expected.algorithm),
     flips_tried: trials.sum(trial => trial.flips_tried),
     outer_wrapper: layers.last()?.wrappers.last(),
   }
 }
 
-// Searches one layer. From here down, that's what `file` means.
-fn propose(file: [u8], expected: Expected, max_mishaps: Int) -> Trial {
+// Returns only the proposals that fit, so that a form's many parts don't pile up the rest. From
+// here down, `file` is one layer's bytes.
+fn search_layer(file: [u8], expected: Expected, max_mishaps: Int) -> Trial {
+  claim every candidate in result.proposals { fits(file, candidate, expected) }
+  claim every candidate in result.proposals { restores(file, candidate, expected) }
   claim every candidate: Candidate {
     if expected.algorithm.is_defined()
         and is_evident(file, candidate, max_mishaps)
@@ -91,15 +92,17 @@ fn propose(file: [u8], expected: Expected, max_mishaps: Int) -> Trial {
     }
   }
 
-  // Whatever following a lead turns up is proposed.
   claim every lead in find_leads(file, expected.size, max_mishaps) {
-    every candidate in follow(file, lead, expected).proposals { result.proposals.has(candidate) }
+    every candidate in follow(file, lead, expected).proposals {
+      if fits(file, candidate, expected) { result.proposals.has(candidate) }
+    }
   }
 
   leads = find_leads(file, expected.size, max_mishaps)
   trials = parallel.map(leads, lead => follow(file, lead, expected))
+  proposals = trials.flat_map(trial => copy trial.proposals)
   Trial {
-    proposals: trials.flat_map(trial => copy trial.proposals),
+    proposals: parallel.filter(proposals, candidate => fits(file, candidate, expected)),
     flips_tried: trials.sum(trial => trial.flips_tried),
   }
 }
@@ -307,28 +310,23 @@ fn with_late_flips(candidate: Candidate, flips: [Change]) -> List<Candidate> {
   flips.map(bit => Candidate { ..candidate, flip: :late(bit) })
 }
 
-// Nothing is offered without passing through here.
+// Keeps the simplest explanation of each restoration, whichever layers they came from.
 fn distinct_restorations(
-  take proposals: List<Explanation>,
-  expected: Expected,
+  take fitting: List<Explanation>,
+  algorithm: Algorithm,
 ) -> List<Explanation> {
-  claim every found in result { fits(found.layer.bytes(), found.candidate, expected) }
-  claim every found in result { restores(found.layer.bytes(), found.candidate, expected) }
-  claim every found in result { proposals.has(found) }
+  proved require every found in fitting { found.restored() is not none }
+  claim every found in result { fitting.has(found) }
   claim is_simplest_first(result)
   claim are_different(result)
-  claim every found in proposals {
-    if fits(found.layer.bytes(), found.candidate, expected) { offers(result, found) }
-  }
+  claim every found in fitting { offers(result, found) }
 
-  fitting =
-    parallel.filter(proposals, found => fits(found.layer.bytes(), found.candidate, expected))
   if fitting.size < 2 { return fitting }
   ranked = fitting.sorted_by(found => found.rank())
   prove is_simplest_first(ranked)
 
   // A second checksum tells nearly all different restorations apart, so few pairs are compared.
-  second: Algorithm = if expected.algorithm is :crc64xz { :crc32c } else { :crc64xz }
+  second: Algorithm = if algorithm is :crc64xz { :crc32c } else { :crc64xz }
   fingerprints =
     parallel.map(ranked, found => fingerprint(found.layer.bytes(), found.candidate, second))
   var kept = List<Size>()

@@ -124,8 +124,10 @@ test "simpler explanations come first, whatever order they were found in" {
   }
 
   expected = expected_of(model.colliding_text('\n'))
-  proposals = [second, Candidate {}, first].map(candidate => unwrapped(file, candidate))
-  expect distinct_restorations(proposals, expected).map(found => found.candidate) == [first, second]
+  fitting = [second, Candidate {}, first]
+    .filter(candidate => fits(file, candidate, expected))
+    .map(candidate => unwrapped(file, candidate))
+  expect distinct_restorations(fitting, :crc32).map(found => found.candidate) == [first, second]
 }
 
 // Checks the story once for each bit of the damaged file, with that bit flipped at the end.
@@ -251,9 +253,8 @@ test "two restorations that both fit are both returned" {
 
 test "two explanations of the same bytes are one restoration, and the simpler is kept" {
   needless = Candidate { conversion: Conversion { line_endings: :lf_to_cr } }
-  proposals = [unwrapped("a", needless), unwrapped("a", Candidate {})]
-  expect distinct_restorations(proposals, expected_of("a")).map(found => found.candidate)
-    == [Candidate {}]
+  fitting = [unwrapped("a", needless), unwrapped("a", Candidate {})]
+  expect distinct_restorations(fitting, :crc32).map(found => found.candidate) == [Candidate {}]
 }
 
 test "a flipped bit is placed in the original, even if that takes another character set" {
