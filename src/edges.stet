@@ -189,6 +189,9 @@ pub fn find(file: [u8], tail_runs: [Run], conversion: Conversion, excess: Int) -
     if cut.flip is none and cut.edges.padding is none { cut.edges.is_shown_by(file) }
   }
 
+  // This is where most of a small file's time would go, and a form can have very many.
+  if excess.abs() > max_savings(tail_runs) + max_flip_growth { return [] }
+
   var cuts = List<Cut>()
   for mark_index, mark in Mark.all {
     if mark.misreadings > conversion.doubling.count() { continue }
@@ -223,6 +226,13 @@ pub fn find(file: [u8], tail_runs: [Run], conversion: Conversion, excess: Int) -
   }
 
   cuts.filter(cut => (cut.savings - excess).abs() <= max_flip_growth)
+}
+
+// No cut changes the restoration's size by more than this, either way. A byte that's cut off
+// counts for two at most, and less is ever put back than the longest mark and newline.
+fn max_savings(tail_runs: [Run]) -> Int {
+  padding_size = tail_runs.map(run => run.count * run.unit.size).max() else 0
+  2 * (Mark.garbled_twice.in_file.size + FinalNewline.crlf_added.in_file.size + padding_size)
 }
 
 // Returns the amounts of padding that could account for about `excess` bytes of the restoration.
