@@ -607,3 +607,11 @@ test "an unexplained wrapper is named by its outside" with scenarios {
     )
   })
 }
+
+test "the warning counts the bits that were tried in every part" with scenarios {
+  parts = ["b", "x"].map(start => "--b\r\n:\r\n\r\n{start}{"a".repeat(65535)}\r\n")
+  with_file(parts.join("") + "--b--", () => {
+    stdout = run_command(arguments_for("c" + "a".repeat(65535)) + " -m 2").stdout
+    expect stdout.contains("can fit by coincidence for up to 1 file in 4,096.\n")
+  })
+}

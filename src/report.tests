@@ -3,6 +3,7 @@ import ./conversion { LineEndings }
 import ./edges { Padding }
 import ./layer { Layer }
 import ./model
+import ./wrapper_model
 
 test "the warning starts at odds of 1 in 10,000" {
   expect coincidence_warning(:crc32, each(0, 1, (1 << 32) / 10_001)) == ""
@@ -123,4 +124,20 @@ test "a chain gets every warning that any of its mishaps would get alone" {
       if line.starts_with("  The ") { expect whole.contains(line) }
     }
   }
+}
+
+test "a wrapped file's report says what the unwrapped file's would" {
+  (damaged, original) =
+    each(("a\r\n", "a\n"), ("a\0\r\n", "a\0\n"), ("x\n2018", "x\n2019"), ("Ã©00", "é"))
+  style = wrapper_model.Base64Style { is_url_safe: false, is_padded: true }
+  var lines = report_on(damaged, original)
+    .lines()
+    .filter(line => line.starts_with("  "))
+    .map(line => copy line)
+  last_mishap = try lines.find_last_where(
+    line => not line.starts_with("  The ") and not line.starts_with("  If ")
+  )
+  lines.insert(last_mishap + 1, "  - The file was encoded as base64.")
+  lines.push("  The file is wrapped, so it may not open until it's restored.")
+  expect report_on(style.encode(damaged), original).ends_with(":\n{lines.join("\n")}\n")
 }

@@ -6,7 +6,7 @@ import ./edges { FinalNewline, Padding }
 import ./exhaustive
 import ./layer { Layer }
 import ./model { Piece, join }
-import ./wrapper_model
+import ./wrapper_model { Wrapping }
 
 fn expected_of(original: [u8], algorithm: Algorithm = :crc32) -> Expected {
   Expected { algorithm, size: original.size, checksum: algorithm.checksum(original) }
@@ -326,4 +326,73 @@ test "the search goes on after a fit, to chains of every length that's allowed" 
   found = search(file, expected_of(model.four_restorations[0]), max_mishaps).restorations
   expect found.map(explanation => bytes_of(explanation).utf8_lossy())
     == model.four_restorations[..count]
+}
+
+test "any story is undone inside one or two wrappers" (
+  pieces: List<Piece>,
+  story: Story,
+  flip: (u16, Bool)?,
+  inner: Wrapping,
+  outer: Wrapping?,
+  algorithm: Algorithm,
+) {
+  original = join(pieces + [:letter])
+  var mishaps = story.mishaps(original)
+  if flip is some((position, true)) {
+    early: Mishap = :flipped(:early(model.bit_at(Int(position) % (8 * original.size))))
+    mishaps = [early] + story.mishaps(try model.apply(original, early))
+  } else if flip is some((position, false)) {
+    size = (try model.replay(original, mishaps)).size
+    mishaps.push(:flipped(:late(model.bit_at(Int(position) % (8 * size)))))
+  }
+
+  damaged = try model.replay(original, mishaps)
+  (file, wrappers) = wrapper_model.wrap(damaged, inner, outer) else return
+  check_search(original, file, mishaps.size + wrappers.size, algorithm)
+}
+
+test "an original that's itself a wrapper is restored, even from inside another" (
+  pieces: List<Piece>,
+  own: Wrapping,
+  story: Story,
+  upload: Wrapping,
+) {
+  (original, _) = wrapper_model.wrap(join(pieces), own, none) else return
+  mishaps = story.mishaps(original)
+  check_story(original, mishaps)
+  (file, _) = wrapper_model.wrap(try model.replay(original, mishaps), upload, none) else return
+  check_search(original, file, mishaps.size + 1, :crc32)
+}
+
+test "a wrapped file agrees with an exhaustive search" {
+  set_time_limit(120s)
+  (file, max_mishaps) = each(
+    ("w6kNCg==\r\n", 3),
+    ("UVE9PQo", 3),
+    ("data:;base64,YQo=", 2),
+    ("--b\r\n:\r\n\r\na\n\r\n--b\r\n:\r\n\r\nYQ\r\n--b--", 2),
+  )
+  check_originals(file, max_mishaps, :crc32, 5)
+}
+
+fn form_of(boundary: Str, parts: [Text]) -> Text {
+  parts.map(part => "--{boundary}\r\n:\r\n\r\n{part}\r\n").join("") + "--{boundary}--"
+}
+
+// These two words have the same CRC-32.
+fn words_in(parts: [Text]) -> List<Text> {
+  file = form_of("b", parts)
+  search(file, expected_of("plumless"), 4).restorations.map(found => bytes_of(found).utf8_lossy())
+}
+
+test "a tie goes to fewer wrappers, and then to the earlier part" {
+  encoded = "cGx1bWxlc3M="
+  expect words_in(["plumless", "buckeroo"]) == ["plumless", "buckeroo"]
+  expect words_in(["buckeroo\0", "plumless\n"]) == ["buckeroo", "plumless"]
+  expect words_in([encoded, "buckeroo\n"]) == ["buckeroo", "plumless"]
+  expect words_in([form_of("c", ["", "", "buckeroo"]), encoded]) == ["buckeroo", "plumless"]
+  expect words_in([form_of("c", ["buckeroo", "plumless"])]) == ["buckeroo", "plumless"]
+
+  // This isn't a tie, since a flipped bit comes last.
+  expect words_in(["Buckeroo", encoded]) == ["plumless", "buckeroo"]
 }
