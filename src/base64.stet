@@ -13,10 +13,11 @@ const padding = ascii_set("=\r\n")
 
 // Whether encoding these bytes, and adding line breaks, can give exactly this text.
 pub spec fn encodes(text: [u8], contents: [u8]) -> Bool {
-  not contents.is_empty() and any options: Base64Options {
-    codec.without_line_breaks(text) == codec.base64_encoded(contents, options)
-  }
+  not contents.is_empty()
+    and any options: Base64Options { unbroken(text) == codec.base64_encoded(contents, options) }
 }
+
+spec fn unbroken(text: [u8]) -> [u8] { text.filter(byte => byte != '\r' and byte != '\n') }
 
 pub spec fn is_url_prefix(prefix: [u8]) -> Bool {
   13 <= prefix.size <= 213
@@ -43,26 +44,43 @@ pub fn decode(text: [u8], block_size: Size = default_block_size) -> List<u8>? {
   options = try variant(text)
   var contents = List<u8>(), pending = List<u8>()
   contents.reserve(text.size * 3 / 4)
-  for block in text.chunks(block_size) {
+  var at: Size = 0
+  unpadded = Base64Options { ..options, padded: false }
+  while at < text.size {
+    invariant at <= text.size and contents.size % 3 == 0
+    invariant unbroken(text[..at]) == codec.base64_encoded(contents, unpadded) + pending
+
+    block = text[at..].first_items(block_size)
+    prove text[..at + block.size] == text[..at] + block
     pending.append(block.filter(byte => not is_line_break(byte)))
+    at += block.size
 
     // Only the last group can be padded or short, so one group always waits.
     ready = max(pending.size - 1, 0) / 4 * 4
-    contents.append(try codec.from_base64_exact(pending[..ready], Base64Options {
-      ..options,
-      padded: false,
-    }))
-
+    decoded = try codec.from_base64_exact(pending[..ready], unpadded)
+    proof encodings_join(contents, decoded, unpadded)
+    contents.append(decoded)
     pending.remove_range(0, ready)
   }
 
-  contents.append(try codec.from_base64_exact(pending, options))
+  last = try codec.from_base64_exact(pending, options)
+  proof encodings_join(contents, last, options)
+  contents.append(last)
   contents
+}
+
+proof fn encodings_join(first: [u8], second: [u8], options: Base64Options) {
+  require first.size % 3 == 0
+  claim codec.base64_encoded(first + second, options)
+    == codec.base64_encoded(first, Base64Options { ..options, padded: false })
+      + codec.base64_encoded(second, options)
 }
 
 // Returns the alphabet and padding that the text uses. It finds every flaw that decoding would, so
 // a large file that's only nearly base64 takes no memory, and little time.
 fn variant(text: [u8]) -> Base64Options? {
+  claim if result is not none { not unbroken(text).is_empty() }
+
   first_sign = text.skip(0, either_alphabet)
   url = text.get(first_sign) is some('-' | '_')
   end = text.skip(first_sign, if url { url_alphabet } else { standard_alphabet })

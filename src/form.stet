@@ -57,27 +57,63 @@ pub fn parts(file: [u8]) -> List<Part>? {
   body = try (file.strip_suffix("\r\n") else file).strip_suffix(closing)
   var found = List<Part>(), headers = boundary.size + 4
   loop {
-    start = try content_start(body, headers)
+    invariant every part in found { is_part(file, part, between) }
+    invariant every i in 1..found.size { are_joined(file, found[i - 1], between, found[i]) }
+    invariant (found.first()?.headers else headers) == boundary.size + 4
+    invariant if found.last() is some(last) {
+      appears_at(file, between, last.end) and headers == last.end + between.size
+    }
+
+    start = try content_start(file, headers)
+    if start > body.size { return none }
     size = body[start..].find_bytes(between)
-    found.push(Part { headers, start, end: start + (size else body.size - start) })
-    headers = start + (size else return found) + between.size
+    end = start + (size else body.size - start)
+    prove every at in start..end - between.size + 1 { not appears_at(file, between, at) } by {
+      prove not appears_at(body[start..], between, at - start)
+    }
+
+    found.push(Part { headers, start, end })
+    if size is none { return found }
+    headers = end + between.size
   }
 }
 
 fn boundary_of(file: [u8]) -> [u8]? {
+  claim if result is some(boundary) {
+    1 <= boundary.size <= 70
+      and boundary.size + 4 <= file.size
+      and boundary == file[2..boundary.size + 2]
+      and file[..boundary.size + 4] == "--".bytes + boundary + "\r\n".bytes
+      and every byte in boundary { byte is ' '..='~' }
+  }
+
   rest = try file.strip_prefix("--")
   boundary = rest[..try rest.first_items(max_boundary_size + 2).find_bytes("\r\n")]
   if not boundary.is_empty() and boundary.all(byte => byte is ' '..='~') { boundary } else { none }
 }
 
 // Returns the offset after the header lines that start at `headers`, and the blank line.
-fn content_start(body: [u8], headers: Size) -> Size? {
+fn content_start(file: [u8], headers: Size) -> Size? {
+  claim if result is some(start) {
+    headers + 2 < start
+      and are_header_lines(file, headers, start - 2)
+      and appears_at(file, "\r\n", start - 2)
+  }
+
   var at = headers
   loop {
-    rest = try body.slice(at, body.size)
+    invariant at >= headers and (at == headers or are_header_lines(file, headers, at))
+
+    rest = try file.slice(at, file.size)
     line = rest[..try rest.find_bytes("\r\n")]
     if line.is_empty() and at > headers { return at + 2 }
-    if not line.has(':') { return none }
+    colon = try line.find(':')
+    prove every k in at..at + line.size { not appears_at(file, "\r\n", k) } by {
+      prove not appears_at(rest, "\r\n", k - at)
+    }
+
+    prove file.get(at + colon) == ':'
+    prove has_colon_on_line(file, headers, at + line.size)
     at += line.size + 2
   }
 }

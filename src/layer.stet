@@ -74,7 +74,8 @@ pub spec fn Layer.is_inside(self, file: [u8]) -> Bool {
 
 // Returns the whole file first. Each wrapper counts as a mishap.
 pub fn all(file: [u8], max_mishaps: Int) -> List<Layer> {
-  claim result.first() == Layer.whole(file)
+  claim result.first() is some(first) and identical(first, Layer.whole(file))
+  claim result[0].wrappers.is_empty() and result[0].bytes() == file
   claim every layer in result { layer.is_inside(file) }
   claim every layer in result { layer.wrappers.size <= max(max_mishaps, 0) }
 

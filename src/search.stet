@@ -12,7 +12,7 @@ import ./edges
 import ./ending_flips
 import ./explanation { Explanation, is_as_simple }
 import ./late_flips
-import ./layer { Wrapper }
+import ./layer { Layer, Wrapper }
 import ./restoration { restoration }
 import ./stream { Stuck }
 import ./syndrome { Change }
@@ -39,8 +39,13 @@ pub fn search(file: [u8], expected: Expected, max_mishaps: Int) -> Findings {
   claim is_simplest_first(result.restorations)
   claim are_different(result.restorations)
 
-  // A chain with no padding and no flipped bit is never missed, however many others fit too. That
-  // goes for each layer, and the first of those is the file itself.
+  // Looking inside never costs an answer that searching just the file itself would give.
+  claim every candidate in search_layer(file, expected, max_mishaps).proposals {
+    offers(result.restorations, Explanation { layer: Layer.whole(file), candidate })
+  }
+
+  // In each layer, a chain with no padding and no flipped bit is never missed, however many others
+  // fit too.
   claim every layer in layer.all(file, max_mishaps) {
     every candidate: Candidate {
       if expected.algorithm.is_defined()
@@ -67,16 +72,48 @@ pub fn search(file: [u8], expected: Expected, max_mishaps: Int) -> Findings {
     layers,
     layer => search_layer(layer.bytes(), expected, max_mishaps - layer.wrappers.size),
   )
-  var fitting = List<Explanation>()
-  for i, layer in layers {
-    fitting.append(trials[i].proposals.map(candidate => Explanation { layer, candidate }))
+  outer_wrapper = layers.last()?.wrappers.last()
+  spec searched = layers
+  restorations = distinct_restorations(explanations(layers, trials), expected.algorithm)
+  prove every i, layer in searched {
+    every candidate in trials[i].proposals {
+      offers(restorations, Explanation { layer, candidate })
+    }
   }
 
-  Findings {
-    restorations: distinct_restorations(fitting, expected.algorithm),
-    flips_tried: trials.sum(trial => trial.flips_tried),
-    outer_wrapper: layers.last()?.wrappers.last(),
+  prove every i, layer in searched {
+    every lead in find_leads(layer.bytes(), expected.size, max_mishaps - layer.wrappers.size) {
+      every candidate in follow(layer.bytes(), lead, expected).proposals {
+        if fits(layer.bytes(), candidate, expected) { trials[i].proposals.has(candidate) }
+      }
+    }
   }
+
+  Findings { restorations, flips_tried: trials.sum(trial => trial.flips_tried), outer_wrapper }
+}
+
+// Pairs each trial's proposals with the layer that they're for.
+fn explanations(take layers: List<Layer>, trials: [Trial]) -> List<Explanation> {
+  from layers
+  require layers.size == trials.size
+  claim every found in result {
+    any i, layer in layers {
+      identical(found.layer, layer) and trials[i].proposals.has(found.candidate)
+    }
+  }
+
+  claim every i, layer in layers {
+    every candidate in trials[i].proposals {
+      any found in result { identical(found, Explanation { layer, candidate }) }
+    }
+  }
+
+  var all = List<Explanation>()
+  for i, layer in layers {
+    all.append(trials[i].proposals.map(candidate => Explanation { layer, candidate }))
+  }
+
+  all
 }
 
 // Returns only the proposals that fit, so that a form's many parts don't pile up the rest. From

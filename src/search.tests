@@ -4,7 +4,6 @@ import ./checksum { Algorithm }
 import ./conversion { LineEndings }
 import ./edges { FinalNewline, Padding }
 import ./exhaustive
-import ./layer { Layer }
 import ./model { Piece, join }
 import ./wrapper_model { Wrapping }
 
