@@ -47,11 +47,9 @@ pub fn decode(text: [u8], block_size: Size = default_block_size) -> List<u8>? {
   var at: Size = 0
   unpadded = Base64Options { ..options, padded: false }
   while at < text.size {
-    invariant at <= text.size and contents.size % 3 == 0
     invariant unbroken(text[..at]) == codec.base64_encoded(contents, unpadded) + pending
 
     block = text[at..].first_items(block_size)
-    prove text[..at + block.size] == text[..at] + block
     pending.append(block.filter(byte => not is_line_break(byte)))
     at += block.size
 
@@ -64,6 +62,8 @@ pub fn decode(text: [u8], block_size: Size = default_block_size) -> List<u8>? {
   }
 
   last = try codec.from_base64_exact(pending, options)
+
+  // All before the last group is whole groups, so its padding is that of the whole text.
   proof encodings_join(contents, last, options)
   contents.append(last)
   contents

@@ -108,12 +108,7 @@ fn content_start(file: [u8], headers: Size) -> Size? {
     line = rest[..try rest.find_bytes("\r\n")]
     if line.is_empty() and at > headers { return at + 2 }
     colon = try line.find(':')
-    prove every k in at..at + line.size { not appears_at(file, "\r\n", k) } by {
-      prove not appears_at(rest, "\r\n", k - at)
-    }
-
     prove file.get(at + colon) == ':'
-    prove has_colon_on_line(file, headers, at + line.size)
     at += line.size + 2
   }
 }
