@@ -48,12 +48,18 @@ A chain can have each of these once:
 - Padding at the end, with any one byte.
 - One flipped bit.
 
+It can then end with one or two wrappers, of either kind. Each counts as a mishap:
+- Base64, alone or as a data URL. It uses `+/` or `-_` but not both, its `=` padding is complete or absent, and its unused bits are zero. CRs and LFs may come anywhere in the encoded text.
+- An upload form (multipart/form-data) with CRLF line endings, and nothing before its first boundary or after its last. Headers aren't interpreted, so every part is tried.
+
+A wrapper is only taken off if it's whole and well formed. Damage to a wrapper itself isn't searched for, such as a bit that flipped in the base64, or a form whose line endings were converted.
+
 It can't undo a mishap that destroyed information, such as a file that was cut off, or mixed line endings that were made uniform. It can also miss a chain in an unusual order, and NOTES.md gives the orders that it covers.
 
 A checksum is evidence and not proof. In a 1 MB file, each chain with a flipped bit fits CRC-32 by coincidence about once in 500 tries, so results for large files are often ambiguous. The report warns when that's a risk.
 
 ## How it works
-The file is read into memory once. A histogram of its bytes gives the length of every candidate, and only those of the right length, or within a flipped bit's effect of it, are streamed through a 32 KB buffer. A flipped bit is worked out from the checksum's algebra, and not by trying each one. Only `--out` makes a copy. On four cores, 200 MB of text takes 1 to 5 seconds, and 2 GB of binary data takes about 4. A file that's nothing but line endings or one accented letter fits many more chains by length, and 200 MB of it can take a minute.
+The file is read into memory once. A histogram of its bytes gives the length of every candidate, and only those of the right length, or within a flipped bit's effect of it, are streamed through a 32 KB buffer. A flipped bit is worked out from the checksum's algebra, and not by trying each one. Decoded base64 is held once, a form's parts are read in place, and only `--out` copies a restoration. On four cores, 200 MB of text takes 1 to 5 seconds, and 2 GB of binary data takes about 4. A file that's nothing but line endings or one accented letter fits many more chains by length, and 200 MB of it can take a minute. Unwrapping 200 MB adds about half a second. Each part of a form is a search of its own, so 10,000 small parts take up to 2 seconds, and a million take 15 to 90.
 
 ## What's proved and what's tested
 The proofs judge the search by a plain definition of the bytes that an explanation stands for, in src/restoration.stet, and by the definitions of CRC-32, CRC-32C and CRC-64/XZ. They're about runs that finish, and don't rule out a panic.
@@ -62,10 +68,12 @@ Proved:
 - The only things that the program does with files are to read one, to look up its mode and its real name, and to create one by either of two calls that refuse an existing name. Those calls also clear away their own unfinished files, so they're only made after a check that the original isn't one. The check itself is only tested.
 - Nothing is written until the mode of the file that was read has been found out. The call that makes an ordinary file is only used if that's a regular file that its group and all others can read, and the call that makes a private file only if it isn't. The modes that those calls give are only tested.
 - The streams, the vector code and the comparison of two restorations all agree with that plain definition, wherever their blocks end.
-- Restorations with fewer listed mishaps come first, and among those with as many, a flipped bit comes last.
+- A wrapper is only taken off if putting it back can give exactly the file. Base64 is the encoding of its contents, apart from line breaks and a data URL's prefix. A form is nothing but well-formed parts and the boundaries around them. That every such wrapper is recognized is only tested.
+- Every restoration that the search finds without unwrapping is still offered when it looks inside too.
+- Restorations with fewer listed mishaps come first, and among those with as many, a flipped bit comes last. Where the flips leave a tie, fewer wrappers come first, and then the lower part number.
 - No two restorations that are offered have the same bytes. Every fit that the search comes across is offered, with an explanation that's at least as simple.
-- With those three checksums, the search misses no fit that takes only converted line endings, misreadings, a byte-order mark and a final newline, in the order that NOTES.md gives and within `--max-mishaps`. Finding padding and flipped bits is only tested.
-- Unless the file is intact or there's an error, the report is printed with every restoration, in order and numbered, and a description of each of its mishaps. If there are several, it says "Ambiguous".
+- With those three checksums, the search misses no fit that takes only converted line endings, misreadings, a byte-order mark and a final newline, in the order that NOTES.md gives and within `--max-mishaps`. That goes for the file, and for what's inside each wrapper that was taken off. Finding padding and flipped bits is only tested.
+- Unless the file is intact or there's an error, the report is printed with every restoration, in order and numbered, and a description of each of its mishaps and wrappers. If there are several, it says "Ambiguous".
 - After a search, it exits with 1 just when nothing fits and there's no error, and with 0 only if something does and any `--out` has been written. An error in reading or writing exits with none of 0, 1 and 3.
 - It exits with 3 just when there are several restorations, no `--pick` and no error. With several, no file is written without `--pick`, and what's written is the restoration with that number.
 
@@ -76,6 +84,7 @@ Checked on every run, with a proof that the check can't be skipped:
 Only tested:
 - That the search finds the original when there's padding or a flipped bit, or the checksum is `crc64nvme` or `cksum`. The tests damage generated files with a plain model of the mishaps, and compare the search with an exhaustive one on small files.
 - That each explanation turns its restoration back into the damaged file, and that undoing a real mishap gives the real original. The plain definition shares with the code its tables of marks and newlines, and the function that reads one converted character or line ending.
+- That every well-formed wrapper is taken off, up to two deep. The tests compare that with slow readers of their own, and wrap large files with Python's base64.
 - That a checksum is read correctly from the command line, and agrees with published values, zlib and `cksum`.
 - That a private restoration has mode 0600 under any umask and wherever the run is stopped, that any other has the mode of a new file, and that links are followed.
 - The rest of the report's wording, including whether the content changed, the exit code for a bad command line, and that a written file is whole or absent after a crash.
