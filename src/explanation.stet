@@ -32,8 +32,14 @@ spec fn standing(explanation: Explanation) -> (Int, Bool, Bool, Int, (Size, Size
     has_flip(chain),
     candidate.flip is some(:late(_)),
     layer.wrappers.size,
-    layer.part_numbers(),
+    (part_at_depth(layer, 1), part_at_depth(layer, layer.wrappers.size)),
   )
+}
+
+// The number that the report gives this wrapper's part, counting wrappers from the outside.
+spec fn part_at_depth(layer: Layer, depth: Int) -> Size {
+  wrapper = layer.wrappers.get(layer.wrappers.size - depth)
+  if wrapper is some(:form_part(number, _)) { number } else { 1 }
 }
 
 pub proof fn rank_is_simplicity(first: Explanation, second: Explanation) {
