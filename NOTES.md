@@ -1,11 +1,12 @@
 # Notes
 
 ## Open questions
-- In an upload form, what if CRLF, `--`, the boundary and CRLF are followed by something that isn't a part, such as a line with no colon? That could be called content that resembles a boundary. For now it's a damaged form, which isn't unwrapped, since no uploader may choose a boundary that the content has on a line of its own.
+- What should `--force` do if `--out` names FILE itself? The ticket has it replace any regular file, but rule 2 says that the original is never overwritten. For now rule 2 wins, and it's refused with exit 2, under any name or hard link.
+- What if FILE is private, and others can read the file that `--force` replaces? The ticket has that file keep its mode, but rule 7 says that nobody else can read the restoration. For now rule 7 wins, and the file is replaced with mode 0600. It could be refused instead.
 
 ## Rules that must always hold
 1. Every restoration that I'm offered, and every file that's written for me, has exactly the length and checksum that I gave.
-2. My original is never overwritten or changed, and that includes its mode. Nor is any other file.
+2. My original is never overwritten or changed, and that includes its mode, even with `--force`. Without `--force`, nothing that exists is replaced, and with it, only a regular file that `--out` names.
 3. Simpler explanations come first.
 4. If two different restorations fit, I'm shown both and told that it's ambiguous, and neither is written until I choose. Two explanations of the same bytes aren't an ambiguity.
 5. An explanation is true to my file: doing those mishaps to the restoration gives exactly the file that I have.
@@ -13,6 +14,7 @@
 7. If my file's mode keeps its group or other users from reading it, nobody but me can read its restoration, even for a moment.
 8. A wrapper is only taken off if it's whole and well formed: no stray byte is skipped, and none is guessed. Wrapping the contents again, with that wrapper's own alphabet, padding, prefix, line breaks, boundary, headers and other parts, gives exactly the file that I have.
 9. Looking inside a wrapper never costs me an answer. Every restoration that fits without unwrapping is still offered, even if my original is itself base64 or a form.
+10. A file that's being replaced holds either all of its old bytes or all of the restoration, even if the run is stopped or the disk is full.
 
 ## Other rules
 - The default checksum is CRC-32, and the default limit is four mishaps.
@@ -21,6 +23,8 @@
 - A byte-order mark or a CRLF that only came about by accident, from padding or an added newline, needn't be searched for. So the bytes EF BB that were padded with BF and then lost that mark are unexplained, and so may be a final CR that gained an LF and was then converted as a CRLF.
 - A file that already has the expected length and checksum is called intact. Nothing is searched for, and `--out` writes nothing.
 - A run that's stopped as it writes can leave a hidden file beside the output, which the next `--out` to that name removes. So `--out` is refused if the original is itself such a file.
+- `--force` picks nothing, and changes nothing if the name is free. A folder, a symbolic link or anything else that isn't a regular file "already exists", as it does without `--force`.
+- When a file was replaced, the report's last line ends with ", replacing the file that was there."
 - The mode that counts is that of the file that was read, just before its restoration is written, even if another file has taken its name. A run that writes nothing doesn't look it up.
 - A private restoration has mode 0600 even under a umask that would take rights from its owner, such as 0277.
 - The search goes on after the first fit, up to `--max-mishaps`, so a simple explanation can be ambiguous with a longer one.
@@ -33,4 +37,5 @@
 - If nothing fits and the whole file is a wrapper, the report's last line says which kind. A data URL is called base64 there.
 - A data URL's `data:` and `;base64,` are in lower case, and no line break comes before its comma. Printable ASCII includes the space, there and in a boundary.
 - In a form, only CRLF ends a header line. The CRLF that ends the headers isn't also the start of a boundary, so content can begin with `--` and the boundary. A closing boundary that isn't at the end of the file is content too.
+- An exact boundary line that's followed by something that isn't a part, such as a line with no colon, makes the form damaged, and it isn't unwrapped.
 - Parts are numbered from 1, without commas, as lines and restorations are.
