@@ -8,15 +8,17 @@ import ./report
 import ./restore
 import ./search { search }
 
-// The only way that this program changes the disk is by creating a file under a name that's free.
-// That also removes what an interrupted save of the same name left behind.
+// The only way that this program changes the disk is by creating a file under a name that's free,
+// or by replacing one. That also removes what an interrupted save of the same name left behind.
 claim never uses files except [
   io.open,
   io.File.read_all,
   file_details.metadata_of,
+  file_details.metadata,
   io.real_path,
   io.save_new,
   io.save_new_private,
+  restore.replace_file,
 ]
 
 // Works out which mishaps made FILE fail its checksum, and undoes them when it can.
@@ -26,9 +28,12 @@ data Options {
   checksum: Text,  // the checksum that it should have: hex or base64, or decimal for cksum
   algorithm: Algorithm = :crc32,  // the kind of checksum
   max_mishaps: Number = 4,  // the longest chain of mishaps to try
-  out: cli.File?,  // write the restored file here, which must be a new name
+  out: cli.File?,  // write the restored file here, which must be a new name without --force
   pick: Number?,  // which restoration to write, if there are several
-} where pick is none or out is not none, "--pick needs --out"
+  force: Bool,  // let --out replace a regular file, other than FILE itself
+}
+  where pick is none or out is not none, "--pick needs --out",
+    not force or out is not none, "--force needs --out"
 
 type Number = Int where it >= 1, "has to be at least 1"
 
@@ -39,7 +44,8 @@ Options is cli.Cli {
   algorithm as "-a --algorithm",
   max_mishaps as "-m --max-mishaps N",
   out as "-o --out NEW",
-  pick as "-p --pick N"
+  pick as "-p --pick N",
+  force as "-f --force"
 }
 
 table Outcome | exit_code: u8 {
@@ -140,6 +146,7 @@ fn run(options: Options, expected: Expected) -> Outcome {
     search never called
       or any io.save_new(path, _, _) returned _ { path == out.path() }
       or any io.save_new_private(path, _, _) returned _ { path == out.path() }
+      or any restore.replace_file(path, _, _) returned _ { path == out.path() }
   }
 
   claim if succeeds { result is not :failed }
@@ -168,10 +175,10 @@ fn run(options: Options, expected: Expected) -> Outcome {
   }
 
   if restore.is_leftover(options.file.path()) { fail OriginalIsLeftover {} }
-  restore.write(out.path(), restorations[index], expected, restore.is_public(original))
-  io.write_stdout(
-    "\nWrote restoration {index + 1} to {printf.replace_control_chars(out.text())}.\n"
-  )
+  written = restore.write(out.path(), restorations[index], expected, original, options.force)
+  name = printf.replace_control_chars(out.text())
+  remark = if written is :replaced { ", replacing the file that was there" } else { "" }
+  io.write_stdout("\nWrote restoration {index + 1} to {name}{remark}.\n")
   :settled
 }
 
@@ -199,6 +206,10 @@ fn main() -> u8 {
       OriginalIsLeftover(_) => io.report(
         code,
         "mismatch: FILE is an unfinished save, which --out could remove. Rename it first",
+      )
+      restore.OutputIsOriginal(_) => io.report(
+        code,
+        "mismatch: --out already exists and is FILE itself, which --force never replaces",
       )
       io.Error(error) => io.report(code, "mismatch: {error}")
     }

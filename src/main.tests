@@ -147,7 +147,7 @@ test "the restored file is written, and the original is left alone" with scenari
   })
 }
 
-test "no file is ever replaced" with scenarios {
+test "no file is replaced without --force" with scenarios {
   with_file("a\r\nb\r\n", () => {
     write_file("other", "precious")
     mode = each(both_modes)
@@ -613,5 +613,166 @@ test "the warning counts the bits that were tried in every part" with scenarios 
   with_file(parts.join("") + "--b--", () => {
     stdout = run_command(arguments_for("c" + "a".repeat(65535)) + " -m 2").stdout
     expect stdout.contains("can fit by coincidence for up to 1 file in 4,096.\n")
+  })
+}
+
+const cv_options = "--length 14 --checksum a9cb2502"
+
+const cv_report = """
+  Expected: 14 bytes, CRC-32 a9cb2502
+  Found:    16 bytes, CRC-32 845bc6fb
+
+  Explained: one restoration has the expected length and checksum.
+
+  Restoration 1, after 1 mishap:
+    - Line endings were converted from LF to CRLF.
+    If the file is plain text, no words changed. Any other kind may be broken until it's restored.
+
+  """
+
+const damaged_cv = "Ann Lee\r\nBaker\r\n"
+const restored_cv = "Ann Lee\nBaker\n"
+const earlier_try = "an earlier try\n"
+const force_old = "in {cv_options} --out old.txt --force"
+
+// Runs a test's commands on a machine that has the damaged "in", and an earlier try in "old.txt".
+fn with_earlier_try(scene: fn()) {
+  scenarios.run(
+    main,
+    autostart: false,
+    files: [("in", damaged_cv.bytes), ("old.txt", earlier_try.bytes)],
+    scene,
+  )
+}
+
+test "--force lets me try one restoration after another under the same name" with scenarios {
+  file = "--b0\r\nName: a\r\n\r\nplumless\r\n--b0\r\nName: b\r\n\r\nbuckeroo\r\n--b0--\r\n"
+  with_file(file, () => {
+    command = "in --length 8 --checksum 4ddb0c25 --out cv.txt"
+    both = """
+      Expected: 8 bytes, CRC-32 4ddb0c25
+      Found:    62 bytes, CRC-32 44328435
+
+      Ambiguous: 2 different restorations have the expected length and checksum.
+
+      Restoration 1, after 1 mishap:
+        - The file was sent as part 1 of 2 of an upload form.
+        No byte of the content changed.
+        The file is wrapped, so it may not open until it's restored.
+
+      Restoration 2, after 1 mishap:
+        - The file was sent as part 2 of 2 of an upload form.
+        No byte of the content changed.
+        The file is wrapped, so it may not open until it's restored.
+
+      """
+    expect run_command("{command} --pick 1 --force")
+      == CommandResult { stdout: "{both}\nWrote restoration 1 to cv.txt.\n" }
+    expect read_file("cv.txt") == "plumless"
+
+    replaced = "{both}\nWrote restoration 2 to cv.txt, replacing the file that was there.\n"
+    expect run_command("{command} --pick 2 -f") == CommandResult { stdout: replaced }
+    expect read_file("cv.txt") == "buckeroo"
+
+    unpicked = "{both}\nNothing was written. Choose a restoration with --pick.\n"
+    expect run_command("{command} --force") == CommandResult { exit_code: 3, stdout: unpicked }
+    for (options, stderr) in [
+      ("--pick 1", "mismatch: \"cv.txt\": it already exists\n"),
+      ("--pick 3 --force", "mismatch: there's no restoration 3\n"),
+    ] {
+      expect run_command("{command} {options}")
+        == CommandResult { exit_code: 2, stdout: both, stderr }
+    }
+
+    expect read_file("cv.txt") == "buckeroo"
+    expect run_command("cv.txt --length 8 --checksum 9add97e7 --algorithm crc32c")
+      == CommandResult { stdout: "The file is intact: 8 bytes, CRC-32C 9add97e7.\n" }
+  })
+}
+
+test "--force needs --out, and is listed in --help" with scenarios {
+  with_file(damaged_cv, () => {
+    result = run_command("in {cv_options} --force")
+    expect result.exit_code == 2 and result.stdout == ""
+    expect result.stderr.contains("--force needs --out")
+    expect run_command("--help").stdout.contains("-f, --force")
+  })
+}
+
+test "--force leaves the old file if mine is intact or a damaged form" with scenarios {
+  with_earlier_try(() => {
+    write_file("in", restored_cv)
+    intact = """
+      The file is intact: 14 bytes, CRC-32 a9cb2502.
+      There's nothing to restore, so nothing was written.
+
+      """
+    expect run_command(force_old) == CommandResult { stdout: intact }
+
+    write_file(
+      "in",
+      "--b0\r\nName: a\r\n\r\nAnn Lee\nBaker\n\r\n--b0\r\nno colon here\r\n\r\nx\r\n--b0--\r\n",
+    )
+    unexplained = """
+      Expected: 14 bytes, CRC-32 a9cb2502
+      Found:    67 bytes, CRC-32 33b4e53b
+
+      Unexplained: no short chain of the known mishaps fits this file.
+      It's 53 bytes longer, so it may have been edited.
+
+      """
+    expect run_command(force_old) == CommandResult { exit_code: 1, stdout: unexplained }
+    expect read_file("old.txt") == earlier_try
+  })
+}
+
+test "--force refuses anything but a regular file" with scenarios {
+  with_earlier_try(() => {
+    file_details.chmod("in", each(both_modes))
+    write_file("tries/first.txt", "keep me\n")
+    file_details.make_symlink("old.txt", "link")
+    file_details.make_symlink("nowhere", "dangling")
+    file_details.make_pipe("pipe", 0o644)
+    for name in ["tries", "link", "dangling", "pipe", "/dev/null"] {
+      stderr = "mismatch: \"{name}\": it already exists\n"
+      expect run_command("in {cv_options} --out {name} --force")
+        == CommandResult { exit_code: 2, stdout: cv_report, stderr }
+    }
+
+    expect read_file("tries/first.txt") == "keep me\n" and read_file("old.txt") == earlier_try
+    expect file_details.link_target("link") == "old.txt".bytes and read_file("nowhere") is none
+  })
+}
+
+test "--force never replaces the original, whatever it's called" with scenarios {
+  with_file(damaged_cv, () => {
+    write_file("folder/other", "")
+    file_details.make_symlink("in", "link")
+    file_details.make_symlink(".", "here")
+    file_details.make_hard_link("in", "hard")
+    out = each("in", "./in", "folder/../in", "here/in", "hard")
+    stderr = "mismatch: --out already exists and is FILE itself, which --force never replaces\n"
+    expect run_command("{each("in", "link")} {cv_options} --out {out} --force")
+      == CommandResult { exit_code: 2, stdout: cv_report, stderr }
+    expect io.read("in") == damaged_cv.bytes and io.is_same_file("in", "hard")
+  })
+}
+
+test "a copy of the original can be replaced, and its other names keep their bytes" with scenarios {
+  with_earlier_try(() => {
+    write_file("old.txt", damaged_cv)
+    file_details.make_hard_link("old.txt", "hard")
+    expect run_command(force_old).exit_code == 0
+    expect io.read("old.txt") == restored_cv.bytes and io.read("hard") == damaged_cv.bytes
+  })
+}
+
+test "a replaced file keeps its mode, even if it's read-only" with scenarios {
+  with_earlier_try(() => {
+    mode = each(0o644, 0o600, 0o666, 0o640, 0o755, 0o444, 0o400, 0o200)
+    file_details.chmod("old.txt", mode)
+    set_umask(each(0o022, 0o277))
+    expect run_command(force_old).exit_code == 0
+    expect read_file("old.txt") == restored_cv and mode_of("old.txt") == mode
   })
 }

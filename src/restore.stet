@@ -1,20 +1,50 @@
 // Writes a restored file. Nothing else in the program writes one.
+import file_changes { SaveOptions }
 import file_details
 import file_trees
 import io
-import unix { ProcessControl }
+import unix { Metadata, ProcessControl }
 import ./checksum { Expected }
 import ./explanation { Explanation }
 import ./stream { Stuck }
 
-// Fails if anything has that name already, so the original can't be replaced by any route.
-pub fn write(path: Path, explanation: Explanation, expected: Expected, is_public: Bool) {
+pub type Written = created | replaced
+pub type OutputIsOriginal {}
+
+// Fails if anything has that name already, unless it's a regular file and `force` is true. The
+// original is never replaced. It's passed open, since its name may lead to another file by now.
+pub fn write(
+  path: Path,
+  explanation: Explanation,
+  expected: Expected,
+  original: io.File,
+  force: Bool,
+) -> Written {
+  source = file_details.metadata_of(original)
   bytes = stream.collect(explanation.layer.bytes(), explanation.candidate) catch Stuck(_) {
     panic("it was streamed before")
   }
 
   if not expected.matches(bytes) { panic("the search offered a restoration that doesn't fit") }
-  if is_public {
+
+  // Trying a new file first lets `force` replace one that another run has only just created.
+  create(path, bytes, source) catch error {
+    if not force or error.reason is not :exists or not is_public(source) { fail error }
+    existing = file_details.metadata(path, follow: false) else fail error
+    if existing.kind is not :file { fail error }
+    if existing.device == source.device and existing.inode == source.inode {
+      fail OutputIsOriginal {}
+    }
+
+    replace_file(path, bytes, SaveOptions { overwrite: :read_only, mode: 0o666 })
+    return :replaced
+  }
+
+  :created
+}
+
+fn create(path: Path, bytes: [u8], source: Metadata) {
+  if is_public(source) {
     io.save_new(path, bytes)
   } else {
     // The user's umask could take the owner's own rights out of 0600, as 0277 does.
@@ -23,10 +53,16 @@ pub fn write(path: Path, explanation: Explanation, expected: Expected, is_public
   }
 }
 
-// Whether this is a regular file that both its group and all others can read. It takes the open
-// file, since the name may lead to another one by now.
-pub fn is_public(original: io.File) -> Bool {
-  details = file_details.metadata_of(original)
+// Replaces the file in one step. `io.save` would follow a link that has just taken the name, and
+// refuse a read-only file.
+fn replace_file(path: Path, bytes: [u8], options: SaveOptions) {
+  file_details.with_parent(path, (folder, name) => {
+    file_changes.save_many((edit batch) => batch.stage(folder, name, options, add => add(bytes)))
+  })
+}
+
+// Whether this is a regular file that both its group and all others can read.
+fn is_public(details: Metadata) -> Bool {
   details.kind is :file and details.mode & 0o040 != 0 and details.mode & 0o004 != 0
 }
 
