@@ -746,6 +746,7 @@ test "--force refuses anything but a regular file" with scenarios {
 
 test "--force never replaces the original, whatever it's called" with scenarios {
   with_file(damaged_cv, () => {
+    file_details.chmod("in", each(both_modes))
     write_file("folder/other", "")
     file_details.make_symlink("in", "link")
     file_details.make_symlink(".", "here")
@@ -774,5 +775,51 @@ test "a replaced file keeps its mode, even if it's read-only" with scenarios {
     set_umask(each(0o022, 0o277))
     expect run_command(force_old).exit_code == 0
     expect read_file("old.txt") == restored_cv and mode_of("old.txt") == mode
+  })
+}
+
+test "a private restoration keeps the old mode only if nobody else can read it" with scenarios {
+  with_earlier_try(() => {
+    (old_mode, new_mode) = each(
+      (0o644, 0o600),
+      (0o640, 0o600),
+      (0o604, 0o600),
+      (0o444, 0o600),
+      (0o755, 0o600),
+      (0o600, 0o600),
+      (0o400, 0o400),
+      (0o711, 0o711),
+      (0o620, 0o620),
+      (0o000, 0o000),
+    )
+    file_details.chmod("in", 0o640)
+    file_details.chmod("old.txt", old_mode)
+    set_umask(each(0o000, 0o022, 0o277))
+    stdout = "{cv_report}\nWrote restoration 1 to old.txt, replacing the file that was there.\n"
+    expect run_command(force_old) == CommandResult { stdout }
+    expect read_file("old.txt") == restored_cv and mode_of("old.txt") == new_mode
+    expect mode_of("in") == 0o640
+  })
+}
+
+test "the old file's owner keeps a public restoration, but not a private one" with scenarios {
+  with_earlier_try(() => {
+    (me, colleague) = (0, 1000)
+    (mode, owner) = each((0o644, colleague), (0o600, me))
+    file_details.chmod("in", mode)
+    file_details.chmod("old.txt", 0o600)
+    file_details.chown("old.txt", colleague, none)
+    expect run_command(force_old).exit_code == 0
+    expect file_details.metadata("old.txt", follow: false)?.user == owner
+  })
+}
+
+test "if the name is free, --force changes nothing" with scenarios {
+  with_file(damaged_cv, () => {
+    mode = each(both_modes)
+    file_details.chmod("in", mode)
+    expect run_command("in {cv_options} --out new --force")
+      == CommandResult { stdout: "{cv_report}\nWrote restoration 1 to new.\n" }
+    expect read_file("new") == restored_cv and mode_of("new") == mode
   })
 }

@@ -29,14 +29,14 @@ pub fn write(
 
   // Trying a new file first lets `force` replace one that another run has only just created.
   create(path, bytes, source) catch error {
-    if not force or error.reason is not :exists or not is_public(source) { fail error }
+    if not force or error.reason is not :exists { fail error }
     existing = file_details.metadata(path, follow: false) else fail error
     if existing.kind is not :file { fail error }
     if existing.device == source.device and existing.inode == source.inode {
       fail OutputIsOriginal {}
     }
 
-    replace_file(path, bytes, SaveOptions { overwrite: :read_only, mode: 0o666 })
+    overwrite(path, bytes, source, existing)
     return :replaced
   }
 
@@ -50,6 +50,24 @@ fn create(path: Path, bytes: [u8], source: Metadata) {
     // The user's umask could take the owner's own rights out of 0600, as 0277 does.
     _ = ProcessControl.umask(0o077)
     io.save_new_private(path, bytes)
+  }
+}
+
+// The file keeps its mode, unless that would let others read a private file's restoration.
+fn overwrite(path: Path, bytes: [u8], source: Metadata, existing: Metadata) {
+  if is_public(source) {
+    // This inherits the old file's permissions. The mode is only used if that file has just gone.
+    replace_file(path, bytes, SaveOptions { overwrite: :read_only, mode: 0o666 })
+  } else {
+    // This inherits nothing, since the old file may have another owner, or be readable by now.
+    mode = if existing.mode & 0o044 == 0 { existing.mode & 0o777 } else { 0o600 }
+
+    // The user's umask mustn't change the mode. A save can't ask for 0, but the umask can leave it.
+    _ = ProcessControl.umask(0o777 - mode)
+    replace_file(path, bytes, SaveOptions {
+      overwrite: :any_file,
+      mode: if mode == 0 { 0o600 } else { mode },
+    })
   }
 }
 
