@@ -4,6 +4,7 @@ import server/scenarios {
   write_file, set_disk_fault, start_command, wait, kill, main_host,
 }
 import file_details
+import sim
 import system
 import unix { FileInfo }
 import ./model
@@ -821,5 +822,90 @@ test "if the name is free, --force changes nothing" with scenarios {
     expect run_command("in {cv_options} --out new --force")
       == CommandResult { stdout: "{cv_report}\nWrote restoration 1 to new.\n" }
     expect read_file("new") == restored_cv and mode_of("new") == mode
+  })
+}
+
+test "whatever fails, a replaced file is all old or all new" with scenarios {
+  with_earlier_try(() => {
+    file_details.chmod("in", each(both_modes))
+    check_all_or_nothing(force_old)
+  })
+}
+
+test "a full or failing disk is an error, and leaves the old file" with scenarios {
+  with_earlier_try(() => {
+    file_details.chmod("in", each(both_modes))
+    set_disk_fault(each(:full, :error))
+    result = run_command(force_old)
+    set_disk_fault(:ok)
+    expect result.exit_code == 2 and result.stdout == cv_report
+    expect result.stderr.contains("mismatch: \"old.txt\": ")
+    expect read_file("old.txt") == earlier_try and mode_of("old.txt") == 0o644
+    expect main_host().edit_disk(disk => disk.files.keys()).sorted() == ["in", "old.txt"]
+  })
+}
+
+test "wherever a private replacement is stopped, others can read none of it" with scenarios {
+  with_earlier_try(() => {
+    file_details.chmod("in", 0o600)
+    io.sync_all(["in", "old.txt"])  // Otherwise a power cut can undo the setup.
+    set_umask(0)
+    simulate(() => { _ = run_command(force_old) })
+    for name in main_host().edit_disk(disk => disk.files.keys()) {
+      expect mode_of(name) == 0o600 or (name == "old.txt" and read_file(name) == earlier_try)
+    }
+  })
+}
+
+test "two runs with --force both write, and one without it replaces nothing" with scenarios {
+  with_file(ambiguous_file(), () => {
+    file_details.chmod("in", each(both_modes))
+    if each(false, true) { write_file("new", earlier_try) }
+    command = "{ambiguous_arguments} -o new"
+    check_concurrent("{command} -p 1 {each("-f", "")}", "{command} -p 2 -f")
+  })
+}
+
+// Runs a command, and makes a change just before each of its file operations in turn.
+fn run_with_change(command: Str, change: concurrent fn()) {
+  operation = each(1..=40)
+  (_, changed) =
+    sim.pause_at_file_operation(operation, 1m, () => run_command(command), _ => change())
+  if operation == 40 { expect changed is none }  // So no operation was left out.
+}
+
+test "a link that takes the name during the run doesn't lead it to the original" with scenarios {
+  with_earlier_try(() => {
+    file_details.chmod("in", each(both_modes))
+    file_details.make_symlink("in", "link")
+    run_with_change(force_old, () => io.rename("link", "old.txt"))
+    expect io.read("in") == damaged_cv.bytes
+  })
+}
+
+test "a readable file that takes the name doesn't expose a private restoration" with scenarios {
+  with_earlier_try(() => {
+    file_details.chmod("in", 0o600)
+    file_details.chmod("old.txt", 0o600)
+    write_file("readable", earlier_try)
+    run_with_change(force_old, () => io.rename("readable", "old.txt"))
+    expect mode_of("old.txt") == 0o600 or read_file("old.txt") == earlier_try
+  })
+}
+
+test "--force doesn't clear away an original that an interrupted run left" with scenarios {
+  with_earlier_try(() => {
+    set_disk_fault(:slow(1s))
+    _ = start_command(force_old)
+    wait(500ms)
+    kill()
+    set_disk_fault(:ok)
+
+    [hidden] = main_host().edit_disk(disk => disk.files.keys()).filter(name => name[0] == '.')
+      else panic("a stopped run leaves one file")
+    write_file(hidden, damaged_cv)
+    result = run_command("{hidden} {cv_options} --out old.txt --force")
+    expect result.exit_code == 2 and result.stderr.contains("Rename it")
+    expect read_file(hidden) == damaged_cv and read_file("old.txt") == earlier_try
   })
 }

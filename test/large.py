@@ -12,8 +12,8 @@ def explain(damaged, length, checksum, *options):
     return subprocess.run([*command, *options], capture_output=True, text=True, timeout=300)
 
 
-def check_restored(original, damaged, mishaps):
-    options = ["--max-mishaps", str(mishaps), "--out", "restored"]
+def check_restored(original, damaged, mishaps, *more_options):
+    options = ["--max-mishaps", str(mishaps), "--out", "restored", *more_options]
     result = explain(damaged, len(original), zlib.crc32(original), *options)
     assert result.returncode == 0, result
     with open("restored", "rb") as file:
@@ -36,6 +36,11 @@ check_restored(text, flipped(doubled, 20_000_000, 0x10) + bytes(4096), 4)
 
 # A flip breaks a converted line ending, and a million bytes could be the one.
 check_restored(windows, flipped(text, text.index(b"\n", 15_000_000), 0x20), 2)
+
+# A large restoration replaces an earlier try that's larger still.
+with open("restored", "wb") as file:
+    file.write(doubled)
+check_restored(text, windows, 1, "--force")
 
 # Past 512 MiB, two different bits have the same effect on CRC-32.
 zeros = bytes(2**29 + 100)

@@ -47,8 +47,39 @@ expect_mode private 640
 cp windows before
 ln windows hard
 ln -s windows soft
-for name in windows hard soft; do explain 2 windows --out "$name"; done
+for name in windows hard soft; do
+  explain 2 windows --out "$name"
+  explain 2 windows --out "$name" --force
+done
+explain 2 /dev/stdin --out windows --force < windows
 cmp windows before
+
+# --force replaces a file, which keeps its mode unless others could read a private restoration.
+mkdir tries
+replace() {
+  rm -f tries/old && echo 'an earlier try' > tries/old && chmod "$2" tries/old
+  (umask 077 && explain 0 "$1" --out tries/old --force)
+  expect_text 'Wrote restoration 1 to tries/old, replacing the file that was there.'
+  cmp original tries/old
+  expect_mode tries/old "$3"
+}
+replace windows 664 664
+replace windows 444 444
+replace private 644 600
+replace private 400 400
+replace private 711 711
+
+mkfifo fifo
+for name in tries fifo /dev/null; do
+  explain 2 windows --out "$name" --force
+  expect_text 'already exists'
+done
+
+# A write that fails partway leaves the old file, and nothing beside it.
+echo 'an earlier try' > tries/old
+for name in windows private; do (ulimit -f 1 && explain 2 "$name" --out tries/old --force); done
+echo 'an earlier try' | cmp - tries/old
+[ "$(ls -A tries)" = old ]
 
 # A pipe can be restored too, and counts as private.
 cat windows | explain 0 /dev/stdin --out piped
