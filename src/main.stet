@@ -103,9 +103,47 @@ spec fn may_write(options: Options, expected: Expected, bytes: [u8]) -> Bool {
   fits and spares_original and is_decided and is_chosen
 }
 
+// Whether the name itself was found to be a regular file, and a different one from the open FILE.
+spec fn was_found_replaceable(options: Options, target: Path) -> Bool {
+  any file_details.metadata(name, follow) returned some(existing) {
+    name == target
+      and not follow
+      and existing.kind is :file
+      and any io.open(path) returned original {
+        path == options.file.path()
+          and any file_details.metadata_of<io.File>(asked) returned source {
+            asked == original
+              and (existing.device != source.device or existing.inode != source.inode)
+          }
+      }
+  }
+}
+
 fn run(options: Options, expected: Expected) -> Outcome {
   claim before io.save_new(_, bytes, _) { may_write(options, expected, bytes) }
   claim before io.save_new_private(_, bytes, _) { may_write(options, expected, bytes) }
+  claim before restore.replace_file(_, bytes, _) { may_write(options, expected, bytes) }
+
+  // Nothing is replaced without --force, and then only the file that --out names.
+  claim before restore.replace_file(path, _, _) {
+    options.force and options.out is some(out) and path == out.path()
+  }
+
+  // The original isn't replaced, and nor is a link or anything else that isn't a regular file.
+  claim before restore.replace_file(path, _, _) { was_found_replaceable(options, path) }
+
+  // Only a public FILE's restoration inherits the old file's permissions. Any other gets a mode
+  // that lets nobody else read it.
+  claim before restore.replace_file(_, _, how) {
+    if how.overwrite is :read_only {
+      was_found_public(options, true)
+    } else {
+      was_found_public(options, false)
+        and how.overwrite is :any_file
+        and how.mode & 0o040 == 0
+        and how.mode & 0o004 == 0
+    }
+  }
 
   // Nothing that other users might read is created, unless they can all read FILE.
   claim before io.save_new(_, _, _) { was_found_public(options, true) }
