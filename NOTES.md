@@ -1,7 +1,7 @@
 # Notes
 
 ## Open questions
-- What should `--force` do if `--out` names FILE itself? The ticket has it replace any regular file, but rule 2 says that the original is never overwritten. For now rule 2 wins, and it's refused with exit 2, under any name or hard link.
+- What should `--force` do if `--out` names FILE itself? The ticket has it replace any regular file, but rule 2 says that the original is never overwritten. For now rule 2 wins, and it's refused with exit 2, under any name or hard link. If FILE is a pipe, so is any file with exactly the bytes that were piped in, since it may be where they came from.
 - What if FILE is private, and others can read the file that `--force` replaces? The ticket has that file keep its mode, but rule 7 says that nobody else can read the restoration. For now rule 7 wins, and the file is replaced with mode 0600. It could be refused instead.
 
 ## Rules that must always hold

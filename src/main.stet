@@ -13,6 +13,7 @@ import ./search { search }
 claim never uses files except [
   io.open,
   io.File.read_all,
+  io.read,
   file_details.metadata_of,
   file_details.metadata,
   io.real_path,
@@ -213,7 +214,7 @@ fn run(options: Options, expected: Expected) -> Outcome {
   }
 
   if restore.is_leftover(options.file.path()) { fail OriginalIsLeftover {} }
-  written = restore.write(out.path(), restorations[index], expected, original, options.force)
+  written = restore.write(out.path(), restorations[index], expected, original, file, options.force)
   name = printf.replace_control_chars(out.text())
   remark = if written is :replaced { ", replacing the file that was there" } else { "" }
   io.write_stdout("\nWrote restoration {index + 1} to {name}{remark}.\n")
@@ -247,7 +248,7 @@ fn main() -> u8 {
       )
       restore.OutputIsOriginal(_) => io.report(
         code,
-        "mismatch: --out already exists and is FILE itself, which --force never replaces",
+        "mismatch: --out already exists and holds your original, which --force never replaces",
       )
       io.Error(error) => io.report(code, "mismatch: {error}")
     }

@@ -753,7 +753,8 @@ test "--force never replaces the original, whatever it's called" with scenarios 
     file_details.make_symlink(".", "here")
     file_details.make_hard_link("in", "hard")
     out = each("in", "./in", "folder/../in", "here/in", "hard")
-    stderr = "mismatch: --out already exists and is FILE itself, which --force never replaces\n"
+    stderr =
+      "mismatch: --out already exists and holds your original, which --force never replaces\n"
     expect run_command("{each("in", "link")} {cv_options} --out {out} --force")
       == CommandResult { exit_code: 2, stdout: cv_report, stderr }
     expect io.read("in") == damaged_cv.bytes and io.is_same_file("in", "hard")

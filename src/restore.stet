@@ -12,12 +12,14 @@ pub type Written = created | replaced
 pub type OutputIsOriginal {}
 
 // Fails if anything has that name already, unless it's a regular file and `force` is true. The
-// original is never replaced. It's passed open, since its name may lead to another file by now.
+// original is never replaced. It's passed open, since its name may lead to another file by now,
+// and `contents` is what was read from it.
 pub fn write(
   path: Path,
   explanation: Explanation,
   expected: Expected,
   original: io.File,
+  contents: [u8],
   force: Bool,
 ) -> Written {
   source = file_details.metadata_of(original)
@@ -32,9 +34,12 @@ pub fn write(
     if not force or error.reason is not :exists { fail error }
     existing = file_details.metadata(path, follow: false) else fail error
     if existing.kind is not :file { fail error }
-    if existing.device == source.device and existing.inode == source.inode {
-      fail OutputIsOriginal {}
-    }
+
+    // A pipe doesn't say where its bytes came from, so any file that has them may be the original.
+    is_same_file = existing.device == source.device and existing.inode == source.inode
+    may_have_been_piped =
+      source.kind is not :file and existing.size == contents.size and io.read(path) == contents
+    if is_same_file or may_have_been_piped { fail OutputIsOriginal {} }
 
     overwrite(path, bytes, source, existing)
     return :replaced

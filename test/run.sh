@@ -52,6 +52,8 @@ for name in windows hard soft; do
   explain 2 windows --out "$name" --force
 done
 explain 2 /dev/stdin --out windows --force < windows
+cat windows | explain 2 /dev/stdin --out windows --force
+expect_text 'holds your original'
 cmp windows before
 
 # --force replaces a file, which keeps its mode unless others could read a private restoration.
@@ -68,6 +70,11 @@ replace windows 444 444
 replace private 644 600
 replace private 400 400
 replace private 711 711
+
+# What's piped in replaces a file of the same length, if that has other bytes.
+tr R r < windows > tries/old
+cat windows | explain 0 /dev/stdin --out tries/old --force
+cmp original tries/old
 
 mkfifo fifo
 for name in tries fifo /dev/null; do
