@@ -29,13 +29,21 @@ Build it with `stet build -o mismatch`. Then give it the file, and the length an
 | `-c`, `--checksum SUM` | The expected checksum, in hex or padded base64. For `cksum` it's decimal, unless it starts with `0x` |
 | `-a`, `--algorithm NAME` | `crc32` (zip and gzip, the default), `crc32c`, `crc64xz`, `crc64nvme` or `cksum` (POSIX) |
 | `-m`, `--max-mishaps N` | The longest chain to try, 4 by default |
-| `-o`, `--out NEW` | Write the restored file. The name must be free |
+| `-o`, `--out NEW` | Write the restored file. The name must be free, unless you add `--force` |
 | `-p`, `--pick N` | Which restoration to write. An ambiguous result needs this |
+| `-f`, `--force` | Let `--out` replace a regular file, such as an earlier try, but never FILE itself |
 
 It exits with 0 if the file is intact, has one restoration, or the one that you picked was written. It exits with 1 if nothing fits, 2 for an error and 3 if the result is ambiguous.
 
+## Replacing an earlier try
+With `--force`, the restoration takes the old file's place in one step, so that file holds all of its old bytes or all of the new, even if the run is stopped or the disk is full. That needs room for both, and the right to write in the folder. Other hard links to the old file keep the old bytes.
+
+The file keeps its mode, even a read-only one, but not the set-ID or sticky bits. It keeps its group too, and its owner if you may give files away. A private FILE is the exception: its restoration is a file of your own, and has mode 0600 if the old mode let the group or others read.
+
+A folder, a symbolic link or anything else that isn't a regular file is refused. So is FILE itself, under any name or hard link. If FILE is a pipe, a file with exactly the bytes that were piped in counts as FILE.
+
 ## Who can read the restored file
-If FILE is a regular file whose mode lets both its group and all others read it, the restored file gets the mode of any new file. In every other case, such as 0600, 0640 or a pipe, it has mode 0600 whatever the umask, from its first byte. So does the hidden file that a stopped run can leave. If FILE is a symbolic link, the file that it leads to decides. If the mode can't be found out, that's an error, and nothing is written.
+This is for a new name, and "Replacing an earlier try" says what `--force` keeps. If FILE is a regular file whose mode lets both its group and all others read it, the restored file gets the mode of any new file. In every other case, such as 0600, 0640 or a pipe, it has mode 0600 whatever the umask, from its first byte. So does the hidden file that a stopped run can leave. If FILE is a symbolic link, the file that it leads to decides. If the mode can't be found out, that's an error, and nothing is written.
 
 Only FILE's own mode counts, and not its folder's or an access list. So a 0644 file in a private folder gets a restoration that others can read, if you write it where they can reach it. Nothing else is taken from FILE: not its owner, group or times, and never the right to execute. A disk that ignores modes, such as FAT, can't keep a file private.
 
@@ -65,8 +73,9 @@ The file is read into memory once. A histogram of its bytes gives the length of 
 The proofs judge the search by a plain definition of the bytes that an explanation stands for, in src/restoration.stet, and by the definitions of CRC-32, CRC-32C and CRC-64/XZ. They're about runs that finish, and don't rule out a panic.
 
 Proved:
-- The only things that the program does with files are to read one, to look up its mode and its real name, and to create one by either of two calls that refuse an existing name. Those calls also clear away their own unfinished files, so they're only made after a check that the original isn't one. The check itself is only tested.
-- Nothing is written until the mode of the file that was read has been found out. The call that makes an ordinary file is only used if that's a regular file that its group and all others can read, and the call that makes a private file only if it isn't. The modes that those calls give are only tested.
+- The only things that the program does with files are to read them, to look up their details and real names, to create one by either of two calls that refuse an existing name, and to replace one by a third. Those calls also clear away their own unfinished files, so they're only made after a check that the original isn't one. The check itself is only tested.
+- Nothing is written until the mode of the file that was read has been found out. The call that makes an ordinary new file is only used if that's a regular file that its group and all others can read, and the call that makes a private new file only if it isn't. The modes that those calls give are only tested.
+- The call that replaces a file is only made with `--force`, for the name that `--out` gives, and once that name has been found to be a regular file other than the open FILE. It only inherits the old permissions if FILE is a regular file that its group and all others can read, and otherwise asks for a mode that lets nobody else read. What that call then does is only tested, and so is recognizing an original that was piped in.
 - The streams, the vector code and the comparison of two restorations all agree with that plain definition, wherever their blocks end.
 - A wrapper is only taken off if putting it back can give exactly the file. Base64 is the encoding of its contents, apart from line breaks and a data URL's prefix. A form is nothing but well-formed parts and the boundaries around them. That every such wrapper is recognized is only tested.
 - Every restoration that the search finds without unwrapping is still offered when it looks inside too.
@@ -86,5 +95,6 @@ Only tested:
 - That each explanation turns its restoration back into the damaged file, and that undoing a real mishap gives the real original. The plain definition shares with the code its tables of marks and newlines, and the function that reads one converted character or line ending.
 - That every well-formed wrapper is taken off, up to two deep. The tests compare that with slow readers of their own, and wrap large files with Python's base64.
 - That a checksum is read correctly from the command line, and agrees with published values, zlib and `cksum`.
-- That a private restoration has mode 0600 under any umask and wherever the run is stopped, that any other has the mode of a new file, and that links are followed.
+- That a private restoration under a new name has mode 0600 under any umask and wherever the run is stopped, that any other has the mode of a new file, and that links to FILE are followed.
+- That `--force` does replace a regular file, with the mode that's described above, and leaves it all old or all new after a kill, a power cut or a full disk. Other tests race two runs, and put a link or a readable file under the name at each step of a run.
 - The rest of the report's wording, including whether the content changed, the exit code for a bad command line, and that a written file is whole or absent after a crash.
