@@ -70,31 +70,38 @@ A checksum is evidence and not proof. In a 1 MB file, each chain with a flipped 
 The file is read into memory once. A histogram of its bytes gives the length of every candidate, and only those of the right length, or within a flipped bit's effect of it, are streamed through a 32 KB buffer. A flipped bit is worked out from the checksum's algebra, and not by trying each one. Decoded base64 is held once, a form's parts are read in place, and only `--out` copies a restoration. On four cores, 200 MB of text takes 1 to 5 seconds, and 2 GB of binary data takes about 4. A file that's nothing but line endings or one accented letter fits many more chains by length, and 200 MB of it can take a minute. Unwrapping 200 MB adds about half a second. Each part of a form is a search of its own, so 10,000 small parts take up to 2 seconds, and a million take 15 to 90.
 
 ## What's proved and what's tested
-The proofs judge the search by a plain definition of the bytes that an explanation stands for, in src/restoration.stet, and by the definitions of CRC-32, CRC-32C and CRC-64/XZ. They're about runs that finish, and don't rule out a panic.
+The proofs are about runs that finish, and don't rule out a panic. They judge the search by a plain definition of undoing each mishap, in src/restoration.stet. That this definition really undoes the mishaps is only tested.
 
-Proved:
-- The only things that the program does with files are to read them, to look up their details and real names, to create one by either of two calls that refuse an existing name, and to replace one by a third. Those calls also clear away their own unfinished files, so they're only made after a check that the original isn't one. The check itself is only tested.
-- Nothing is written until the mode of the file that was read has been found out. The call that makes an ordinary new file is only used if that's a regular file that its group and all others can read, and the call that makes a private new file only if it isn't. The modes that those calls give are only tested.
-- The call that replaces a file is only made with `--force`, for the name that `--out` gives, and once that name has been found to be a regular file other than the open FILE. It only inherits the old permissions if FILE is a regular file that its group and all others can read, and otherwise asks for a mode that lets nobody else read. What that call then does is only tested, and so is recognizing an original that was piped in.
-- The streams, the vector code and the comparison of two restorations all agree with that plain definition, wherever their blocks end.
-- A wrapper is only taken off if putting it back can give exactly the file. Base64 is the encoding of its contents, apart from line breaks and a data URL's prefix. A form is nothing but well-formed parts and the boundaries around them. That every such wrapper is recognized is only tested.
-- Every restoration that the search finds without unwrapping is still offered when it looks inside too.
-- Restorations with fewer listed mishaps come first, and among those with as many, a flipped bit comes last. Where the flips leave a tie, fewer wrappers come first, and then the lower part number.
-- No two restorations that are offered have the same bytes. Every fit that the search comes across is offered, with an explanation that's at least as simple.
-- With those three checksums, the search misses no fit that takes only converted line endings, misreadings, a byte-order mark and a final newline, in the order that NOTES.md gives and within `--max-mishaps`. That goes for the file, and for what's inside each wrapper that was taken off. Finding padding and flipped bits is only tested.
-- Unless the file is intact or there's an error, the report is printed with every restoration, in order and numbered, and a description of each of its mishaps and wrappers. If there are several, it says "Ambiguous".
-- After a search, it exits with 1 just when nothing fits and there's no error, and with 0 only if something does and any `--out` has been written. An error in reading or writing exits with none of 0, 1 and 3.
-- It exits with 3 just when there are several restorations, no `--pick` and no error. With several, no file is written without `--pick`, and what's written is the restoration with that number.
+Proved about the search:
+- With `crc32`, `crc32c` or `crc64xz`, it misses no chain of converted line endings, misreadings, a byte-order mark and one final newline, added or removed. The chain must be in the order that NOTES.md gives, and within `--max-mishaps`. This also holds inside each wrapper that's taken off.
+- Every fit that it finds is offered, and no two restorations have the same bytes. Where it finds several explanations for the same bytes, you get the simplest.
+- Restorations with fewer mishaps come first. Ties go to the one without a flipped bit, then to a bit in the original, then to fewer wrappers, and then to the lower part number.
+- A wrapper is only taken off if it's well formed, and putting it back can give exactly your file.
+- Looking inside a wrapper never costs you a restoration that would be found without looking.
+
+Finding padding, flipped bits and wrappers is only tested, and so is finding anything with `crc64nvme` or `cksum`. So "Unexplained" isn't a proof that nothing fits, and "Explained" isn't a proof that nothing else does.
+
+Proved about the report and the exit code, for a file that isn't intact:
+- Unless there's an error, the report lists every restoration that was found, in order and numbered, with all of its mishaps. If there are several, it says "Ambiguous".
+- It exits with 1 just when none was found, and with 3 just when several were found and you gave no `--pick`. It exits with 0 only if one was found and any `--out` has been written. An error in reading or writing gives none of these codes.
+- If there are several, nothing is written without `--pick`, and what's written is the one that you picked.
+
+Proved about your files:
+- The program only reads files, looks up their details, and asks to create or to replace one.
+- It only asks to replace a file with `--force`, and only the one that `--out` names. It has first seen that this is a regular file, and not the one that it opened as FILE.
+- Unless FILE is a regular file that its group and all others can read, it asks for a restoration that only you can read. Otherwise it asks for an ordinary new file, or for the permissions of the one that's replaced. If FILE's mode can't be found out, no file is written.
+
+These say what the program asks for. What then happens on the disk is only tested, including the modes, and that creating a file never replaces one. So it isn't proved that your original always survives. Recognizing one that was piped in, or that's a stopped run's hidden file, is only tested, and another file that takes FILE's name during the run isn't protected from `--force`.
 
 Checked on every run, with a proof that the check can't be skipped:
-- Each restoration that's offered, and the bytes that are written, have the expected length and checksum.
-- The check itself is proved right for the length, and for those three checksums. For `crc64nvme` and `cksum`, it's proved that the checksum is compared, and working it out is only tested.
+- Each restoration that's offered, and the bytes that are written, have the expected length and checksum. The check itself is proved right, except that working out `crc64nvme` and `cksum` is only tested.
 
 Only tested:
 - That the search finds the original when there's padding or a flipped bit, or the checksum is `crc64nvme` or `cksum`. The tests damage generated files with a plain model of the mishaps, and compare the search with an exhaustive one on small files.
-- That each explanation turns its restoration back into the damaged file, and that undoing a real mishap gives the real original. The plain definition shares with the code its tables of marks and newlines, and the function that reads one converted character or line ending.
+- That each explanation turns its restoration back into the damaged file, and that undoing a real mishap gives the real original. The proofs wouldn't catch a slip in reading one converted character or line ending, or in the tables of marks and newlines, since the plain definition shares those with the code.
 - That every well-formed wrapper is taken off, up to two deep. The tests compare that with slow readers of their own, and wrap large files with Python's base64.
 - That a checksum is read correctly from the command line, and agrees with published values, zlib and `cksum`.
 - That a private restoration under a new name has mode 0600 under any umask and wherever the run is stopped, that any other has the mode of a new file, and that links to FILE are followed.
 - That `--force` does replace a regular file, with the mode that's described above, and leaves it all old or all new after a kill, a power cut or a full disk. Other tests race two runs, and put a link or a readable file under the name at each step of a run.
-- The rest of the report's wording, including whether the content changed, the exit code for a bad command line, and that a written file is whole or absent after a crash.
+- The report's wording, including the quoted lines and whether the content changed.
+- The exit code for a bad command line, and that a new file is whole or absent after a crash.
