@@ -1,8 +1,7 @@
 # Notes
 
 ## Open questions
-- What should `--force` do if `--out` names FILE itself? The ticket has it replace any regular file, but rule 2 says that the original is never overwritten. For now rule 2 wins, and it's refused with exit 2, under any name or hard link. If FILE is a pipe, so is any file with exactly the bytes that were piped in, since it may be where they came from.
-- What if FILE is private, and others can read the file that `--force` replaces? The ticket has that file keep its mode, but rule 7 says that nobody else can read the restoration. For now rule 7 wins, and the file is replaced with mode 0600. It could be refused instead.
+There are none.
 
 ## Rules that must always hold
 1. Every restoration that I'm offered, and every file that's written for me, has exactly the length and checksum that I gave.
@@ -24,6 +23,8 @@
 - A file that already has the expected length and checksum is called intact. Nothing is searched for, and `--out` writes nothing.
 - A run that's stopped as it writes can leave a hidden file beside the output, which the next `--out` to that name removes. So `--out` is refused if the original is itself such a file.
 - `--force` picks nothing, and changes nothing if the name is free. A folder, a symbolic link or anything else that isn't a regular file "already exists", as it does without `--force`.
+- If `--out` names FILE itself, under any name or hard link, `--force` is refused with exit 2. If FILE is a pipe, so is any file with exactly the bytes that were piped in, since it may be where they came from.
+- If FILE is private, and others can read the file that `--force` replaces, that file gets mode 0600.
 - When a file was replaced, the report's last line ends with ", replacing the file that was there."
 - The mode that counts is that of the file that was read, just before its restoration is written, even if another file has taken its name. A run that writes nothing doesn't look it up.
 - A private restoration has mode 0600 even under a umask that would take rights from its owner, such as 0277.
