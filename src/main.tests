@@ -636,6 +636,9 @@ const restored_cv = "Ann Lee\nBaker\n"
 const earlier_try = "an earlier try\n"
 const force_old = "in {cv_options} --out old.txt --force"
 
+const holds_original =
+  "mismatch: --out already exists and holds your original, which --force never replaces\n"
+
 // Runs a test's commands on a machine that has the damaged "in", and an earlier try in "old.txt".
 fn with_earlier_try(scene: fn()) {
   scenarios.run(
@@ -753,10 +756,8 @@ test "--force never replaces the original, whatever it's called" with scenarios 
     file_details.make_symlink(".", "here")
     file_details.make_hard_link("in", "hard")
     out = each("in", "./in", "folder/../in", "here/in", "hard")
-    stderr =
-      "mismatch: --out already exists and holds your original, which --force never replaces\n"
     expect run_command("{each("in", "link")} {cv_options} --out {out} --force")
-      == CommandResult { exit_code: 2, stdout: cv_report, stderr }
+      == CommandResult { exit_code: 2, stdout: cv_report, stderr: holds_original }
     expect io.read("in") == damaged_cv.bytes and io.is_same_file("in", "hard")
   })
 }
@@ -908,5 +909,21 @@ test "--force doesn't clear away an original that an interrupted run left" with 
     result = run_command("{hidden} {cv_options} --out old.txt --force")
     expect result.exit_code == 2 and result.stderr.contains("Rename it")
     expect read_file(hidden) == damaged_cv and read_file("old.txt") == earlier_try
+  })
+}
+
+const newer_cv = "Ann Lee\r\nBaker and cook\r\n"
+
+test "--force doesn't replace a newer FILE that was saved during the search" with scenarios {
+  with_file(damaged_cv, () => {
+    write_file("newer", newer_cv)
+    file_details.make_symlink("in", "link")
+    command = "{each("in", "link")} {cv_options} --out in --force --pick 1"
+
+    // The first file operation opens FILE.
+    (result, _) =
+      sim.pause_at_file_operation(2, 1m, () => run_command(command), _ => io.rename("newer", "in"))
+    expect result == CommandResult { exit_code: 2, stdout: cv_report, stderr: holds_original }
+    expect io.read("in") == newer_cv.bytes
   })
 }

@@ -1,0 +1,28 @@
+#!/usr/bin/env python3
+"""Runs the built program, $PROGRAM, on large logs that someone else saves or edits."""
+import os
+import subprocess
+from pathlib import Path
+
+LINE = b"one line of an ordinary log file\n"
+log = Path("log.txt")
+
+
+def start(arguments):
+    command = [os.environ["PROGRAM"], *arguments.split()]
+    return subprocess.Popen(command, stdout=subprocess.PIPE, stderr=subprocess.PIPE, text=True)
+
+
+# A newer log takes the name after the old one was read.
+os.symlink(log, "link")
+windows = LINE.replace(b"\n", b"\r\n") * 6_000_000
+newer = windows + b"a new line\r\n"
+for name in ["log.txt", "link"]:
+    log.write_bytes(windows)
+    Path("newer").write_bytes(newer)
+    run = start(f"{name} -l 198000000 -c 7a5fdfb5 -o log.txt -f -p 1")
+    run.stdout.readline()
+    os.rename("newer", log)
+    _, errors = run.communicate(timeout=300)
+    assert run.returncode == 2 and "holds your original" in errors, (run.returncode, errors)
+    assert log.read_bytes() == newer
