@@ -7,6 +7,7 @@ import ./checksum { Algorithm, Expected }
 import ./report
 import ./restore
 import ./search { search }
+import ./stream
 
 // The only way that this program changes the disk is by creating a file under a name that's free,
 // or by replacing one. That also removes what an interrupted save of the same name left behind.
@@ -104,7 +105,8 @@ spec fn may_write(options: Options, expected: Expected, bytes: [u8]) -> Bool {
   fits and spares_original and is_decided and is_chosen
 }
 
-// Whether the name itself was found to be a regular file, and a different one from the open FILE.
+// Whether the name itself was found to be a regular file, and a different one from both the open
+// FILE and whatever FILE's name was found to lead to.
 spec fn was_found_replaceable(options: Options, target: Path) -> Bool {
   any file_details.metadata(name, follow) returned some(existing) {
     name == target
@@ -116,6 +118,11 @@ spec fn was_found_replaceable(options: Options, target: Path) -> Bool {
             asked == original
               and (existing.device != source.device or existing.inode != source.inode)
           }
+      }
+      and any file_details.metadata(file_name, is_followed) returned named {
+        file_name == options.file.path()
+          and is_followed
+          and if named is some(now) { existing.device != now.device or existing.inode != now.inode }
       }
   }
 }
@@ -132,6 +139,9 @@ fn run(options: Options, expected: Expected) -> Outcome {
 
   // The original isn't replaced, and nor is a link or anything else that isn't a regular file.
   claim before restore.replace_file(path, _, _) { was_found_replaceable(options, path) }
+
+  // No name is looked up until the restoration is ready, since the search can take a long time.
+  claim before file_details.metadata(_, _) { stream.collect returned _ }
 
   // Only a public FILE's restoration inherits the old file's permissions. Any other gets a mode
   // that lets nobody else read it.

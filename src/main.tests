@@ -927,3 +927,38 @@ test "--force doesn't replace a newer FILE that was saved during the search" wit
     expect io.read("in") == newer_cv.bytes
   })
 }
+
+test "whenever a newer FILE is saved, --force leaves it, however it's named" with scenarios {
+  with_file(damaged_cv, () => {
+    write_file("newer", newer_cv)
+    file_details.make_symlink("in", "link")
+    file_details.make_symlink(".", "here")
+    (file, out) = each(("in", "in"), ("link", "in"), ("in", "here/in"))
+    run_with_change("{file} {cv_options} --out {out} --force", () => io.rename("newer", "in"))
+    expect io.read("in") == (if io.exists("newer") { damaged_cv } else { newer_cv }).bytes
+  })
+}
+
+type Move = linked | hard_linked | renamed
+
+test "--force leaves a file that became FILE during the search" with scenarios {
+  with_earlier_try(() => {
+    move = each(Move.all)
+    (result, _) = sim.pause_at_file_operation(
+      2,
+      1m,
+      () => run_command(force_old),
+      _ => {
+        match move {
+          :linked => file_details.make_symlink("old.txt", "next")
+          :hard_linked => file_details.make_hard_link("old.txt", "next")
+          :renamed => io.rename("in", "old.txt")
+        }
+
+        if move is not :renamed { io.rename("next", "in") }
+      },
+    )
+    expect result == CommandResult { exit_code: 2, stdout: cv_report, stderr: holds_original }
+    expect io.read("old.txt") == (if move is :renamed { damaged_cv } else { earlier_try }).bytes
+  })
+}

@@ -2,6 +2,7 @@
 """Runs the built program, $PROGRAM, on large logs that someone else saves or edits."""
 import os
 import subprocess
+import threading
 from pathlib import Path
 
 LINE = b"one line of an ordinary log file\n"
@@ -26,3 +27,21 @@ for name in ["log.txt", "link"]:
     _, errors = run.communicate(timeout=300)
     assert run.returncode == 2 and "holds your original" in errors, (run.returncode, errors)
     assert log.read_bytes() == newer
+
+# Another program saves the log over and over, so it can change between any two steps of a run.
+log.write_bytes(b"secret\r\n")
+is_done = threading.Event()
+
+
+def keep_saving():
+    while not is_done.is_set():
+        Path("newer").write_bytes(b"secret\r\n")
+        os.rename("newer", log)
+
+
+threading.Thread(target=keep_saving, daemon=True).start()
+for name in ["log.txt", "link"] * 200:
+    run = start(f"{name} -l 7 -c e2ebb28c -o log.txt -f")
+    report, _ = run.communicate(timeout=300)
+    assert run.returncode == 2, report
+is_done.set()
