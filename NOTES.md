@@ -5,7 +5,7 @@ There are none.
 
 ## Rules that must always hold
 1. Every restoration that I'm offered, and every file that's written for me, has exactly the length and checksum that I gave.
-2. My original is never overwritten or changed, and that includes its mode, even with `--force`. Without `--force`, nothing that exists is replaced, and with it, only a regular file that `--out` names.
+2. My original is never overwritten or changed, and that includes its mode, even with `--force`. It's both the file that was read, and whichever file its name leads to just before the restoration is written. Without `--force`, nothing that exists is replaced, and with it, only a regular file that `--out` names.
 3. Simpler explanations come first.
 4. If two different restorations fit, I'm shown both and told that it's ambiguous, and neither is written until I choose. Two explanations of the same bytes aren't an ambiguity.
 5. An explanation is true to my file: doing those mishaps to the restoration gives exactly the file that I have.

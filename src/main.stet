@@ -224,7 +224,9 @@ fn run(options: Options, expected: Expected) -> Outcome {
   }
 
   if restore.is_leftover(options.file.path()) { fail OriginalIsLeftover {} }
-  written = restore.write(out.path(), restorations[index], expected, original, file, options.force)
+  details = file_details.metadata_of(original)
+  source = restore.Original { path: options.file.path(), details, contents: file }
+  written = restore.write(out.path(), restorations[index], expected, source, options.force)
   name = printf.replace_control_chars(out.text())
   remark = if written is :replaced { ", replacing the file that was there" } else { "" }
   io.write_stdout("\nWrote restoration {index + 1} to {name}{remark}.\n")

@@ -11,18 +11,28 @@ import ./stream { Stuck }
 pub type Written = created | replaced
 pub type OutputIsOriginal {}
 
+// FILE's name, and the file that was read from it. The name may lead to another file by now.
+pub data Original { path: Path, details: Metadata, contents: [u8] }
+
+// Whether a regular file that was just found counts as FILE.
+fn Original.may_be(self, found: Metadata, read_found: fn() -> List<u8> fails io.Error) -> Bool {
+  named = file_details.metadata(@path, follow: true)
+  if found.is_same_file(@details) or named is some(now) and found.is_same_file(now) { return true }
+
+  // A pipe doesn't say where its bytes came from, so any file that has them may be the original.
+  @details.kind is not :file and found.size == @contents.size and read_found() == @contents
+}
+
 // Fails if anything has that name already, unless it's a regular file and `force` is true. The
-// original is never replaced. It's passed open, since its name may lead to another file by now,
-// and `contents` is what was read from it.
+// original is never replaced.
 pub fn write(
   path: Path,
   explanation: Explanation,
   expected: Expected,
-  original: io.File,
-  contents: [u8],
+  original: Original,
   force: Bool,
 ) -> Written {
-  source = file_details.metadata_of(original)
+  source = original.details
   bytes = stream.collect(explanation.layer.bytes(), explanation.candidate) catch Stuck(_) {
     panic("it was streamed before")
   }
@@ -35,11 +45,9 @@ pub fn write(
     existing = file_details.metadata(path, follow: false) else fail error
     if existing.kind is not :file { fail error }
 
-    // A pipe doesn't say where its bytes came from, so any file that has them may be the original.
-    is_same_file = existing.device == source.device and existing.inode == source.inode
-    may_have_been_piped =
-      source.kind is not :file and existing.size == contents.size and io.read(path) == contents
-    if is_same_file or may_have_been_piped { fail OutputIsOriginal {} }
+    // The names are compared too, since FILE can be saved again between any two lookups.
+    is_same_name = real_path(original.path) is some(name) and real_path(path) == name
+    if is_same_name or original.may_be(existing, () => io.read(path)) { fail OutputIsOriginal {} }
 
     overwrite(path, bytes, source, existing)
     return :replaced
@@ -91,7 +99,11 @@ fn is_public(details: Metadata) -> Bool {
 
 // Whether this file is what an interrupted save left behind. A later save may remove such a file.
 pub fn is_leftover(path: Path) -> Bool {
-  // A pipe has no name.
-  real_path = io.real_path(path) catch io.Error { reason: :missing, .. } { return false }
-  file_trees.is_unfinished(real_path.cut_last('/').1 else real_path)
+  name = real_path(path) else return false
+  file_trees.is_unfinished(name.cut_last('/').1 else name)
+}
+
+// Returns none for a pipe, which has no name, and for a file that has gone.
+fn real_path(path: Path) -> Text? {
+  io.real_path(path) catch io.Error { reason: :missing, .. } { return none }
 }
