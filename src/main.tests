@@ -962,3 +962,42 @@ test "--force leaves a file that became FILE during the search" with scenarios {
     expect io.read("old.txt") == (if move is :renamed { damaged_cv } else { earlier_try }).bytes
   })
 }
+
+const uncertain = "\nUncertain: one restoration has the expected length and checksum,"
+  + " but it may be a coincidence.\n"
+
+const nothing_written = "\nNothing was written. Choose a restoration with --pick.\n"
+
+fn log_of(lines: Size) -> Text { "one line of an ordinary log file\n".repeat(lines) }
+
+test "a restoration that may well be a coincidence is only written once it's picked"
+    with scenarios {
+  log = log_of(15_000)
+  with_file("n" + log[1..], () => {
+    command = arguments_for(log)
+    result = run_command(command)
+    expect result.exit_code == 3 and result.stdout.contains(uncertain)
+    expect result.stdout.contains("for up to 1 file in 90.")
+
+    write_file("old.txt", earlier_try)
+    for options in ["-o new", "-o old.txt --force"] {
+      expect run_command("{command} {options}")
+        == CommandResult { exit_code: 3, stdout: result.stdout + nothing_written }
+    }
+
+    expect run_command("{command} -o new --pick 2").stderr == "mismatch: there's no restoration 2\n"
+    expect read_file("new") is none and read_file("old.txt") == earlier_try
+    expect run_command("{command} -o new --pick 1")
+      == CommandResult { stdout: "{result.stdout}\nWrote restoration 1 to new.\n" }
+    expect read_file("new") == log
+  })
+}
+
+test "a rarer coincidence is still called explained" with scenarios {
+  log = log_of(12_000)
+  with_file("n" + log[1..], () => {
+    result = run_command("{arguments_for(log)} -o new")
+    expect result.exit_code == 0 and result.stdout.contains("\nExplained: ")
+    expect result.stdout.contains("for up to 1 file in 112.") and read_file("new") == log
+  })
+}

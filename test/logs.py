@@ -14,6 +14,13 @@ def start(arguments):
     return subprocess.Popen(command, stdout=subprocess.PIPE, stderr=subprocess.PIPE, text=True)
 
 
+# A word was edited, and a flipped bit fits by coincidence.
+log.write_bytes(LINE * 27 + LINE.replace(b"ordinary", b"ORDINARY") + LINE * 299_972)
+run = start("log.txt -l 9900000 -c 903e7698 -o restored")
+report, _ = run.communicate(timeout=300)
+assert run.returncode == 3 and "\nUncertain: " in report, report
+assert not os.path.exists("restored")
+
 # A newer log takes the name after the old one was read.
 os.symlink(log, "link")
 windows = LINE.replace(b"\n", b"\r\n") * 6_000_000
