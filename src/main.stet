@@ -4,6 +4,7 @@ import file_details
 import io
 import printf
 import ./checksum { Algorithm, Expected }
+import ./coincidence { may_well_be_chance }
 import ./report
 import ./restore
 import ./search { search }
@@ -91,9 +92,10 @@ spec fn may_write(options: Options, expected: Expected, bytes: [u8]) -> Bool {
   // The save never gets the chance to clear the original away.
   spares_original = any restore.is_leftover(path) returned false { path == options.file.path() }
 
-  // If several restorations fit, none is written unless the user has picked one.
-  is_decided = options.pick is not none
-    or any search(_, _, _) returned found { found.restorations.size == 1 }
+  // If several restorations fit, or the only one is uncertain, the user has to have picked it.
+  is_decided = options.pick is not none or any search(_, _, _) returned found {
+    found.restorations.size == 1 and not may_well_be_chance(found, expected.algorithm)
+  }
 
   // What's written is the restoration that has the chosen number.
   is_chosen = any search(_, _, _) returned found {
@@ -182,8 +184,9 @@ fn run(options: Options, expected: Expected) -> Outcome {
 
   claim if succeeds {
     (result is :ambiguous)
-      == (options.pick is none
-        and any search(_, _, _) returned found { found.restorations.size > 1 })
+      == (options.pick is none and any search(_, _, _) returned found {
+        found.restorations.size > 1 or may_well_be_chance(found, expected.algorithm)
+      })
   }
 
   claim if succeeds {

@@ -2,6 +2,7 @@
 import printf
 import ./candidate { Candidate, Mishap }
 import ./checksum { Algorithm, Expected }
+import ./coincidence { may_well_be_chance }
 import ./explanation { Explanation }
 import ./layer { Wrapper }
 import ./search { Findings }
@@ -17,6 +18,10 @@ pub fn mismatch(file: [u8], expected: Expected, findings: Findings) -> Text {
   claim result.contains(listing(findings.restorations))
   claim if findings.restorations.size > 1 {
     result.contains("Ambiguous: {findings.restorations.size} different restorations")
+  }
+
+  claim if may_well_be_chance(findings, expected.algorithm) {
+    result.contains("Uncertain: one restoration")
   }
 
   restorations = findings.restorations

@@ -141,3 +141,21 @@ test "a wrapped file's report says what the unwrapped file's would" {
   lines.push("  The file is wrapped, so it may not open until it's restored.")
   expect report_on(style.encode(damaged), original).ends_with(":\n{lines.join("\n")}\n")
 }
+
+test "a lone restoration is uncertain just when its caution gives 1 file in 100 or worse" {
+  algorithm = each(Algorithm.all)
+  odds = each(1, 2, 99, 100, 101, 102, 10_000)
+  flips_tried = Int.of((i128(1) << algorithm.width) / odds + each(0, 1)) else return
+  candidate = Candidate { flip: if each(false, true) { :early(model.bit_at(0)) } else { none } }
+  restorations: List<Explanation> = [Explanation { layer: Layer.whole("a"), candidate }]
+  text = mismatch(
+    "a",
+    Expected { algorithm, size: 1, checksum: 0 },
+    Findings { restorations, flips_tried, outer_wrapper: none },
+  )
+
+  is_doubted = text.contains("for most files.")
+    or List.filled_by(100, i => i + 1).any(n => text.contains("1 file in {n}."))
+  expect text.contains("\nUncertain: ") == is_doubted
+  expect text.contains("\nExplained: ") == not is_doubted
+}
