@@ -7,7 +7,7 @@ There are none.
 1. Every restoration that I'm offered, and every file that's written for me, has exactly the length and checksum that I gave.
 2. My original is never overwritten or changed, and that includes its mode, even with `--force`. It's both the file that was read, and whichever file its name leads to just before the restoration is written. Without `--force`, nothing that exists is replaced, and with it, only a regular file that `--out` names.
 3. Simpler explanations come first.
-4. If two different restorations fit, I'm shown both and told that it's ambiguous, and neither is written until I choose. Two explanations of the same bytes aren't an ambiguity.
+4. If two different restorations fit, I'm shown both and told that it's ambiguous, and neither is written until I choose. Two explanations of the same bytes aren't an ambiguity. A restoration that's uncertain isn't written until I choose it, either.
 5. An explanation is true to my file: doing those mishaps to the restoration gives exactly the file that I have.
 6. If a short chain of the known mishaps damaged my file and destroyed no information, my real original is among the restorations. The chains that count are listed below.
 7. If my file's mode keeps its group or other users from reading it, nobody but me can read its restoration, even for a moment.

@@ -30,10 +30,10 @@ Build it with `stet build -o mismatch`. Then give it the file, and the length an
 | `-a`, `--algorithm NAME` | `crc32` (zip and gzip, the default), `crc32c`, `crc64xz`, `crc64nvme` or `cksum` (POSIX) |
 | `-m`, `--max-mishaps N` | The longest chain to try, 4 by default |
 | `-o`, `--out NEW` | Write the restored file. The name must be free, unless you add `--force` |
-| `-p`, `--pick N` | Which restoration to write. An ambiguous result needs this |
+| `-p`, `--pick N` | Which restoration to write. An ambiguous or uncertain result needs this |
 | `-f`, `--force` | Let `--out` replace a regular file, such as an earlier try, but never FILE itself |
 
-It exits with 0 if the file is intact, has one restoration, or the one that you picked was written. It exits with 1 if nothing fits, 2 for an error and 3 if the result is ambiguous.
+It exits with 0 if the file is intact, is explained by one restoration, or the one that you picked was written. It exits with 1 if nothing fits, 2 for an error and 3 if the result is ambiguous or uncertain.
 
 ## Replacing an earlier try
 With `--force`, the restoration takes the old file's place in one step, so that file holds all of its old bytes or all of the new, even if the run is stopped or the disk is full. That needs room for both, and the right to write in the folder. Other hard links to the old file keep the old bytes.
@@ -66,6 +66,8 @@ It can't undo a mishap that destroyed information, such as a file that was cut o
 
 A checksum is evidence and not proof. In a 1 MB file, each chain with a flipped bit fits CRC-32 by coincidence about once in 500 tries, so results for large files are often ambiguous. The report warns when that's a risk.
 
+If the only restoration has a flipped bit, and that caution says "most files", or 1 file in 100 or worse, the result is "Uncertain". It exits with 3, and `--out` writes nothing, even with `--force`, until you add `--pick 1`. With CRC-32, that can start at a few hundred KB. A rarer coincidence is still called explained, and exits with 0, so an edited file can still get a wrong restoration.
+
 ## How it works
 The file is read into memory once. A histogram of its bytes gives the length of every candidate, and only those of the right length, or within a flipped bit's effect of it, are streamed through a 32 KB buffer. A flipped bit is worked out from the checksum's algebra, and not by trying each one. Decoded base64 is held once, a form's parts are read in place, and only `--out` copies a restoration. On four cores, 200 MB of text takes 1 to 5 seconds, and 2 GB of binary data takes about 4. A file that's nothing but line endings or one accented letter fits many more chains by length, and 200 MB of it can take a minute. Unwrapping 200 MB adds about half a second. Each part of a form is a search of its own, so 10,000 small parts take up to 2 seconds, and a million take 15 to 90.
 
@@ -82,9 +84,9 @@ Proved about the search:
 Finding padding, flipped bits and wrappers is only tested, and so is finding anything with `crc64nvme` or `cksum`. So "Unexplained" isn't a proof that nothing fits, and "Explained" isn't a proof that nothing else does.
 
 Proved about the report and the exit code, for a file that isn't intact:
-- Unless there's an error, the report lists every restoration that was found, in order and numbered, with all of its mishaps. If there are several, it says "Ambiguous".
-- It exits with 1 just when none was found, and with 3 just when several were found and you gave no `--pick`. It exits with 0 only if one was found and any `--out` has been written. An error in reading or writing gives none of these codes.
-- If there are several, nothing is written without `--pick`, and what's written is the one that you picked.
+- Unless there's an error, the report lists every restoration that was found, in order and numbered, with all of its mishaps. If there are several, it says "Ambiguous". If there's one, with a flipped bit, and the estimated odds of a coincidence are 1 in 100 or worse, it says "Uncertain". Counting the bits that were tried, for that estimate, is only tested.
+- It exits with 1 just when none was found, and with 3 just when the result is ambiguous or uncertain and you gave no `--pick`. It exits with 0 only if one was found and any `--out` has been written. An error in reading or writing gives none of these codes.
+- If it's ambiguous or uncertain, nothing is written without `--pick`, and what's written is the one that you picked.
 
 Proved about your files:
 - The program only reads files, looks up their details, and asks to create or to replace one.

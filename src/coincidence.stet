@@ -10,3 +10,18 @@ pub spec fn may_well_be_chance(findings: Findings, algorithm: Algorithm) -> Bool
     and only.candidate.flip is not none
     and 101 * i128(findings.flips_tried) > checksums
 }
+
+// Returns N if a wrong bit can fit for up to 1 file in N, or none if no bit was tried.
+pub fn odds(algorithm: Algorithm, flips_tried: Int) -> i128? {
+  if flips_tried > 0 { (i128(1) << algorithm.width) / flips_tried } else { none }
+}
+
+// Whether the only restoration is too likely to be a coincidence to be written unless it's picked.
+pub fn is_uncertain(findings: Findings, algorithm: Algorithm) -> Bool {
+  claim result == may_well_be_chance(findings, algorithm)
+
+  findings.restorations is [only]
+    and only.candidate.flip is not none
+    and odds(algorithm, findings.flips_tried) is some(files)
+    and files <= 100
+}

@@ -32,7 +32,7 @@ data Options {
   algorithm: Algorithm = :crc32,  // the kind of checksum
   max_mishaps: Number = 4,  // the longest chain of mishaps to try
   out: cli.File?,  // write the restored file here, which must be a new name without --force
-  pick: Number?,  // which restoration to write, if there are several
+  pick: Number?,  // which restoration to write, if there are several or it's uncertain
   force: Bool,  // let --out replace a regular file, other than FILE itself
 }
   where pick is none or out is not none, "--pick needs --out",
@@ -55,21 +55,22 @@ table Outcome | exit_code: u8 {
   settled     | 0
   unexplained | 1
   failed      | 2
-  ambiguous   | 3
+  ambiguous   | 3  // An uncertain result counts as ambiguous.
 }
 
 type NoSuchRestoration { number: Number }
 type OriginalIsLeftover {}
 
-// Returns the position of the restoration to write. It never chooses among several by itself.
-fn chosen(count: Size, pick: Number?) -> Size? {
-  claim if pick is none { (result is not none) == (count == 1) }
+// Returns the position of the restoration to write. It never chooses among several by itself, nor
+// one that's uncertain.
+fn chosen(count: Size, is_uncertain: Bool, pick: Number?) -> Size? {
+  claim if pick is none { (result is not none) == (count == 1 and not is_uncertain) }
   claim if pick is some(number) { (result is not none) == (number <= count) }
   claim if result is some(index) { index < count and index + 1 == (pick else 1) }
 
   match pick {
     some(number) => if number <= count { number - 1 } else { none }
-    none => if count == 1 { 0 } else { none }
+    none => if count == 1 and not is_uncertain { 0 } else { none }
   }
 }
 
@@ -218,9 +219,11 @@ fn run(options: Options, expected: Expected) -> Outcome {
   restorations = findings.restorations
   io.write_stdout(report.mismatch(file, expected, findings))
   if restorations.is_empty() { return :unexplained }
-  out = options.out else return if restorations.size == 1 { :settled } else { :ambiguous }
+  is_uncertain = coincidence.is_uncertain(findings, expected.algorithm)
+  choice = chosen(restorations.size, is_uncertain, options.pick)
+  out = options.out else return if choice is none { :ambiguous } else { :settled }
 
-  index = chosen(restorations.size, options.pick) else {
+  index = choice else {
     if options.pick is some(number) { fail NoSuchRestoration { number } }
     io.write_stdout("\nNothing was written. Choose a restoration with --pick.\n")
     return :ambiguous

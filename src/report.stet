@@ -31,7 +31,7 @@ pub fn mismatch(file: [u8], expected: Expected, findings: Findings) -> Text {
     return text + unexplained(file.size, expected.size) + wrapper_hint(findings.outer_wrapper)
   }
 
-  text.add(verdict(restorations.size))
+  text.add(verdict(restorations.size, coincidence.is_uncertain(findings, expected.algorithm)))
   text.add(listing(restorations))
   if restorations.any(found => found.candidate.flip is not none) {
     text.add(coincidence_warning(expected.algorithm, findings.flips_tried))
@@ -73,8 +73,7 @@ fn section(number: Int, explanation: Explanation) -> Text {
 
 // Warns if the chance of a wrong bit fitting is worse than 1 in 10,000.
 fn coincidence_warning(algorithm: Algorithm, flips_tried: Int) -> Text {
-  if flips_tried == 0 { return "" }
-  odds = (i128(1) << algorithm.width) / flips_tried
+  odds = coincidence.odds(algorithm, flips_tried) else return ""
   if odds > 10_000 { return "" }
   how_often = if odds < 2 {
     "for most files"
@@ -86,7 +85,11 @@ fn coincidence_warning(algorithm: Algorithm, flips_tried: Int) -> Text {
     + "The simplest restoration is the likeliest, and a lower --max-mishaps leaves less to chance.\n"
 }
 
-fn verdict(count: Size) -> Text {
+fn verdict(count: Size, is_uncertain: Bool) -> Text {
+  if is_uncertain {
+    return "Uncertain: one restoration has the expected length and checksum, but it may be a coincidence.\n"
+  }
+
   if count == 1 {
     return "Explained: one restoration has the expected length and checksum.\n"
   }

@@ -25,10 +25,10 @@ assert not os.path.exists("restored")
 os.symlink(log, "link")
 windows = LINE.replace(b"\n", b"\r\n") * 6_000_000
 newer = windows + b"a new line\r\n"
-for name in ["log.txt", "link"]:
+for arguments in ["log.txt", "link --max-mishaps 1"]:
     log.write_bytes(windows)
     Path("newer").write_bytes(newer)
-    run = start(f"{name} -l 198000000 -c 7a5fdfb5 -o log.txt -f -p 1")
+    run = start(f"{arguments} -l 198000000 -c 7a5fdfb5 -o log.txt -f -p 1")
     run.stdout.readline()
     os.rename("newer", log)
     _, errors = run.communicate(timeout=300)
