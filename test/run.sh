@@ -111,6 +111,26 @@ END
 printf 'Café\n' | cmp - piped.txt
 expect_mode piped.txt 600
 
+# A stopped run's hidden file isn't cleared away if it's what was piped in.
+hidden=.n1.08b37b07b558d4c0.saving~
+printf 'secret\r\n' > "$hidden"
+{ cat "$hidden" | "$PROGRAM" /dev/stdin -l 7 -c e2ebb28c -o n1 || echo "exit $?"; } > out 2>&1
+"$PROGRAM" "$hidden" --length 8 --checksum 997ab4ed >> out
+diff - out << 'END'
+Expected: 7 bytes, CRC-32 e2ebb28c
+Found:    8 bytes, CRC-32 997ab4ed
+
+Explained: one restoration has the expected length and checksum.
+
+Restoration 1, after 1 mishap:
+  - Line endings were converted from LF to CRLF.
+  If the file is plain text, no words changed. Any other kind may be broken until it's restored.
+mismatch: FILE is an unfinished save, which --out could remove. Rename it first
+exit 2
+The file is intact: 8 bytes, CRC-32 997ab4ed.
+END
+[ ! -e n1 ]
+
 # A named pipe is private even if everyone can read it, or a public file takes its name meanwhile.
 mkfifo -m 644 named
 timeout 60 sh -c 'exec > named; rm named; cp windows named; cat windows' &
