@@ -897,14 +897,7 @@ test "a readable file that takes the name doesn't expose a private restoration" 
 
 test "--force doesn't clear away an original that an interrupted run left" with scenarios {
   with_earlier_try(() => {
-    set_disk_fault(:slow(1s))
-    _ = start_command(force_old)
-    wait(500ms)
-    kill()
-    set_disk_fault(:ok)
-
-    [hidden] = main_host().edit_disk(disk => disk.files.keys()).filter(name => name[0] == '.')
-      else panic("a stopped run leaves one file")
+    hidden = leave_hidden_file(force_old)
     write_file(hidden, damaged_cv)
     result = run_command("{hidden} {cv_options} --out old.txt --force")
     expect result.exit_code == 2 and result.stderr.contains("Rename it")
@@ -999,5 +992,47 @@ test "a rarer coincidence is still called explained" with scenarios {
     result = run_command("{arguments_for(log)} -o new")
     expect result.exit_code == 0 and result.stdout.contains("\nExplained: ")
     expect result.stdout.contains("for up to 1 file in 112.") and read_file("new") == log
+  })
+}
+
+// Stops a run as it writes, and returns the name of the hidden file that it leaves.
+fn leave_hidden_file(command: Str) -> Text {
+  set_disk_fault(:slow(1s))
+  _ = start_command(command)
+  wait(500ms)
+  kill()
+  set_disk_fault(:ok)
+
+  [hidden] = main_host().edit_disk(disk => disk.files.keys()).filter(name => name[0] == '.')
+    else panic("a stopped run leaves one file")
+  hidden
+}
+
+table Letter | text: Str {
+  small      | "a"
+  capital    | "A"
+  dot        | "."
+  accent     | "É"
+  sign       | "€"
+  face       | "😀"
+}
+
+test "an original that's moved to a save's hidden name during the search isn't removed" (
+  letters: List<Letter>,
+  is_long: Bool,
+  is_forced: Bool,
+) with scenarios {
+  with_file(damaged_cv, () => {
+    out = (
+      "x" + letters.map(letter => letter.text).join("").repeat(if is_long { 255 } else { 1 })
+    ).first_bytes(255)
+    if is_forced { write_file(out, earlier_try) }
+    command = "in {cv_options} --out {out} {if is_forced { "--force" } else { "" }}"
+    hidden = system.any_path(leave_hidden_file(command))
+    (result, _) =
+      sim.pause_at_file_operation(2, 1m, () => run_command(command), _ => io.rename("in", hidden))
+    expect result.exit_code == 2 and result.stderr.contains("unfinished save")
+    expect io.read(hidden) == damaged_cv.bytes
+    expect read_file(out) == if is_forced { earlier_try } else { none }
   })
 }
