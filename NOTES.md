@@ -5,7 +5,7 @@ There are none.
 
 ## Rules that must always hold
 1. Every restoration that I'm offered, and every file that's written for me, has exactly the length and checksum that I gave.
-2. My original is never overwritten or changed, and that includes its mode, even with `--force`. It's both the file that was read, and whichever file its name leads to just before the restoration is written. Without `--force`, nothing that exists is replaced, and with it, only a regular file that `--out` names.
+2. My original is never overwritten, removed or changed, and that includes its mode, even with `--force`. It's both the file that was read, and whichever file its name leads to just before the restoration is written. Without `--force`, nothing that exists is replaced, and with it, only a regular file that `--out` names.
 3. Simpler explanations come first.
 4. If two different restorations fit, I'm shown both and told that it's ambiguous, and neither is written until I choose. Two explanations of the same bytes aren't an ambiguity. A restoration that's uncertain isn't written until I choose it, either.
 5. An explanation is true to my file: doing those mishaps to the restoration gives exactly the file that I have.
@@ -21,7 +21,7 @@ There are none.
 - Those orders are the promise, and others may be missed, as about 1 in 200 random chains of up to four is. Half of those have a bit that flipped between two other mishaps. In the rest, a final newline was added before a conversion made it longer, or part of one was removed afterward.
 - A byte-order mark or a CRLF that only came about by accident, from padding or an added newline, needn't be searched for. So the bytes EF BB that were padded with BF and then lost that mark are unexplained, and so may be a final CR that gained an LF and was then converted as a CRLF.
 - A file that already has the expected length and checksum is called intact. Nothing is searched for, and `--out` writes nothing.
-- A run that's stopped as it writes can leave a hidden file beside the output, which the next `--out` to that name removes. So `--out` is refused if the original is itself such a file.
+- A run that's stopped as it writes can leave a hidden file beside the output, which the next `--out` to that name removes. So `--out` is refused if the original is itself such a file, or if FILE is a pipe and one that this `--out` could remove has exactly the piped bytes. If one of the right length can't be read, that's an error, and nothing is written.
 - `--force` picks nothing, and changes nothing if the name is free. A folder, a symbolic link or anything else that isn't a regular file "already exists", as it does without `--force`.
 - If `--out` names FILE itself, under any name or hard link, `--force` is refused with exit 2. If FILE is a pipe, so is any file with exactly the bytes that were piped in, since it may be where they came from.
 - If FILE is private, and others can read the file that `--force` replaces, that file gets mode 0600.

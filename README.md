@@ -40,7 +40,10 @@ With `--force`, the restoration takes the old file's place in one step, so that 
 
 The file keeps its mode, even a read-only one, but not the set-ID or sticky bits. It keeps its group too, and its owner if you may give files away. A private FILE is the exception: its restoration is a file of your own, and has mode 0600 if the old mode let the group or others read.
 
-A folder, a symbolic link or anything else that isn't a regular file is refused. So is FILE itself, under any name or hard link. That means both the file that was read, and whichever file its name leads to just before the restoration is written, in case another program has saved it since. If FILE is a pipe, a file with exactly the bytes that were piped in counts as FILE.
+A folder, a symbolic link or anything else that isn't a regular file is refused. So is FILE itself, under any name or hard link. That means both the file that was read, and whichever file its name leads to just before the restoration is written, in case another program has saved it since.
+
+## If FILE is a pipe
+A file with exactly the bytes that were piped in counts as FILE. So `--force` doesn't replace it, and if it's a hidden file that a stopped run left, an `--out` that would clear it away is refused. The source of a here-string, or of a pipe that changes the bytes, such as `gunzip -c`, may not be recognized, and could then be replaced or removed.
 
 ## Who can read the restored file
 This is for a new name, and "Replacing an earlier try" says what `--force` keeps. If FILE is a regular file whose mode lets both its group and all others read it, the restored file gets the mode of any new file. In every other case, such as 0600, 0640 or a pipe, it has mode 0600 whatever the umask, from its first byte. So does the hidden file that a stopped run can leave. If FILE is a symbolic link, the file that it leads to decides. If the mode can't be found out, that's an error, and nothing is written.
@@ -93,7 +96,7 @@ Proved about your files:
 - It only asks to replace a file with `--force`, and only the one that `--out` names. After the search, it has first seen that this is a regular file, and neither the one that it opened as FILE nor the one that FILE's name leads to.
 - Unless FILE is a regular file that its group and all others can read, it asks for a restoration that only you can read. Otherwise it asks for an ordinary new file, or for the permissions of the one that's replaced. If FILE's mode can't be found out, no file is written.
 
-These say what the program asks for. What then happens on the disk is only tested, including the modes, and that creating a file never replaces one. So it isn't proved that your original always survives. Recognizing one that was piped in, or that's a stopped run's hidden file, is only tested, and so is refusing FILE's own name while another program keeps saving it. If `--out` is some other name, and FILE is moved or linked there while the restoration is already being written, that isn't noticed.
+These say what the program asks for. What then happens on the disk is only tested, including the modes, and that creating a file never replaces one. So it isn't proved that your original always survives. Recognizing one that was piped in, or that's a stopped run's hidden file, is only tested, including which hidden names a save clears, and so is refusing FILE's own name while another program keeps saving it. If `--out` is some other name, and FILE is moved or linked there while the restoration is already being written, that isn't noticed.
 
 Checked on every run, with a proof that the check can't be skipped:
 - Each restoration that's offered, and the bytes that are written, have the expected length and checksum. The check itself is proved right, except that working out `crc64nvme` and `cksum` is only tested.

@@ -3,8 +3,10 @@ import cli
 import file_details
 import io
 import printf
+import unix { FileInfo }
 import ./checksum { Algorithm, Expected }
 import ./coincidence { may_well_be_chance }
+import ./leftover
 import ./report
 import ./restore
 import ./search { search }
@@ -19,6 +21,9 @@ claim never uses files except [
   file_details.metadata_of,
   file_details.metadata,
   io.real_path,
+  FileInfo.open_parent,
+  FileInfo.stat,
+  leftover.read,
   io.save_new,
   io.save_new_private,
   restore.replace_file,
@@ -59,7 +64,6 @@ table Outcome | exit_code: u8 {
 }
 
 type NoSuchRestoration { number: Number }
-type OriginalIsLeftover {}
 
 // Returns the position of the restoration to write. It never chooses among several by itself, nor
 // one that's uncertain.
@@ -92,6 +96,7 @@ spec fn may_write(options: Options, expected: Expected, bytes: [u8]) -> Bool {
 
   // The save never gets the chance to clear the original away.
   spares_original = any restore.is_leftover(path) returned false { path == options.file.path() }
+    and any leftover.any(path, _) returned false { options.out is some(out) and path == out.path() }
 
   // If several restorations fit, or the only one is uncertain, the user has to have picked it.
   is_decided = options.pick is not none or any search(_, _, _) returned found {
@@ -229,7 +234,6 @@ fn run(options: Options, expected: Expected) -> Outcome {
     return :ambiguous
   }
 
-  if restore.is_leftover(options.file.path()) { fail OriginalIsLeftover {} }
   details = file_details.metadata_of(original)
   source = restore.Original { path: options.file.path(), details, contents: file }
   written = restore.write(out.path(), restorations[index], expected, source, options.force)
@@ -260,7 +264,7 @@ fn main() -> u8 {
     code = Outcome.failed.exit_code
     return match e {
       NoSuchRestoration(pick) => io.report(code, "mismatch: there's no restoration {pick.number}")
-      OriginalIsLeftover(_) => io.report(
+      restore.OriginalIsLeftover(_) => io.report(
         code,
         "mismatch: FILE is an unfinished save, which --out could remove. Rename it first",
       )

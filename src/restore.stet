@@ -6,10 +6,12 @@ import io
 import unix { Metadata, ProcessControl }
 import ./checksum { Expected }
 import ./explanation { Explanation }
+import ./leftover
 import ./stream { Stuck }
 
 pub type Written = created | replaced
 pub type OutputIsOriginal {}
+pub type OriginalIsLeftover {}
 
 // FILE's name, and the file that was read from it. The name may lead to another file by now.
 pub data Original { path: Path, details: Metadata, contents: [u8] }
@@ -24,7 +26,7 @@ fn Original.may_be(self, found: Metadata, read_found: fn() -> List<u8> fails io.
 }
 
 // Fails if anything has that name already, unless it's a regular file and `force` is true. The
-// original is never replaced.
+// original is never replaced or removed.
 pub fn write(
   path: Path,
   explanation: Explanation,
@@ -38,6 +40,18 @@ pub fn write(
   }
 
   if not expected.matches(bytes) { panic("the search offered a restoration that doesn't fit") }
+
+  if is_leftover(original.path) { fail OriginalIsLeftover {} }
+
+  // A name that can't be written is refused here, since that clears nothing away.
+  is_refused = file_details.metadata(path, follow: false) is some(taken)
+    and not (force and taken.kind is :file)
+  if is_refused { fail io.error(path, :exists) }
+
+  // FILE may also have been piped in from a hidden file, or moved to one.
+  if leftover.any(path, (found, read_found) => original.may_be(found, read_found)) {
+    fail OriginalIsLeftover {}
+  }
 
   // Trying a new file first lets `force` replace one that another run has only just created.
   create(path, bytes, source) catch error {
