@@ -14,6 +14,7 @@ There are none.
 8. A wrapper is only taken off if it's whole and well formed: no stray byte is skipped, and none is guessed. Wrapping the contents again, with that wrapper's own alphabet, padding, prefix, line breaks, boundary, headers and other parts, gives exactly the file that I have.
 9. Looking inside a wrapper never costs me an answer. Every restoration that fits without unwrapping is still offered, even if my original is itself base64 or a form.
 10. A file that's being replaced holds either all of its old bytes or all of the restoration, even if the run is stopped or the disk is full.
+11. A quote never leaves out part of its line without showing it.
 
 ## Other rules
 - The default checksum is CRC-32, and the default limit is four mishaps.
@@ -32,6 +33,8 @@ There are none.
 - Simpler means fewer mishaps. Among chains of one length, those with a flipped bit come last, and a bit in the original comes before one in the damaged file. After that, fewer wrappers come first, and then the earlier part. Of a form in a form, the outer part decides first.
 - Of several explanations for the same bytes, only the simplest is shown. So if Windows-1252 and Latin-1 would garble a text alike, the report names Windows-1252, and one extra LF or CR is called a final newline and not padding, unless it was then converted to CR CR LF.
 - A flipped bit is placed in the original if it can be without a longer chain, and otherwise in the damaged file, or in the unwrapped file if the chain has wrappers. Offsets count from 0, and lines from 1 by their LFs. The quoted line shows what the flip alone did, without the other mishaps.
+- A quoted line ends at an LF or a CR, so in a file with CR endings, each is quoted alone, and all are called line 1. If the flip hit a line ending, the quote has the lines on both sides of it.
+- There's no quote if its stretch of the original has a control byte other than a tab, a form feed or the line ending that was hit. In a quote, a tab is shown as a space, and what can't be printed as U+FFFD.
 - The warning about coincidence appears if a restoration has a flipped bit, and the estimated odds are 1 in 10,000 or worse. They count what was tried inside every wrapper and part.
 - The report says that no words changed only for line endings, byte-order marks, final newlines, and padding with spaces or control bytes below them. It never says so if the restoration has a zero byte or starts with a UTF-16 byte-order mark.
 - Of a chain with wrappers, the report says what it would of the unwrapped file, or that no byte changed if there's no other mishap. Then it says that the file is wrapped.

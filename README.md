@@ -35,6 +35,8 @@ Build it with `stet build -o mismatch`. Then give it the file, and the length an
 
 It exits with 0 if the file is intact, is explained by one restoration, or the one that you picked was written. It exits with 1 if nothing fits, 2 for an error and 3 if the result is ambiguous or uncertain.
 
+A quote has up to 80 bytes on each side of the flipped byte, in whole characters, with "…" at an end where the line goes on. There's none if that stretch of the original isn't UTF-8 text.
+
 ## Replacing an earlier try
 With `--force`, the restoration takes the old file's place in one step, so that file holds all of its old bytes or all of the new, even if the run is stopped or the disk is full. That needs room for both, and the right to write in the folder. Other hard links to the old file keep the old bytes.
 
@@ -108,5 +110,5 @@ Only tested:
 - That a checksum is read correctly from the command line, and agrees with published values, zlib and `cksum`.
 - That a private restoration under a new name has mode 0600 under any umask and wherever the run is stopped, that any other has the mode of a new file, and that links to FILE are followed.
 - That `--force` does replace a regular file, with the mode that's described above, and leaves it all old or all new after a kill, a power cut or a full disk. Other tests race two runs, and put a link or a readable file under the name at each step of a run.
-- The report's wording, including the quoted lines and whether the content changed.
+- The report's wording, including the quoted lines and whether the content changed. The tests compare quotes with a slow model that reads the whole line.
 - The exit code for a bad command line, and that a new file is whole or absent after a crash.

@@ -6,11 +6,14 @@ import ./coincidence { may_well_be_chance }
 import ./explanation { Explanation }
 import ./layer { Wrapper }
 import ./search { Findings }
-import ./stream { Stuck }
+import ./stream { Excerpt, Stuck }
 import ./syndrome { Change }
 
 // How many bytes to quote on each side of a flipped bit.
-const excerpt_radius = 30
+const quote_radius = 80
+
+// A UTF-8 character has at most this many bytes after its first.
+const max_char_tail = 3
 
 pub fn intact(expected: Expected) -> Text { "The file is intact: {summary(expected)}.\n" }
 
@@ -160,24 +163,50 @@ fn describe_flip(bit: Change, place: Str, was: u8) -> Text {
 }
 
 fn describe_early_flip(bit: Change, file: [u8], candidate: Candidate) -> Text {
-  excerpt = stream.excerpt(file, candidate, bit.offset, excerpt_radius) catch Stuck(_) {
+  // The extra bytes show whether the line goes on, and whether the quote would split a character.
+  radius = quote_radius + max_char_tail
+  excerpt = stream.excerpt(file, candidate, bit.offset, radius) catch Stuck(_) {
     panic("it was streamed before")
   }
 
-  (before, was, after) =
-    (excerpt.bytes[..excerpt.at], excerpt.bytes[excerpt.at], excerpt.bytes[excerpt.at + 1..])
-  text = describe_flip(bit, "the original", was)
-  old_line = quote(before, was, after)
-  if not is_text(old_line) { return text }
-  "{text}\n      Line {excerpt.line} was: {printable(old_line)}\n      Line {excerpt.line} now: {printable(quote(before, was ^ bit.mask, after))}"
+  describe_flip(bit, "the original", excerpt.bytes[excerpt.at]) + quotes(excerpt, bit.mask)
 }
 
-// Returns the part of an excerpt that's on the same line as `byte`, in whole characters.
-fn quote(before: [u8], byte: u8, after: [u8]) -> List<u8> {
-  var start = before.find_last_where(is_line_break).map(at => at + 1) else 0
-  while start < before.size and before[start] & 0xc0 == 0x80 { start += 1 }
-  end = after.find_where(is_line_break) else after.size
-  concat([before[start..], [byte], after[..end].trim_partial_char()])
+// Shows the line before and after the flip, or nothing if that stretch of the original isn't text.
+fn quotes(excerpt: Excerpt, mask: u8) -> Text {
+  Excerpt { bytes, at, line } = excerpt
+  (line_start, line_end) = line_around(bytes, at)
+  start = char_across(bytes, max(line_start, at - quote_radius)).1
+  end = char_across(bytes, min(line_end, at + 1 + quote_radius)).0
+  was = bytes[start..end]
+  if not is_text(was) { return "" }
+
+  now = concat([bytes[start..at], [bytes[at] ^ mask], bytes[at + 1..end]])
+  opening = if start > line_start { "…" } else { "" }
+  closing = if end < line_end { "…" } else { "" }
+  "\n      Line {line} was: {opening}{printable(was)}{closing}"
+    + "\n      Line {line} now: {opening}{printable(now)}{closing}"
+}
+
+// Returns where the line starts and ends. A line ending that was hit doesn't count as one.
+fn line_around(bytes: [u8], at: Size) -> (Size, Size) {
+  before = if bytes[..at + 1].ends_with("\r\n") { bytes[..at - 1] } else { bytes[..at] }
+  after = bytes[at + 1..]
+  (
+    before.find_last_where(is_line_break).map(found => found + 1) else 0,
+    at + 1 + (after.find_where(is_line_break) else after.size),
+  )
+}
+
+// Returns the start and end of the character that this cut would split, or else the cut for both.
+fn char_across(bytes: [u8], cut: Size) -> (Size, Size) {
+  for start in max(cut - max_char_tail, 0)..cut {
+    if bytes.decode_char(start) is some((_, size)) and start + size > cut {
+      return (start, start + size)
+    }
+  }
+
+  (cut, cut)
 }
 
 fn is_line_break(byte: u8) -> Bool { byte is '\n' | '\r' }

@@ -26,9 +26,9 @@ test "binary data isn't quoted" {
 }
 
 test "a quote starts and ends with whole characters" {
-  side = "é".repeat(14)
-  expect describe_flip_at(41, "{"é".repeat(20)} b {"é".repeat(20)}")
-    .ends_with("Line 1 was: {side} c {side}\n      Line 1 now: {side} b {side}")
+  side = "é".repeat(39)
+  expect describe_flip_at(101, "{"é".repeat(50)} b {"é".repeat(50)}")
+    .ends_with("Line 1 was: …{side} c {side}…\n      Line 1 now: …{side} b {side}…")
 }
 
 // What the lines that are quoted are made of.
