@@ -1105,3 +1105,35 @@ test "a line of Latin-1 isn't quoted" with scenarios {
     expect run_command("in --length 25 --checksum f57fcc93") == CommandResult { stdout }
   })
 }
+
+test "a bit that flipped in the padding is listed, but judged as padding" with scenarios {
+  (byte, found, shown, impact) = each(
+    (
+      "\u{10}",
+      "fb6353fd",
+      "0x10",
+      "If the file is plain text, no words changed. Any other kind may be broken until it's restored.",
+    ),
+    (
+      "@",
+      "41d80ea9",
+      "0x40 '@'",
+      "The content changed: the padding shows as extra characters at the end.",
+    ),
+  )
+  with_file("hello\nworld\n\0\0{byte}\0", () => {
+    stdout = """
+      Expected: 12 bytes, CRC-32 c4c55dff
+      Found:    16 bytes, CRC-32 {found}
+
+      Explained: one restoration has the expected length and checksum.
+
+      Restoration 1, after 2 mishaps:
+        - The end was padded with 4 bytes of 0x00.
+        - A bit flipped at offset 14 of this file: 0x00 became {shown}.
+        {impact}
+
+      """
+    expect run_command("in --length 12 --checksum c4c55dff") == CommandResult { stdout }
+  })
+}
