@@ -212,6 +212,34 @@ test "a chain gets every warning that any of its mishaps would get alone" {
   }
 }
 
+// What else may happen to a padded file, other than the flip.
+table Setting   | before: List<Mishap>          | after: List<Mishap> {
+  alone         | []                            | []
+  marked        | [:mark_added]                 | []
+  newline_first | [:final_newline(:crlf_added)] | []
+  newline_last  | []                            | [:final_newline(:crlf_added)]
+  converted     | []                            | [:line_endings(:lf_to_crlf)]
+  misread       | []                            | [:misread(:latin_1)]
+}
+
+test "padding is judged by the bytes that it has now, and any other flip is to be checked" {
+  original = "héllo\nworld."
+  setting = each(Setting.all)
+  padding = Padding { byte: each(0, '\n', ' ', '!', 0x80), count: 4 }
+  unpadded = try model.replay(original, setting.before + setting.after)
+  padded = try model.replay(original, setting.before + [:padded(padding)] + setting.after)
+  start = padded.common_prefix(unpadded).size
+  end = start + padded.size - unpadded.size
+  for position in 0..8 * padded.size {
+    bit = model.bit_at(position)
+    damaged = try model.apply(padded, :flipped(:late(bit)))
+    text = report_on(damaged, original)
+    expect text.contains("A bit flipped")
+    expect text.contains("check the place") == not (start <= bit.offset < end)
+    expect text.contains("extra characters") == damaged[start..end].any(byte => byte > 0x20)
+  }
+}
+
 test "a wrapped file's report says what the unwrapped file's would" {
   (damaged, original) =
     each(("a\r\n", "a\n"), ("a\0\r\n", "a\0\n"), ("x\n2018", "x\n2019"), ("Ã©00", "é"))
