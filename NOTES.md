@@ -1,7 +1,7 @@
 # Notes
 
 ## Open questions
-There are none.
+- Should a bit that flipped in an added final newline or byte-order mark be judged as one in the padding is? It isn't part of the original either. For now it still gets "check the place", since the ticket only names padding.
 
 ## Rules that must always hold
 1. Every restoration that I'm offered, and every file that's written for me, has exactly the length and checksum that I gave.
@@ -37,6 +37,7 @@ There are none.
 - There's no quote if its stretch of the original has a control byte other than a tab, a form feed or the line ending that was hit. In a quote, a tab is shown as a space, and what can't be printed as U+FFFD.
 - The warning about coincidence appears if a restoration has a flipped bit, and the estimated odds are 1 in 10,000 or worse. They count what was tried inside every wrapper and part.
 - The report says that no words changed only for line endings, byte-order marks, final newlines, and padding with spaces or control bytes below them. It never says so if the restoration has a zero byte or starts with a UTF-16 byte-order mark.
+- A bit that flipped in the padding is listed, but nothing says to check its place. The padding "shows as extra characters" if any byte of it is now above 0x20.
 - Of a chain with wrappers, the report says what it would of the unwrapped file, or that no byte changed if there's no other mishap. Then it says that the file is wrapped.
 - If nothing fits and the whole file is a wrapper, the report's last line says which kind. A data URL is called base64 there.
 - A data URL's `data:` and `;base64,` are in lower case, and no line break comes before its comma. Printable ASCII includes the space, there and in a boundary.

@@ -55,6 +55,16 @@ pub fn Edges.body_end(self, file_size: Size) -> Int {
     - @newline.in_file.size
 }
 
+// Returns where the padding starts and ends in the file. Those are equal if there's none.
+pub fn Edges.padding_span(self, file_size: Size) -> (Int, Int) {
+  (body_end, newline_size) = (@body_end(file_size), @newline.in_file.size)
+  if @is_newline_last {
+    (body_end, file_size - newline_size)
+  } else {
+    (body_end + newline_size, file_size)
+  }
+}
+
 // As many copies of `unit` as the file has before its last `gap` bytes, if one bit of them may have
 // flipped. Fewer may be padding, since the original may have ended in the same way.
 pub data Run { unit: List<u8>, gap: Size, count: Size, flip: Change? }

@@ -237,7 +237,9 @@ fn impact(explanation: Explanation) -> List<Str> {
 fn unwrapped_impact(file: [u8], candidate: Candidate) -> List<Str> {
   Candidate { conversion, edges, flip } = candidate
   var lines = List<Str>()
-  if flip is not none {
+  (padding_start, padding_end) = edges.padding_span(file.size)
+  is_flip_in_padding = flip is some(:late(bit)) and padding_start <= bit.offset < padding_end
+  if flip is not none and not is_flip_in_padding {
     lines.push("The content changed: check the place where the bit flipped.")
   }
 
@@ -247,7 +249,7 @@ fn unwrapped_impact(file: [u8], candidate: Candidate) -> List<Str> {
     )
   }
 
-  if edges.padding is some(padding) and padding.byte > ' ' {
+  if file[padding_start..padding_end].any(byte => byte > ' ') {
     lines.push("The content changed: the padding shows as extra characters at the end.")
   }
 
