@@ -35,14 +35,14 @@ Build it with `stet build -o mismatch`. Then give it the file, and the length an
 
 It exits with 0 if the file is intact, is explained by one restoration, or the one that you picked was written. It exits with 1 if nothing fits, 2 for an error and 3 if the result is ambiguous or uncertain.
 
-A quote has up to 80 bytes on each side of the flipped byte, in whole characters, with "…" at an end where the line goes on. There's none if that stretch of the original isn't UTF-8 text.
+A quote shows what the flip alone did, without the other mishaps. It has up to 80 bytes on each side of the flipped byte, in whole characters, with "…" at an end where the line goes on. A tab is shown as a space, and what can't be printed as U+FFFD. There's no quote if that stretch of the original isn't UTF-8, or has a control byte other than a tab, a form feed or the line ending that was hit.
 
 ## Replacing an earlier try
-With `--force`, the restoration takes the old file's place in one step, so that file holds all of its old bytes or all of the new, even if the run is stopped or the disk is full. That needs room for both, and the right to write in the folder. Other hard links to the old file keep the old bytes.
+With `--force`, the restoration takes the old file's place in one step, so that file holds all of its old bytes or all of the new, even if the run is stopped or the disk is full. That needs room for both, and the right to write in the folder. Other hard links to the old file keep the old bytes. The report's last line ends with ", replacing the file that was there." If the name is free, `--force` makes no difference.
 
 The file keeps its mode, even a read-only one, but not the set-ID or sticky bits. It keeps its group too, and its owner if you may give files away. A private FILE is the exception: its restoration is a file of your own, and has mode 0600 if the old mode let the group or others read.
 
-A folder, a symbolic link or anything else that isn't a regular file is refused. So is FILE itself, under any name or hard link. That means both the file that was read, and whichever file its name leads to just before the restoration is written, in case another program has saved it since.
+A folder, a symbolic link or anything else that isn't a regular file is refused, with "it already exists". FILE itself is refused too, under any name or hard link. That means both the file that was read, and whichever file its name leads to just before the restoration is written, in case another program has saved it since.
 
 ## If FILE is a pipe
 A file with exactly the bytes that were piped in counts as FILE. So `--force` doesn't replace it, and if it's a hidden file that a stopped run left, an `--out` that would clear it away is refused. The source of a here-string, or of a pipe that changes the bytes, such as `gunzip -c`, may not be recognized, and could then be replaced or removed.
