@@ -1137,3 +1137,139 @@ test "a bit that flipped in the padding is listed, but judged as padding" with s
     expect run_command("in --length 12 --checksum c4c55dff") == CommandResult { stdout }
   })
 }
+
+test "a mark that was added and then misread twice is explained, by a checksum in base64"
+    with scenarios {
+  with_file("Ã¯Â»Â¿ZoÃƒÂ«Ã¢â‚¬â„¢s cafÃƒÂ©\n", () => {
+    stdout = """
+      Expected: 15 bytes, CRC-64/NVME b9ed74bfd504eabd
+      Found:    54 bytes, CRC-64/NVME 1eee8bd512027a8b
+
+      Explained: one restoration has the expected length and checksum.
+
+      Restoration 1, after 3 mishaps:
+        - A UTF-8 byte-order mark was added at the start.
+        - The text was read as Windows-1252 and encoded again as UTF-8.
+        - The text was read as Windows-1252 and encoded again as UTF-8.
+        The content changed: characters outside ASCII, such as accented letters, were re-encoded.
+
+      """
+    expect run_command("in --length 15 --checksum ue10v9UE6r0= --algorithm crc64nvme")
+      == CommandResult { stdout }
+  })
+}
+
+test "a lost mark and CRLFs that became LFs are explained, by cksum" with scenarios {
+  with_file("Ann Lee\nBaker\n", () => {
+    stdout = """
+      Expected: 19 bytes, cksum 861605564
+      Found:    14 bytes, cksum 1068595079
+
+      Explained: one restoration has the expected length and checksum.
+
+      Restoration 1, after 2 mishaps:
+        - A UTF-8 byte-order mark was removed from the start.
+        - Line endings were converted from CRLF to LF.
+        If the file is plain text, no words changed. Any other kind may be broken until it's restored.
+
+      """
+    expect run_command("in --length 19 --checksum 861605564 --algorithm cksum")
+      == CommandResult { stdout }
+  })
+}
+
+test "line endings that were converted twice over are one mishap" with scenarios {
+  with_file("Ann Lee\r\r\nBaker\r\r\n", () => {
+    stdout = """
+      Expected: 14 bytes, CRC-64/XZ de7d58549ca1e0be
+      Found:    18 bytes, CRC-64/XZ cf484b81787b4c75
+
+      Explained: one restoration has the expected length and checksum.
+
+      Restoration 1, after 1 mishap:
+        - Line endings were converted from LF to CRLF twice over.
+        If the file is plain text, no words changed. Any other kind may be broken until it's restored.
+
+      """
+    expect run_command("in --length 14 --checksum de7d58549ca1e0be --algorithm crc64xz")
+      == CommandResult { stdout }
+  })
+}
+
+test "a bit that flipped in an added mark is to be checked" with scenarios {
+  with_file("\u{fefe}Ann Lee\n", () => {
+    stdout = """
+      Expected: 8 bytes, CRC-32 cf22f33e
+      Found:    11 bytes, CRC-32 83faa11b
+
+      Explained: one restoration has the expected length and checksum.
+
+      Restoration 1, after 2 mishaps:
+        - A UTF-8 byte-order mark was added at the start.
+        - A bit flipped at offset 2 of this file: 0xbf became 0xbe.
+        The content changed: check the place where the bit flipped.
+
+      """
+    expect run_command("in --length 8 --checksum cf22f33e") == CommandResult { stdout }
+  })
+}
+
+test "UTF-16 with no mark is known by its zeros" with scenarios {
+  with_file("A\0n\0n\0\r\n\0L\0e\0e\0", () => {
+    stdout = """
+      Expected: 14 bytes, CRC-32 fe68aa99
+      Found:    15 bytes, CRC-32 5e0361f9
+
+      Explained: one restoration has the expected length and checksum.
+
+      Restoration 1, after 1 mishap:
+        - Line endings were converted from LF to CRLF.
+        The file looks like binary data, UTF-16 or UTF-32, which may be broken until it's restored.
+
+      """
+    expect run_command("in --length 14 --checksum fe68aa99") == CommandResult { stdout }
+  })
+}
+
+test "a --pick past the only restoration writes nothing" with scenarios {
+  with_file("Ann Lee\nBaker", () => {
+    stdout = """
+      Expected: 14 bytes, CRC-32 a9cb2502
+      Found:    13 bytes, CRC-32 78e121c0
+
+      Explained: one restoration has the expected length and checksum.
+
+      Restoration 1, after 1 mishap:
+        - A final newline (LF) was removed.
+        If the file is plain text, no words changed. Any other kind may be broken until it's restored.
+
+      """
+    expect run_command("in --length 14 --checksum a9cb2502 --out new.txt --pick 2")
+      == CommandResult { exit_code: 2, stdout, stderr: "mismatch: there's no restoration 2\n" }
+    expect read_file("new.txt") is none
+  })
+}
+
+test "a file that was cut off is unexplained, and nothing is written" with scenarios {
+  with_file("Ann Lee\nBaker", () => {
+    stdout = """
+      Expected: 25 bytes, CRC-32 59eeea04
+      Found:    13 bytes, CRC-32 78e121c0
+
+      Unexplained: no short chain of the known mishaps fits this file.
+      It's 12 bytes shorter, so it may have been cut off or edited.
+
+      """
+    expect run_command("in --length 25 --checksum 59eeea04 --out new.txt")
+      == CommandResult { exit_code: 1, stdout }
+    expect read_file("new.txt") is none
+  })
+}
+
+test "a checksum that's too long gets no report" with scenarios {
+  with_file("Ann Lee\n", () => {
+    result = run_command("in --length 8 --checksum 1cbf43926")
+    expect result.exit_code == 2 and result.stdout == ""
+    expect result.stderr.contains("isn't a valid crc32 value")
+  })
+}
