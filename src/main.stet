@@ -6,6 +6,7 @@ import printf
 import unix { FileInfo }
 import ./checksum { Algorithm, Expected }
 import ./coincidence { may_well_be_chance }
+import ./input { Input }
 import ./leftover
 import ./report
 import ./restore
@@ -80,10 +81,10 @@ fn chosen(count: Size, is_uncertain: Bool, pick: Number?) -> Size? {
 
 // Whether the mode of the open FILE was found out, and showed it to be public or, if not, private.
 spec fn was_found_public(options: Options, is_public: Bool) -> Bool {
-  any io.open(path) returned original {
+  any io.open(path) returned opened {
     path == options.file.path() and any file_details.metadata_of<io.File>(asked) returned details {
       group_and_others_may_read = details.mode & 0o040 != 0 and details.mode & 0o004 != 0
-      asked == original and is_public == (details.kind is :file and group_and_others_may_read)
+      asked == opened and is_public == (details.kind is :file and group_and_others_may_read)
     }
   }
 }
@@ -94,8 +95,8 @@ spec fn may_write(options: Options, expected: Expected, bytes: [u8]) -> Bool {
     and bytes.size == expected.size
     and expected.algorithm.checksum(bytes) == expected.checksum
 
-  // The save never gets the chance to clear the original away.
-  spares_original = any restore.is_leftover(path) returned false { path == options.file.path() }
+  // The save never gets the chance to clear FILE away.
+  spares_input = any restore.is_leftover(input) returned false { input.path == options.file.path() }
     and any leftover.any(path, _) returned false { options.out is some(out) and path == out.path() }
 
   // If several restorations fit, or the only one is uncertain, the user has to have picked it.
@@ -110,7 +111,7 @@ spec fn may_write(options: Options, expected: Expected, bytes: [u8]) -> Bool {
       and bytes == whole
   }
 
-  fits and spares_original and is_decided and is_chosen
+  fits and spares_input and is_decided and is_chosen
 }
 
 // Whether the name itself was found to be a regular file, and a different one from both the open
@@ -120,11 +121,11 @@ spec fn was_found_replaceable(options: Options, target: Path) -> Bool {
     name == target
       and not follow
       and existing.kind is :file
-      and any io.open(path) returned original {
+      and any io.open(path) returned opened {
         path == options.file.path()
-          and any file_details.metadata_of<io.File>(asked) returned source {
-            asked == original
-              and (existing.device != source.device or existing.inode != source.inode)
+          and any file_details.metadata_of<io.File>(asked) returned details {
+            asked == opened
+              and (existing.device != details.device or existing.inode != details.inode)
           }
       }
       and any file_details.metadata(file_name, is_followed) returned named {
@@ -145,7 +146,7 @@ fn run(options: Options, expected: Expected) -> Outcome {
     options.force and options.out is some(out) and path == out.path()
   }
 
-  // The original isn't replaced, and nor is a link or anything else that isn't a regular file.
+  // FILE isn't replaced, and nor is a link or anything else that isn't a regular file.
   claim before restore.replace_file(path, _, _) { was_found_replaceable(options, path) }
 
   // No name is looked up until the restoration is ready, since the search can take a long time.
@@ -175,8 +176,8 @@ fn run(options: Options, expected: Expected) -> Outcome {
 
   // A file that isn't intact is searched as the user asked, and the whole report is printed.
   claim if succeeds {
-    any io.File.read_all(source, _) returned file {
-      any io.open(path) returned original { path == options.file.path() and original == source }
+    any io.File.read_all(handle, _) returned file {
+      any io.open(path) returned opened { path == options.file.path() and opened == handle }
         and (expected.matches(file) or any search(searched, wanted, limit) returned found {
           searched == file
             and wanted == expected
@@ -209,8 +210,8 @@ fn run(options: Options, expected: Expected) -> Outcome {
 
   claim if succeeds { result is not :failed }
 
-  original = io.open(options.file.path())
-  file = original.read_all()
+  opened = io.open(options.file.path())
+  file = opened.read_all()
   if expected.matches(file) {
     io.write_stdout(report.intact(expected))
     if options.out is not none {
@@ -234,9 +235,9 @@ fn run(options: Options, expected: Expected) -> Outcome {
     return :ambiguous
   }
 
-  details = file_details.metadata_of(original)
-  source = restore.Original { path: options.file.path(), details, contents: file }
-  written = restore.write(out.path(), restorations[index], expected, source, options.force)
+  details = file_details.metadata_of(opened)
+  input = Input { path: options.file.path(), details, contents: file }
+  written = restore.write(out.path(), restorations[index], expected, input, options.force)
   name = printf.replace_control_chars(out.text())
   remark = if written is :replaced { ", replacing the file that was there" } else { "" }
   io.write_stdout("\nWrote restoration {index + 1} to {name}{remark}.\n")
@@ -264,11 +265,11 @@ fn main() -> u8 {
     code = Outcome.failed.exit_code
     return match e {
       NoSuchRestoration(pick) => io.report(code, "mismatch: there's no restoration {pick.number}")
-      restore.OriginalIsLeftover(_) => io.report(
+      restore.InputIsLeftover(_) => io.report(
         code,
         "mismatch: FILE is an unfinished save, which --out could remove. Rename it first",
       )
-      restore.OutputIsOriginal(_) => io.report(
+      restore.OutputIsInput(_) => io.report(
         code,
         "mismatch: --out already exists and holds your original, which --force never replaces",
       )

@@ -140,7 +140,7 @@ test "--pick writes the restoration that the report gave that number" with scena
   })
 }
 
-test "the restored file is written, and the original is left alone" with scenarios {
+test "the restored file is written, and FILE is left alone" with scenarios {
   with_file("a\r\nb\r\n", () => {
     result = run_command("in -l 4 -c 18572a97 --out new")
     expect result.exit_code == 0 and result.stdout.ends_with("Wrote restoration 1 to new.\n")
@@ -163,7 +163,7 @@ test "no file is replaced without --force" with scenarios {
   })
 }
 
-test "an original that an interrupted --out left behind isn't removed" with scenarios {
+test "a FILE that an interrupted --out left behind isn't removed" with scenarios {
   with_file("", () => {
     leftover = ".new.2138d5192571b731.saving~"
     write_file(leftover, "a\nb")
@@ -173,7 +173,7 @@ test "an original that an interrupted --out left behind isn't removed" with scen
   })
 }
 
-test "the original survives under any name that a save uses, however it's reached" with scenarios {
+test "FILE survives under any name that a save uses, however it's reached" with scenarios {
   with_file("a\r\nb\r\n", () => {
     options = "-l 4 -c 18572a97 -o {each("new", "folder/new", "n".repeat(250))}"
     write_file("folder/other", "")
@@ -748,7 +748,7 @@ test "--force refuses anything but a regular file" with scenarios {
   })
 }
 
-test "--force never replaces the original, whatever it's called" with scenarios {
+test "--force never replaces FILE, whatever it's called" with scenarios {
   with_file(damaged_cv, () => {
     file_details.chmod("in", each(both_modes))
     write_file("folder/other", "")
@@ -762,7 +762,7 @@ test "--force never replaces the original, whatever it's called" with scenarios 
   })
 }
 
-test "a copy of the original can be replaced, and its other names keep their bytes" with scenarios {
+test "a copy of FILE can be replaced, and its other names keep their bytes" with scenarios {
   with_earlier_try(() => {
     write_file("old.txt", damaged_cv)
     file_details.make_hard_link("old.txt", "hard")
@@ -876,7 +876,7 @@ fn run_with_change(command: Str, change: concurrent fn()) {
   if operation == 40 { expect changed is none }  // So no operation was left out.
 }
 
-test "a link that takes the name during the run doesn't lead it to the original" with scenarios {
+test "a link that takes the name during the run doesn't lead it to FILE" with scenarios {
   with_earlier_try(() => {
     file_details.chmod("in", each(both_modes))
     file_details.make_symlink("in", "link")
@@ -895,7 +895,7 @@ test "a readable file that takes the name doesn't expose a private restoration" 
   })
 }
 
-test "--force doesn't clear away an original that an interrupted run left" with scenarios {
+test "--force doesn't clear away a FILE that an interrupted run left" with scenarios {
   with_earlier_try(() => {
     hidden = leave_hidden_file(force_old)
     write_file(hidden, damaged_cv)
@@ -1017,7 +1017,7 @@ table Letter | text: Str {
   face       | "😀"
 }
 
-test "an original that's moved to a save's hidden name during the search isn't removed" (
+test "a FILE that's moved to a save's hidden name during the search isn't removed" (
   letters: List<Letter>,
   is_long: Bool,
   is_forced: Bool,

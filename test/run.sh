@@ -43,7 +43,7 @@ for mask in 022 000 277; do
 done
 expect_mode private 640
 
-# The original survives being named as the output, directly or through a link.
+# FILE survives being named as the output, directly or through a link.
 cp windows before
 ln windows hard
 ln -s windows soft
