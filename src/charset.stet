@@ -6,6 +6,9 @@ pub table Charset | title: Str {
   latin_1         | "Latin-1"
 }
 
+// A UTF-8 character has at most this many bytes after its first.
+pub const max_char_tail = 3
+
 // One byte of the original, and how many bytes it has become.
 pub data Decoded { byte: u8, width: Size }
 

@@ -1,18 +1,25 @@
-// Finds the hidden files that stopped saves have left, and that the next save of a name may remove.
+// A save that's stopped leaves a hidden file, which the next save of that name may remove. This
+// module finds out whether that could remove FILE.
+import file_trees
 import fnv
 import io
 import system { Disk, OpenFile }
-import unix { FileInfo, Metadata }
+import unix { FileInfo }
+import ./charset { max_char_tail }
+import ./input { Input }
 
 // How much of a long name goes into its hidden name.
 const max_start_size = 222
 
-// Whether `is_wanted` is true of any that's beside `path`. It's given the file's details, and a
-// function that reads it.
-pub fn any(
-  path: Path,
-  is_wanted: fn(Metadata, fn() -> List<u8> fails io.Error) -> Bool fails io.Error,
-) -> Bool {
+// Whether FILE's own name is of the kind that a save gives its hidden file.
+pub fn has_hidden_name(input: Input) -> Bool {
+  path = input.real_path() else return false
+  file_trees.is_unfinished(path.cut_last('/').1 else path)
+}
+
+// Whether a hidden file that a save to `path` may remove counts as FILE. Whatever FILE's name is,
+// it may have been piped in from there, or moved there during the search.
+pub fn may_hold(path: Path, input: Input) -> Bool {
   name = path.name() else return false
   folder = match FileInfo.open_parent(path, :read) {
     :ok(handle) => handle
@@ -29,7 +36,10 @@ pub fn any(
       :failed(reason) => fail io.error(path, reason)
     }
 
-    if details.kind is :file and is_wanted(details, () => read(folder, hidden)) { return true }
+    if details.kind is :file and input.may_be(details, none, () => read(folder, hidden)) {
+      return true
+    }
+
     number += 1
   }
 }
@@ -48,8 +58,9 @@ fn read(folder: OpenFile, name: [u8]) -> List<u8> {
 // std doesn't say what it calls these files, and the folder may not be listed. So this repeats its
 // choice, and the tests compare the two.
 fn hidden_name(name: [u8], number: Int) -> List<u8> {
+  // A long name is cut between characters, so the cut moves back by one character's tail at most.
   var end = min(name.size, max_start_size)
-  while max_start_size - 3 < end < name.size and name[end] & 0xc0 == 0x80 { end -= 1 }
+  while max_start_size - max_char_tail < end < name.size and name[end] & 0xc0 == 0x80 { end -= 1 }
   suffix = if number == 1 { "" } else { "-{number}" }
   concat([".", name[..end], ".{fnv.hash_64(name.lower_ascii()).hex(16)}{suffix}.saving~"])
 }

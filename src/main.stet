@@ -96,8 +96,12 @@ spec fn may_write(options: Options, expected: Expected, bytes: [u8]) -> Bool {
     and expected.algorithm.checksum(bytes) == expected.checksum
 
   // The save never gets the chance to clear FILE away.
-  spares_input = any restore.is_leftover(input) returned false { input.path == options.file.path() }
-    and any leftover.any(path, _) returned false { options.out is some(out) and path == out.path() }
+  spares_input = any leftover.may_hold(path, input) returned false {
+    options.out is some(out)
+      and path == out.path()
+      and input.path == options.file.path()
+      and any leftover.has_hidden_name(named) returned false { named.path == options.file.path() }
+  }
 
   // If several restorations fit, or the only one is uncertain, the user has to have picked it.
   is_decided = options.pick is not none or any search(_, _, _) returned found {

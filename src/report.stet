@@ -1,6 +1,7 @@
 // Puts the results into words.
 import printf
 import ./candidate { Candidate, Mishap }
+import ./charset { max_char_tail }
 import ./checksum { Algorithm, Expected }
 import ./coincidence { may_well_be_chance }
 import ./explanation { Explanation }
@@ -11,9 +12,6 @@ import ./syndrome { Change }
 
 // How many bytes to quote on each side of a flipped bit.
 const quote_radius = 80
-
-// A UTF-8 character has at most this many bytes after its first.
-const max_char_tail = 3
 
 pub fn intact(expected: Expected) -> Text { "The file is intact: {summary(expected)}.\n" }
 

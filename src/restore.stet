@@ -1,7 +1,6 @@
 // Writes a restored file. Nothing else in the program writes one.
 import file_changes { SaveOptions }
 import file_details
-import file_trees
 import io
 import unix { Metadata, ProcessControl }
 import ./checksum { Expected }
@@ -29,17 +28,14 @@ pub fn write(
 
   if not expected.matches(bytes) { panic("the search offered a restoration that doesn't fit") }
 
-  if is_leftover(input) { fail InputIsLeftover {} }
+  if leftover.has_hidden_name(input) { fail InputIsLeftover {} }
 
   // A name that can't be written is refused here, since that clears nothing away.
   is_refused = file_details.metadata(path, follow: false) is some(taken)
     and not (force and taken.kind is :file)
   if is_refused { fail io.error(path, :exists) }
 
-  // FILE may also have been piped in from a hidden file, or moved to one.
-  if leftover.any(path, (found, read_found) => input.may_be(found, none, read_found)) {
-    fail InputIsLeftover {}
-  }
+  if leftover.may_hold(path, input) { fail InputIsLeftover {} }
 
   // Trying a new file first lets `force` replace one that another run has only just created.
   create(path, bytes, input) catch error {
@@ -90,10 +86,4 @@ fn replace_file(path: Path, bytes: [u8], options: SaveOptions) {
   file_details.with_parent(path, (folder, name) => {
     file_changes.save_many((edit batch) => batch.stage(folder, name, options, add => add(bytes)))
   })
-}
-
-// Whether this file is what an interrupted save left behind. A later save may remove such a file.
-pub fn is_leftover(input: Input) -> Bool {
-  name = input.real_path() else return false
-  file_trees.is_unfinished(name.cut_last('/').1 else name)
 }
