@@ -30,36 +30,42 @@ pub fn write(
 
   if leftover.has_hidden_name(input) { fail InputIsLeftover {} }
 
-  // A name that can't be written is refused here, since that clears nothing away.
-  is_refused = file_details.metadata(path, follow: false) is some(taken)
-    and not (force and taken.kind is :file)
-  if is_refused { fail io.error(path, :exists) }
-
+  // A name that can't be written is refused first, since that clears no hidden file away.
+  _ = file_to_replace(path, force)
   if leftover.may_hold(path, input) { fail InputIsLeftover {} }
 
-  // Trying a new file first lets `force` replace one that another run has only just created.
-  create(path, bytes, input) catch error {
-    if not force or error.reason is not :exists { fail error }
-    existing = file_details.metadata(path, follow: false) else fail error
-    if existing.kind is not :file { fail error }
+  // Another program can take or free the name at any moment, so what was just seen isn't relied on.
+  // Creating the file decides whether the name is free, and if not, it's looked up again.
+  if create(path, bytes, input) { return :created }
+  existing = file_to_replace(path, force) else fail io.error(path, :exists)
+  if input.may_be(existing, path, () => io.read(path)) { fail OutputIsInput {} }
 
-    if input.may_be(existing, path, () => io.read(path)) { fail OutputIsInput {} }
-
-    overwrite(path, bytes, input, existing)
-    return :replaced
-  }
-
-  :created
+  overwrite(path, bytes, input, existing)
+  :replaced
 }
 
-fn create(path: Path, bytes: [u8], input: Input) {
-  if input.is_public() {
-    io.save_new(path, bytes)
-  } else {
-    // The user's umask could take the owner's own rights out of 0600, as 0277 does.
-    _ = ProcessControl.umask(0o077)
-    io.save_new_private(path, bytes)
+// Returns what has this name, or none if it's free. Fails unless `force` lets that be replaced.
+fn file_to_replace(path: Path, force: Bool) -> Metadata? {
+  existing = try file_details.metadata(path, follow: false)
+  if not (force and existing.kind is :file) { fail io.error(path, :exists) }
+  existing
+}
+
+// Returns false if the name is taken.
+fn create(path: Path, bytes: [u8], input: Input) -> Bool {
+  {
+    if input.is_public() {
+      io.save_new(path, bytes)
+    } else {
+      // The user's umask could take the owner's own rights out of 0600, as 0277 does.
+      _ = ProcessControl.umask(0o077)
+      io.save_new_private(path, bytes)
+    }
+  } catch io.Error { reason: :exists, .. } {
+    return false
   }
+
+  true
 }
 
 // The file keeps its mode, unless that would let others read a private file's restoration.
