@@ -22,7 +22,25 @@ fn with_file(contents: [u8], scene: fn()) {
 // The two ways to write a restoration: for a file that everyone can read, and for a private one.
 const both_modes = [0o644, 0o600]
 
-const secret_options = "--length 7 --checksum e2ebb28c --out restored.txt"
+// The file for any test that just needs one with a single restoration.
+const damaged_cv = "Ann Lee\r\nBaker\r\n"
+const restored_cv = "Ann Lee\nBaker\n"
+const cv_options = "--length 14 --checksum a9cb2502"
+
+const cv_report = """
+  Expected: 14 bytes, CRC-32 a9cb2502
+  Found:    16 bytes, CRC-32 845bc6fb
+
+  Explained: one restoration has the expected length and checksum.
+
+  Restoration 1, after 1 mishap:
+    - Line endings were converted from LF to CRLF.
+    If the file is plain text, no words changed. Any other kind may be broken until it's restored.
+
+  """
+
+const earlier_try = "an earlier try\n"
+const force_old = "in {cv_options} --out old.txt --force"
 
 fn mode_of(name: Str) -> Int? {
   file_details.metadata(system.any_path(name), follow: false)?.mode
@@ -43,19 +61,8 @@ test "a file that matches needs no explanation" with scenarios {
 }
 
 test "converted line endings are explained" with scenarios {
-  with_file("a\r\nb\r\n", () => {
-    stdout = """
-      Expected: 4 bytes, CRC-32 18572a97
-      Found:    6 bytes, CRC-32 fb6fd194
-
-      Explained: one restoration has the expected length and checksum.
-
-      Restoration 1, after 1 mishap:
-        - Line endings were converted from LF to CRLF.
-        If the file is plain text, no words changed. Any other kind may be broken until it's restored.
-
-      """
-    expect run_command("in -l 4 -c 18572a97") == CommandResult { stdout }
+  with_file(damaged_cv, () => {
+    expect run_command("in {cv_options}") == CommandResult { stdout: cv_report }
   })
 }
 
@@ -141,24 +148,24 @@ test "--pick writes the restoration that the report gave that number" with scena
 }
 
 test "the restored file is written, and FILE is left alone" with scenarios {
-  with_file("a\r\nb\r\n", () => {
-    result = run_command("in -l 4 -c 18572a97 --out new")
+  with_file(damaged_cv, () => {
+    result = run_command("in {cv_options} --out new")
     expect result.exit_code == 0 and result.stdout.ends_with("Wrote restoration 1 to new.\n")
-    expect read_file("new") == "a\nb\n" and read_file("in") == "a\r\nb\r\n"
+    expect read_file("new") == restored_cv and read_file("in") == damaged_cv
   })
 }
 
 test "no file is replaced without --force" with scenarios {
-  with_file("a\r\nb\r\n", () => {
+  with_file(damaged_cv, () => {
     write_file("other", "precious")
     mode = each(both_modes)
     file_details.chmod("in", mode)
     for name in ["in", "./in", "other"] {
-      result = run_command("in -l 4 -c 18572a97 -o {name}")
+      result = run_command("in {cv_options} -o {name}")
       expect result.exit_code == 2 and result.stderr.contains("exists")
     }
 
-    expect read_file("in") == "a\r\nb\r\n" and read_file("other") == "precious"
+    expect read_file("in") == damaged_cv and read_file("other") == "precious"
     expect mode_of("in") == mode and mode_of("other") == 0o644
   })
 }
@@ -166,16 +173,16 @@ test "no file is replaced without --force" with scenarios {
 test "a FILE that an interrupted --out left behind isn't removed" with scenarios {
   with_file("", () => {
     leftover = ".new.2138d5192571b731.saving~"
-    write_file(leftover, "a\nb")
-    result = run_command("{leftover} -l 4 -c 18572a97 -o new")
+    write_file(leftover, damaged_cv)
+    result = run_command("{leftover} {cv_options} -o new")
     expect result.stdout.contains("Explained") and result.stderr.contains("Rename it")
-    expect result.exit_code == 2 and read_file(leftover) == "a\nb"
+    expect result.exit_code == 2 and read_file(leftover) == damaged_cv
   })
 }
 
 test "FILE survives under any name that a save uses, however it's reached" with scenarios {
-  with_file("a\r\nb\r\n", () => {
-    options = "-l 4 -c 18572a97 -o {each("new", "folder/new", "n".repeat(250))}"
+  with_file(damaged_cv, () => {
+    options = "{cv_options} -o {each("new", "folder/new", "n".repeat(250))}"
     write_file("folder/other", "")
     mode = each(both_modes)
     file_details.chmod("in", mode)
@@ -188,45 +195,34 @@ test "FILE survives under any name that a save uses, however it's reached" with 
     names = main_host().edit_disk(disk => disk.files.keys())
     expect names.size > 2
     name = each(names)
-    write_file(name, "a\nb")
+    write_file(name, damaged_cv)
     file_details.chmod(system.any_path(name), mode)
     file_details.make_symlink(system.any_path(name), "link")
     expect run_command("{each(name, "link")} {options}").stdout.contains("Explained")
-    expect read_file(name) == "a\nb"
+    expect read_file(name) == damaged_cv
   })
 }
 
 test "the restoration of a private file is private" with scenarios {
-  with_file("secret\r\n", () => {
+  with_file(damaged_cv, () => {
     file_details.chmod("in", 0o600)
-    explanation = """
-      Expected: 7 bytes, CRC-32 e2ebb28c
-      Found:    8 bytes, CRC-32 997ab4ed
-
-      Explained: one restoration has the expected length and checksum.
-
-      Restoration 1, after 1 mishap:
-        - Line endings were converted from LF to CRLF.
-        If the file is plain text, no words changed. Any other kind may be broken until it's restored.
-
-      """
-    expect run_command("in {secret_options}")
-      == CommandResult { stdout: "{explanation}\nWrote restoration 1 to restored.txt.\n" }
-    expect read_file("restored.txt") == "secret\n"
+    expect run_command("in {cv_options} --out restored.txt")
+      == CommandResult { stdout: "{cv_report}\nWrote restoration 1 to restored.txt.\n" }
+    expect read_file("restored.txt") == restored_cv
     expect mode_of("restored.txt") == 0o600
-    expect run_command("restored.txt --length 7 --checksum e2ebb28c")
-      == CommandResult { stdout: "The file is intact: 7 bytes, CRC-32 e2ebb28c.\n" }
+    expect run_command("restored.txt {cv_options}")
+      == CommandResult { stdout: "The file is intact: 14 bytes, CRC-32 a9cb2502.\n" }
 
     stderr = "mismatch: \"in\": it already exists\n"
-    expect run_command("in --length 7 --checksum e2ebb28c --out in")
-      == CommandResult { exit_code: 2, stdout: explanation, stderr }
-    expect run_command("in --length 8 --checksum 997ab4ed")
-      == CommandResult { stdout: "The file is intact: 8 bytes, CRC-32 997ab4ed.\n" }
+    expect run_command("in {cv_options} --out in")
+      == CommandResult { exit_code: 2, stdout: cv_report, stderr }
+    expect run_command("in --length 16 --checksum 845bc6fb")
+      == CommandResult { stdout: "The file is intact: 16 bytes, CRC-32 845bc6fb.\n" }
   })
 }
 
 test "the file's mode decides, even through a link" with scenarios {
-  with_file("secret\r\n", () => {
+  with_file(damaged_cv, () => {
     (mode, umask, restored_mode) = each(
       (0o600, 0o022, 0o600),
       (0o400, 0o022, 0o600),
@@ -244,7 +240,7 @@ test "the file's mode decides, even through a link" with scenarios {
     file_details.chmod("in", mode)
     file_details.make_symlink("in", "link")
     set_umask(umask)
-    expect run_command("{each("in", "link")} {secret_options}").exit_code == 0
+    expect run_command("{each("in", "link")} {cv_options} --out restored.txt").exit_code == 0
     expect mode_of("restored.txt") == restored_mode and mode_of("in") == mode
   })
 }
@@ -259,50 +255,50 @@ test "a restoration has mode 0600 unless both the group and the others can read 
   others: Digit,
   umask: [Digit; 3],
 ) with scenarios {
-  with_file("secret\r\n", () => {
+  with_file(damaged_cv, () => {
     mode = special * 0o1000 + owner * 0o100 + group * 0o10 + others
     file_details.chmod("in", mode)
     main_host().edit_disk(disk => { disk.ignores_modes = true })  // Root can restore any file.
     set_umask(umask[0] * 0o100 + umask[1] * 0o10 + umask[2])
-    expect run_command("in {secret_options}").exit_code == 0
+    expect run_command("in {cv_options} --out restored.txt").exit_code == 0
 
     new_mode = (6 & ~umask[0]) * 0o100 + (6 & ~umask[1]) * 0o10 + (6 & ~umask[2])
     expect mode_of("restored.txt") == if group >= 4 and others >= 4 { new_mode } else { 0o600 }
-    expect mode_of("in") == mode and read_file("in") == "secret\r\n"
+    expect mode_of("in") == mode and read_file("in") == damaged_cv
   })
 }
 
 test "wherever a private restoration is stopped, all that it leaves is private" with scenarios {
-  with_file("secret\r\n", () => {
+  with_file(damaged_cv, () => {
     file_details.chmod("in", 0o600)
     io.sync("in")  // Otherwise a power cut can undo the chmod.
     set_umask(0)
-    simulate(() => { _ = run_command("in {secret_options}") })
+    simulate(() => { _ = run_command("in {cv_options} --out restored.txt") })
     for name in main_host().edit_disk(disk => disk.files.keys()) { expect mode_of(name) == 0o600 }
   })
 }
 
 test "a private restoration doesn't reuse the hidden file that a public one left" with scenarios {
-  with_file("secret\r\n", () => {
+  with_file(damaged_cv, () => {
     for mode in [0o644, 0o600] {
       file_details.chmod("in", mode)
       set_disk_fault(:slow(1s))
-      _ = start_command("in {secret_options}")
+      _ = start_command("in {cv_options} --out restored.txt")
       wait(500ms)
       kill()
       set_disk_fault(:ok)
 
       [hidden] = main_host().edit_disk(disk => disk.files.keys()).filter(name => name != "in")
         else panic("a stopped run leaves one file")
-      expect read_file(hidden) == "secret\n" and mode_of(hidden) == mode
+      expect read_file(hidden) == restored_cv and mode_of(hidden) == mode
     }
   })
 }
 
 test "nothing is written if the file's mode can't be found out" with scenarios {
-  with_file("secret\r\n", () => {
+  with_file(damaged_cv, () => {
     FileInfo.stat_of.answer_next(:failed(:denied))
-    result = run_command("in {secret_options}")
+    result = run_command("in {cv_options} --out restored.txt")
     expect result.stdout.contains("Explained")
     expect result.exit_code == 2 and result.stderr == "mismatch: \"in\": access is denied\n"
     expect main_host().edit_disk(disk => disk.files.keys()) == ["in"]
@@ -310,8 +306,8 @@ test "nothing is written if the file's mode can't be found out" with scenarios {
 }
 
 test "nothing is written for a file that's intact or unexplained" with scenarios {
-  with_file("a\nb\n", () => {
-    expect run_command("in -l 4 -c 18572a97 -o new").stdout.contains("nothing was written")
+  with_file(restored_cv, () => {
+    expect run_command("in {cv_options} -o new").stdout.contains("nothing was written")
     expect run_command("in -l 40 -c 0 -o new").exit_code == 1
     expect read_file("new") is none
   })
@@ -332,9 +328,9 @@ test "an ambiguous restoration is only written once it's picked" with scenarios 
 }
 
 test "whatever fails, the new file is whole or absent" with scenarios {
-  with_file("a\r\nb\r\n", () => {
+  with_file(damaged_cv, () => {
     file_details.chmod("in", each(both_modes))
-    check_all_or_nothing("in -l 4 -c 18572a97 -o new")
+    check_all_or_nothing("in {cv_options} -o new")
   })
 }
 
@@ -616,25 +612,6 @@ test "the warning counts the bits that were tried in every part" with scenarios 
     expect stdout.contains("can fit by coincidence for up to 1 file in 4,096.\n")
   })
 }
-
-const cv_options = "--length 14 --checksum a9cb2502"
-
-const cv_report = """
-  Expected: 14 bytes, CRC-32 a9cb2502
-  Found:    16 bytes, CRC-32 845bc6fb
-
-  Explained: one restoration has the expected length and checksum.
-
-  Restoration 1, after 1 mishap:
-    - Line endings were converted from LF to CRLF.
-    If the file is plain text, no words changed. Any other kind may be broken until it's restored.
-
-  """
-
-const damaged_cv = "Ann Lee\r\nBaker\r\n"
-const restored_cv = "Ann Lee\nBaker\n"
-const earlier_try = "an earlier try\n"
-const force_old = "in {cv_options} --out old.txt --force"
 
 const holds_original =
   "mismatch: --out already exists and holds your original, which --force never replaces\n"
