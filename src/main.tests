@@ -42,12 +42,59 @@ const cv_report = """
 const earlier_try = "an earlier try\n"
 const force_old = "in {cv_options} --out old.txt --force"
 
+const holds_original =
+  "mismatch: --out already exists and holds your original, which --force never replaces\n"
+
+// Runs a test's commands on a machine that has the damaged "in", and an earlier try in "old.txt".
+fn with_earlier_try(scene: fn()) {
+  scenarios.run(
+    main,
+    autostart: false,
+    files: [("in", damaged_cv.bytes), ("old.txt", earlier_try.bytes)],
+    scene,
+  )
+}
+
+// This file has two restorations.
+const ambiguous_arguments = "in -l 33 -c 261cebcb"
+
+fn ambiguous_file() -> List<u8> { model.colliding_text('\n').replace("\n", "\r\n") }
+
+fn file_names() -> List<Text> { main_host().edit_disk(disk => disk.files.keys()) }
+
 fn mode_of(name: Str) -> Int? {
   file_details.metadata(system.any_path(name), follow: false)?.mode
 }
 
 fn set_umask(umask: Int) {
   main_host().edit_disk(disk => { disk.default_umask = umask })
+}
+
+// Stops a run as it writes, and returns the name of the hidden file that it leaves.
+fn leave_hidden_file(command: Str) -> Text {
+  set_disk_fault(:slow(1s))
+  _ = start_command(command)
+  wait(500ms)
+  kill()
+  set_disk_fault(:ok)
+
+  [hidden] = file_names().filter(name => name.starts_with(".") or name.contains("/."))
+    else panic("a stopped run leaves one file")
+  hidden
+}
+
+// Runs a command, and makes a change just before each of its file operations in turn.
+fn run_with_change_at_each_step(command: Str, change: concurrent fn()) {
+  operation = each(1..=40)
+  (_, changed) =
+    sim.pause_at_file_operation(operation, 1m, () => run_command(command), _ => change())
+  if operation == 40 { expect changed is none }  // So no operation was left out.
+}
+
+// Runs a command, and makes a change that it only meets after its search. The first file operation
+// opens FILE, so the change comes just before the second.
+fn run_with_change_during_search(command: Str, change: concurrent fn()) -> CommandResult {
+  sim.pause_at_file_operation(2, 1m, () => run_command(command), _ => change()).0
 }
 
 test "a file that matches needs no explanation" with scenarios {
@@ -93,10 +140,6 @@ test "a bad command line or a missing file exits with 2" with scenarios {
     }
   })
 }
-
-const ambiguous_arguments = "in -l 33 -c 261cebcb"
-
-fn ambiguous_file() -> List<u8> { model.colliding_text('\n').replace("\n", "\r\n") }
 
 test "two restorations are both shown, and called ambiguous" with scenarios {
   with_file(ambiguous_file(), () => {
@@ -186,13 +229,9 @@ test "FILE survives under any name that a save uses, however it's reached" with 
     write_file("folder/other", "")
     mode = each(both_modes)
     file_details.chmod("in", mode)
-    set_disk_fault(:slow(1s))
-    _ = start_command("in {options}")
-    wait(500ms)
-    kill()
-    set_disk_fault(:ok)
+    _ = leave_hidden_file("in {options}")
 
-    names = main_host().edit_disk(disk => disk.files.keys())
+    names = file_names()
     expect names.size > 2
     name = each(names)
     write_file(name, damaged_cv)
@@ -274,7 +313,7 @@ test "wherever a private restoration is stopped, all that it leaves is private" 
     io.sync("in")  // Otherwise a power cut can undo the chmod.
     set_umask(0)
     simulate(() => { _ = run_command("in {cv_options} --out restored.txt") })
-    for name in main_host().edit_disk(disk => disk.files.keys()) { expect mode_of(name) == 0o600 }
+    for name in file_names() { expect mode_of(name) == 0o600 }
   })
 }
 
@@ -282,14 +321,8 @@ test "a private restoration doesn't reuse the hidden file that a public one left
   with_file(damaged_cv, () => {
     for mode in [0o644, 0o600] {
       file_details.chmod("in", mode)
-      set_disk_fault(:slow(1s))
-      _ = start_command("in {cv_options} --out restored.txt")
-      wait(500ms)
-      kill()
-      set_disk_fault(:ok)
-
-      [hidden] = main_host().edit_disk(disk => disk.files.keys()).filter(name => name != "in")
-        else panic("a stopped run leaves one file")
+      hidden = leave_hidden_file("in {cv_options} --out restored.txt")
+      expect file_names().sorted() == [hidden, "in"]
       expect read_file(hidden) == restored_cv and mode_of(hidden) == mode
     }
   })
@@ -301,7 +334,7 @@ test "nothing is written if the file's mode can't be found out" with scenarios {
     result = run_command("in {cv_options} --out restored.txt")
     expect result.stdout.contains("Explained")
     expect result.exit_code == 2 and result.stderr == "mismatch: \"in\": access is denied\n"
-    expect main_host().edit_disk(disk => disk.files.keys()) == ["in"]
+    expect file_names() == ["in"]
   })
 }
 
@@ -613,19 +646,6 @@ test "the warning counts the bits that were tried in every part" with scenarios 
   })
 }
 
-const holds_original =
-  "mismatch: --out already exists and holds your original, which --force never replaces\n"
-
-// Runs a test's commands on a machine that has the damaged "in", and an earlier try in "old.txt".
-fn with_earlier_try(scene: fn()) {
-  scenarios.run(
-    main,
-    autostart: false,
-    files: [("in", damaged_cv.bytes), ("old.txt", earlier_try.bytes)],
-    scene,
-  )
-}
-
 test "--force lets me try one restoration after another under the same name" with scenarios {
   file = "--b0\r\nName: a\r\n\r\nplumless\r\n--b0\r\nName: b\r\n\r\nbuckeroo\r\n--b0--\r\n"
   with_file(file, () => {
@@ -820,7 +840,7 @@ test "a full or failing disk is an error, and leaves the old file" with scenario
     expect result.exit_code == 2 and result.stdout == cv_report
     expect result.stderr.contains("mismatch: \"old.txt\": ")
     expect read_file("old.txt") == earlier_try and mode_of("old.txt") == 0o644
-    expect main_host().edit_disk(disk => disk.files.keys()).sorted() == ["in", "old.txt"]
+    expect file_names().sorted() == ["in", "old.txt"]
   })
 }
 
@@ -830,7 +850,7 @@ test "wherever a private replacement is stopped, others can read none of it" wit
     io.sync_all(["in", "old.txt"])  // Otherwise a power cut can undo the setup.
     set_umask(0)
     simulate(() => { _ = run_command(force_old) })
-    for name in main_host().edit_disk(disk => disk.files.keys()) {
+    for name in file_names() {
       expect mode_of(name) == 0o600 or (name == "old.txt" and read_file(name) == earlier_try)
     }
   })
@@ -845,19 +865,11 @@ test "two runs with --force both write, and one without it replaces nothing" wit
   })
 }
 
-// Runs a command, and makes a change just before each of its file operations in turn.
-fn run_with_change(command: Str, change: concurrent fn()) {
-  operation = each(1..=40)
-  (_, changed) =
-    sim.pause_at_file_operation(operation, 1m, () => run_command(command), _ => change())
-  if operation == 40 { expect changed is none }  // So no operation was left out.
-}
-
 test "a link that takes the name during the run doesn't lead it to FILE" with scenarios {
   with_earlier_try(() => {
     file_details.chmod("in", each(both_modes))
     file_details.make_symlink("in", "link")
-    run_with_change(force_old, () => io.rename("link", "old.txt"))
+    run_with_change_at_each_step(force_old, () => io.rename("link", "old.txt"))
     expect io.read("in") == damaged_cv.bytes
   })
 }
@@ -867,7 +879,7 @@ test "a readable file that takes the name doesn't expose a private restoration" 
     file_details.chmod("in", 0o600)
     file_details.chmod("old.txt", 0o600)
     write_file("readable", earlier_try)
-    run_with_change(force_old, () => io.rename("readable", "old.txt"))
+    run_with_change_at_each_step(force_old, () => io.rename("readable", "old.txt"))
     expect mode_of("old.txt") == 0o600 or read_file("old.txt") == earlier_try
   })
 }
@@ -889,10 +901,7 @@ test "--force doesn't replace a newer FILE that was saved during the search" wit
     write_file("newer", newer_cv)
     file_details.make_symlink("in", "link")
     command = "{each("in", "link")} {cv_options} --out in --force --pick 1"
-
-    // The first file operation opens FILE.
-    (result, _) =
-      sim.pause_at_file_operation(2, 1m, () => run_command(command), _ => io.rename("newer", "in"))
+    result = run_with_change_during_search(command, () => io.rename("newer", "in"))
     expect result == CommandResult { exit_code: 2, stdout: cv_report, stderr: holds_original }
     expect io.read("in") == newer_cv.bytes
   })
@@ -904,7 +913,10 @@ test "whenever a newer FILE is saved, --force leaves it, however it's named" wit
     file_details.make_symlink("in", "link")
     file_details.make_symlink(".", "here")
     (file, out) = each(("in", "in"), ("link", "in"), ("in", "here/in"))
-    run_with_change("{file} {cv_options} --out {out} --force", () => io.rename("newer", "in"))
+    run_with_change_at_each_step(
+      "{file} {cv_options} --out {out} --force",
+      () => io.rename("newer", "in"),
+    )
     expect io.read("in") == (if io.exists("newer") { damaged_cv } else { newer_cv }).bytes
   })
 }
@@ -914,20 +926,16 @@ type Move = linked | hard_linked | renamed
 test "--force leaves a file that became FILE during the search" with scenarios {
   with_earlier_try(() => {
     move = each(Move.all)
-    (result, _) = sim.pause_at_file_operation(
-      2,
-      1m,
-      () => run_command(force_old),
-      _ => {
-        match move {
-          :linked => file_details.make_symlink("old.txt", "next")
-          :hard_linked => file_details.make_hard_link("old.txt", "next")
-          :renamed => io.rename("in", "old.txt")
-        }
+    result = run_with_change_during_search(force_old, () => {
+      match move {
+        :linked => file_details.make_symlink("old.txt", "next")
+        :hard_linked => file_details.make_hard_link("old.txt", "next")
+        :renamed => io.rename("in", "old.txt")
+      }
 
-        if move is not :renamed { io.rename("next", "in") }
-      },
-    )
+      if move is not :renamed { io.rename("next", "in") }
+    })
+
     expect result == CommandResult { exit_code: 2, stdout: cv_report, stderr: holds_original }
     expect io.read("old.txt") == (if move is :renamed { damaged_cv } else { earlier_try }).bytes
   })
@@ -972,19 +980,6 @@ test "a rarer coincidence is still called explained" with scenarios {
   })
 }
 
-// Stops a run as it writes, and returns the name of the hidden file that it leaves.
-fn leave_hidden_file(command: Str) -> Text {
-  set_disk_fault(:slow(1s))
-  _ = start_command(command)
-  wait(500ms)
-  kill()
-  set_disk_fault(:ok)
-
-  [hidden] = main_host().edit_disk(disk => disk.files.keys()).filter(name => name[0] == '.')
-    else panic("a stopped run leaves one file")
-  hidden
-}
-
 table Letter | text: Str {
   small      | "a"
   capital    | "A"
@@ -1006,8 +1001,7 @@ test "a FILE that's moved to a save's hidden name during the search isn't remove
     if is_forced { write_file(out, earlier_try) }
     command = "in {cv_options} --out {out} {if is_forced { "--force" } else { "" }}"
     hidden = system.any_path(leave_hidden_file(command))
-    (result, _) =
-      sim.pause_at_file_operation(2, 1m, () => run_command(command), _ => io.rename("in", hidden))
+    result = run_with_change_during_search(command, () => io.rename("in", hidden))
     expect result.exit_code == 2 and result.stderr.contains("unfinished save")
     expect io.read(hidden) == damaged_cv.bytes
     expect read_file(out) == if is_forced { earlier_try } else { none }
