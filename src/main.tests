@@ -1,12 +1,11 @@
 // These tests run the real main on a simulated machine.
-import server/scenarios {
-  CommandResult, check_all_or_nothing, check_concurrent, read_file, read_file_bytes, run_command,
-  write_file, set_disk_fault, start_command, wait, kill, main_host,
-}
-import file_details
 import sim
 import system
 import unix { FileInfo }
+import server/scenarios {
+  CommandResult, check_all_or_nothing, check_concurrent, kill, main_host, read_file,
+  read_file_bytes, run_command, set_disk_fault, start_command, wait, write_file,
+}
 import ./model
 
 // Returns the arguments that ask for "in" to be restored to this.
@@ -15,19 +14,19 @@ fn arguments_for(original: [u8]) -> Text {
 }
 
 // Runs a test's commands on a machine that has one file, named "in".
-fn with_file(contents: [u8], scene: fn()) {
+pub fn with_file(contents: [u8], scene: fn()) {
   scenarios.run(main, autostart: false, files: [("in", contents)], scene)
 }
 
 // The two ways to write a restoration: for a file that everyone can read, and for a private one.
-const both_modes = [0o644, 0o600]
+pub const both_modes = [0o644, 0o600]
 
 // The file for any test that just needs one with a single restoration.
-const damaged_cv = "Ann Lee\r\nBaker\r\n"
-const restored_cv = "Ann Lee\nBaker\n"
-const cv_options = "--length 14 --checksum a9cb2502"
+pub const damaged_cv = "Ann Lee\r\nBaker\r\n"
+pub const restored_cv = "Ann Lee\nBaker\n"
+pub const cv_options = "--length 14 --checksum a9cb2502"
 
-const cv_report = """
+pub const cv_report = """
   Expected: 14 bytes, CRC-32 a9cb2502
   Found:    16 bytes, CRC-32 845bc6fb
 
@@ -39,14 +38,11 @@ const cv_report = """
 
   """
 
-const earlier_try = "an earlier try\n"
-const force_old = "in {cv_options} --out old.txt --force"
-
-const holds_original =
-  "mismatch: --out already exists and holds your original, which --force never replaces\n"
+pub const earlier_try = "an earlier try\n"
+pub const force_old = "in {cv_options} --out old.txt --force"
 
 // Runs a test's commands on a machine that has the damaged "in", and an earlier try in "old.txt".
-fn with_earlier_try(scene: fn()) {
+pub fn with_earlier_try(scene: fn()) {
   scenarios.run(
     main,
     autostart: false,
@@ -60,7 +56,7 @@ const ambiguous_arguments = "in -l 33 -c 261cebcb"
 
 fn ambiguous_file() -> List<u8> { model.colliding_text('\n').replace("\n", "\r\n") }
 
-fn file_names() -> List<Text> { main_host().edit_disk(disk => disk.files.keys()) }
+pub fn file_names() -> List<Text> { main_host().edit_disk(disk => disk.files.keys()) }
 
 fn mode_of(name: Str) -> Int? {
   file_details.metadata(system.any_path(name), follow: false)?.mode
@@ -71,7 +67,7 @@ fn set_umask(umask: Int) {
 }
 
 // Stops a run as it writes, and returns the name of the hidden file that it leaves.
-fn leave_hidden_file(command: Str) -> Text {
+pub fn leave_hidden_file(command: Str) -> Text {
   set_disk_fault(:slow(1s))
   _ = start_command(command)
   wait(500ms)
@@ -84,7 +80,7 @@ fn leave_hidden_file(command: Str) -> Text {
 }
 
 // Runs a command, and makes a change just before each of its file operations in turn.
-fn run_with_change_at_each_step(command: Str, change: concurrent fn()) {
+pub fn run_with_change_at_each_step(command: Str, change: concurrent fn()) {
   operation = each(1..=40)
   (_, changed) =
     sim.pause_at_file_operation(operation, 1m, () => run_command(command), _ => change())
@@ -93,7 +89,7 @@ fn run_with_change_at_each_step(command: Str, change: concurrent fn()) {
 
 // Runs a command, and makes a change that it only meets after its search. The first file operation
 // opens FILE, so the change comes just before the second.
-fn run_with_change_during_search(command: Str, change: concurrent fn()) -> CommandResult {
+pub fn run_with_change_during_search(command: Str, change: concurrent fn()) -> CommandResult {
   sim.pause_at_file_operation(2, 1m, () => run_command(command), _ => change()).0
 }
 
@@ -210,35 +206,6 @@ test "no file is replaced without --force" with scenarios {
 
     expect read_file("in") == damaged_cv and read_file("other") == "precious"
     expect mode_of("in") == mode and mode_of("other") == 0o644
-  })
-}
-
-test "a FILE that an interrupted --out left behind isn't removed" with scenarios {
-  with_file("", () => {
-    leftover = ".new.2138d5192571b731.saving~"
-    write_file(leftover, damaged_cv)
-    result = run_command("{leftover} {cv_options} -o new")
-    expect result.stdout.contains("Explained") and result.stderr.contains("Rename it")
-    expect result.exit_code == 2 and read_file(leftover) == damaged_cv
-  })
-}
-
-test "FILE survives under any name that a save uses, however it's reached" with scenarios {
-  with_file(damaged_cv, () => {
-    options = "{cv_options} -o {each("new", "folder/new", "n".repeat(250))}"
-    write_file("folder/other", "")
-    mode = each(both_modes)
-    file_details.chmod("in", mode)
-    _ = leave_hidden_file("in {options}")
-
-    names = file_names()
-    expect names.size > 2
-    name = each(names)
-    write_file(name, damaged_cv)
-    file_details.chmod(system.any_path(name), mode)
-    file_details.make_symlink(system.any_path(name), "link")
-    expect run_command("{each(name, "link")} {options}").stdout.contains("Explained")
-    expect read_file(name) == damaged_cv
   })
 }
 
@@ -745,29 +712,6 @@ test "--force refuses anything but a regular file" with scenarios {
   })
 }
 
-test "--force never replaces FILE, whatever it's called" with scenarios {
-  with_file(damaged_cv, () => {
-    file_details.chmod("in", each(both_modes))
-    write_file("folder/other", "")
-    file_details.make_symlink("in", "link")
-    file_details.make_symlink(".", "here")
-    file_details.make_hard_link("in", "hard")
-    out = each("in", "./in", "folder/../in", "here/in", "hard")
-    expect run_command("{each("in", "link")} {cv_options} --out {out} --force")
-      == CommandResult { exit_code: 2, stdout: cv_report, stderr: holds_original }
-    expect io.read("in") == damaged_cv.bytes and io.is_same_file("in", "hard")
-  })
-}
-
-test "a copy of FILE can be replaced, and its other names keep their bytes" with scenarios {
-  with_earlier_try(() => {
-    write_file("old.txt", damaged_cv)
-    file_details.make_hard_link("old.txt", "hard")
-    expect run_command(force_old).exit_code == 0
-    expect io.read("old.txt") == restored_cv.bytes and io.read("hard") == damaged_cv.bytes
-  })
-}
-
 test "a replaced file keeps its mode, even if it's read-only" with scenarios {
   with_earlier_try(() => {
     mode = each(0o644, 0o600, 0o666, 0o640, 0o755, 0o444, 0o400, 0o200)
@@ -865,15 +809,6 @@ test "two runs with --force both write, and one without it replaces nothing" wit
   })
 }
 
-test "a link that takes the name during the run doesn't lead it to FILE" with scenarios {
-  with_earlier_try(() => {
-    file_details.chmod("in", each(both_modes))
-    file_details.make_symlink("in", "link")
-    run_with_change_at_each_step(force_old, () => io.rename("link", "old.txt"))
-    expect io.read("in") == damaged_cv.bytes
-  })
-}
-
 test "a readable file that takes the name doesn't expose a private restoration" with scenarios {
   with_earlier_try(() => {
     file_details.chmod("in", 0o600)
@@ -881,63 +816,6 @@ test "a readable file that takes the name doesn't expose a private restoration" 
     write_file("readable", earlier_try)
     run_with_change_at_each_step(force_old, () => io.rename("readable", "old.txt"))
     expect mode_of("old.txt") == 0o600 or read_file("old.txt") == earlier_try
-  })
-}
-
-test "--force doesn't clear away a FILE that an interrupted run left" with scenarios {
-  with_earlier_try(() => {
-    hidden = leave_hidden_file(force_old)
-    write_file(hidden, damaged_cv)
-    result = run_command("{hidden} {cv_options} --out old.txt --force")
-    expect result.exit_code == 2 and result.stderr.contains("Rename it")
-    expect read_file(hidden) == damaged_cv and read_file("old.txt") == earlier_try
-  })
-}
-
-const newer_cv = "Ann Lee\r\nBaker and cook\r\n"
-
-test "--force doesn't replace a newer FILE that was saved during the search" with scenarios {
-  with_file(damaged_cv, () => {
-    write_file("newer", newer_cv)
-    file_details.make_symlink("in", "link")
-    command = "{each("in", "link")} {cv_options} --out in --force --pick 1"
-    result = run_with_change_during_search(command, () => io.rename("newer", "in"))
-    expect result == CommandResult { exit_code: 2, stdout: cv_report, stderr: holds_original }
-    expect io.read("in") == newer_cv.bytes
-  })
-}
-
-test "whenever a newer FILE is saved, --force leaves it, however it's named" with scenarios {
-  with_file(damaged_cv, () => {
-    write_file("newer", newer_cv)
-    file_details.make_symlink("in", "link")
-    file_details.make_symlink(".", "here")
-    (file, out) = each(("in", "in"), ("link", "in"), ("in", "here/in"))
-    run_with_change_at_each_step(
-      "{file} {cv_options} --out {out} --force",
-      () => io.rename("newer", "in"),
-    )
-    expect io.read("in") == (if io.exists("newer") { damaged_cv } else { newer_cv }).bytes
-  })
-}
-
-type Move = linked | hard_linked | renamed
-
-test "--force leaves a file that became FILE during the search" with scenarios {
-  with_earlier_try(() => {
-    move = each(Move.all)
-    result = run_with_change_during_search(force_old, () => {
-      match move {
-        :linked => file_details.make_symlink("old.txt", "next")
-        :hard_linked => file_details.make_hard_link("old.txt", "next")
-        :renamed => io.rename("in", "old.txt")
-      }
-
-      if move is not :renamed { io.rename("next", "in") }
-    })
-
-    expect result == CommandResult { exit_code: 2, stdout: cv_report, stderr: holds_original }
-    expect io.read("old.txt") == (if move is :renamed { damaged_cv } else { earlier_try }).bytes
   })
 }
 
@@ -977,34 +855,6 @@ test "a rarer coincidence is still called explained" with scenarios {
     result = run_command("{arguments_for(log)} -o new")
     expect result.exit_code == 0 and result.stdout.contains("\nExplained: ")
     expect result.stdout.contains("for up to 1 file in 112.") and read_file("new") == log
-  })
-}
-
-table Letter | text: Str {
-  small      | "a"
-  capital    | "A"
-  dot        | "."
-  accent     | "É"
-  sign       | "€"
-  face       | "😀"
-}
-
-test "a FILE that's moved to a save's hidden name during the search isn't removed" (
-  letters: List<Letter>,
-  is_long: Bool,
-  is_forced: Bool,
-) with scenarios {
-  with_file(damaged_cv, () => {
-    out = (
-      "x" + letters.map(letter => letter.text).join("").repeat(if is_long { 255 } else { 1 })
-    ).first_bytes(255)
-    if is_forced { write_file(out, earlier_try) }
-    command = "in {cv_options} --out {out} {if is_forced { "--force" } else { "" }}"
-    hidden = system.any_path(leave_hidden_file(command))
-    result = run_with_change_during_search(command, () => io.rename("in", hidden))
-    expect result.exit_code == 2 and result.stderr.contains("unfinished save")
-    expect io.read(hidden) == damaged_cv.bytes
-    expect read_file(out) == if is_forced { earlier_try } else { none }
   })
 }
 
