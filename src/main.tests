@@ -2,8 +2,8 @@
 import sim
 import system
 import server/scenarios {
-  CommandResult, check_all_or_nothing, check_concurrent, kill, main_host, read_file,
-  read_file_bytes, run_command, set_disk_fault, start_command, wait, write_file,
+  CommandResult, kill, main_host, read_file, read_file_bytes, run_command, set_disk_fault,
+  start_command, wait, write_file,
 }
 import ./model
 
@@ -51,9 +51,9 @@ pub fn with_earlier_try(scene: fn()) {
 }
 
 // This file has two restorations.
-const ambiguous_arguments = "in -l 33 -c 261cebcb"
+pub const ambiguous_arguments = "in -l 33 -c 261cebcb"
 
-fn ambiguous_file() -> List<u8> { model.colliding_text('\n').replace("\n", "\r\n") }
+pub fn ambiguous_file() -> List<u8> { model.colliding_text('\n').replace("\n", "\r\n") }
 
 pub fn file_names() -> List<Text> { main_host().edit_disk(disk => disk.files.keys()) }
 
@@ -185,37 +185,6 @@ test "--pick writes the restoration that the report gave that number" with scena
   })
 }
 
-test "the restored file is written, and FILE is left alone" with scenarios {
-  with_file(damaged_cv, () => {
-    result = run_command("in {cv_options} --out new")
-    expect result.exit_code == 0 and result.stdout.ends_with("Wrote restoration 1 to new.\n")
-    expect read_file("new") == restored_cv and read_file("in") == damaged_cv
-  })
-}
-
-test "no file is replaced without --force" with scenarios {
-  with_file(damaged_cv, () => {
-    write_file("other", "precious")
-    mode = each(both_modes)
-    file_details.chmod("in", mode)
-    for name in ["in", "./in", "other"] {
-      result = run_command("in {cv_options} -o {name}")
-      expect result.exit_code == 2 and result.stderr.contains("exists")
-    }
-
-    expect read_file("in") == damaged_cv and read_file("other") == "precious"
-    expect mode_of("in") == mode and mode_of("other") == 0o644
-  })
-}
-
-test "nothing is written for a file that's intact or unexplained" with scenarios {
-  with_file(restored_cv, () => {
-    expect run_command("in {cv_options} -o new").stdout.contains("nothing was written")
-    expect run_command("in -l 40 -c 0 -o new").exit_code == 1
-    expect read_file("new") is none
-  })
-}
-
 test "an ambiguous restoration is only written once it's picked" with scenarios {
   with_file(ambiguous_file(), () => {
     expect run_command("{ambiguous_arguments} -o new").exit_code == 3
@@ -227,20 +196,6 @@ test "an ambiguous restoration is only written once it's picked" with scenarios 
 
     expect run_command("{ambiguous_arguments} -o new --pick 2").exit_code == 0
     expect read_file_bytes("new") == model.colliding_text('\r')
-  })
-}
-
-test "whatever fails, the new file is whole or absent" with scenarios {
-  with_file(damaged_cv, () => {
-    file_details.chmod("in", each(both_modes))
-    check_all_or_nothing("in {cv_options} -o new")
-  })
-}
-
-test "of two runs that write the same name, only one does" with scenarios {
-  with_file(ambiguous_file(), () => {
-    file_details.chmod("in", each(both_modes))
-    check_concurrent("{ambiguous_arguments} -o new -p 1", "{ambiguous_arguments} -o new -p 2")
   })
 }
 
@@ -516,151 +471,12 @@ test "the warning counts the bits that were tried in every part" with scenarios 
   })
 }
 
-test "--force lets me try one restoration after another under the same name" with scenarios {
-  file = "--b0\r\nName: a\r\n\r\nplumless\r\n--b0\r\nName: b\r\n\r\nbuckeroo\r\n--b0--\r\n"
-  with_file(file, () => {
-    command = "in --length 8 --checksum 4ddb0c25 --out cv.txt"
-    both = """
-      Expected: 8 bytes, CRC-32 4ddb0c25
-      Found:    62 bytes, CRC-32 44328435
-
-      Ambiguous: 2 different restorations have the expected length and checksum.
-
-      Restoration 1, after 1 mishap:
-        - The file was sent as part 1 of 2 of an upload form.
-        No byte of the content changed.
-        The file is wrapped, so it may not open until it's restored.
-
-      Restoration 2, after 1 mishap:
-        - The file was sent as part 2 of 2 of an upload form.
-        No byte of the content changed.
-        The file is wrapped, so it may not open until it's restored.
-
-      """
-    expect run_command("{command} --pick 1 --force")
-      == CommandResult { stdout: "{both}\nWrote restoration 1 to cv.txt.\n" }
-    expect read_file("cv.txt") == "plumless"
-
-    replaced = "{both}\nWrote restoration 2 to cv.txt, replacing the file that was there.\n"
-    expect run_command("{command} --pick 2 -f") == CommandResult { stdout: replaced }
-    expect read_file("cv.txt") == "buckeroo"
-
-    unpicked = "{both}\nNothing was written. Choose a restoration with --pick.\n"
-    expect run_command("{command} --force") == CommandResult { exit_code: 3, stdout: unpicked }
-    for (options, stderr) in [
-      ("--pick 1", "mismatch: \"cv.txt\": it already exists\n"),
-      ("--pick 3 --force", "mismatch: there's no restoration 3\n"),
-    ] {
-      expect run_command("{command} {options}")
-        == CommandResult { exit_code: 2, stdout: both, stderr }
-    }
-
-    expect read_file("cv.txt") == "buckeroo"
-    expect run_command("cv.txt --length 8 --checksum 9add97e7 --algorithm crc32c")
-      == CommandResult { stdout: "The file is intact: 8 bytes, CRC-32C 9add97e7.\n" }
-  })
-}
-
 test "--force needs --out, and is listed in --help" with scenarios {
   with_file(damaged_cv, () => {
     result = run_command("in {cv_options} --force")
     expect result.exit_code == 2 and result.stdout == ""
     expect result.stderr.contains("--force needs --out")
     expect run_command("--help").stdout.contains("-f, --force")
-  })
-}
-
-test "--force leaves the old file if mine is intact or a damaged form" with scenarios {
-  with_earlier_try(() => {
-    write_file("in", restored_cv)
-    intact = """
-      The file is intact: 14 bytes, CRC-32 a9cb2502.
-      There's nothing to restore, so nothing was written.
-
-      """
-    expect run_command(force_old) == CommandResult { stdout: intact }
-
-    write_file(
-      "in",
-      "--b0\r\nName: a\r\n\r\nAnn Lee\nBaker\n\r\n--b0\r\nno colon here\r\n\r\nx\r\n--b0--\r\n",
-    )
-    unexplained = """
-      Expected: 14 bytes, CRC-32 a9cb2502
-      Found:    67 bytes, CRC-32 33b4e53b
-
-      Unexplained: no short chain of the known mishaps fits this file.
-      It's 53 bytes longer, so it may have been edited.
-
-      """
-    expect run_command(force_old) == CommandResult { exit_code: 1, stdout: unexplained }
-    expect read_file("old.txt") == earlier_try
-  })
-}
-
-test "--force refuses anything but a regular file" with scenarios {
-  with_earlier_try(() => {
-    file_details.chmod("in", each(both_modes))
-    write_file("tries/first.txt", "keep me\n")
-    file_details.make_symlink("old.txt", "link")
-    file_details.make_symlink("nowhere", "dangling")
-    file_details.make_pipe("pipe", 0o644)
-    for name in ["tries", "link", "dangling", "pipe", "/dev/null"] {
-      stderr = "mismatch: \"{name}\": it already exists\n"
-      expect run_command("in {cv_options} --out {name} --force")
-        == CommandResult { exit_code: 2, stdout: cv_report, stderr }
-    }
-
-    expect read_file("tries/first.txt") == "keep me\n" and read_file("old.txt") == earlier_try
-    expect file_details.link_target("link") == "old.txt".bytes and read_file("nowhere") is none
-  })
-}
-
-test "a replaced file keeps its mode, even if it's read-only" with scenarios {
-  with_earlier_try(() => {
-    mode = each(0o644, 0o600, 0o666, 0o640, 0o755, 0o444, 0o400, 0o200)
-    file_details.chmod("old.txt", mode)
-    set_umask(each(0o022, 0o277))
-    expect run_command(force_old).exit_code == 0
-    expect read_file("old.txt") == restored_cv and mode_of("old.txt") == mode
-  })
-}
-
-test "if the name is free, --force changes nothing" with scenarios {
-  with_file(damaged_cv, () => {
-    mode = each(both_modes)
-    file_details.chmod("in", mode)
-    expect run_command("in {cv_options} --out new --force")
-      == CommandResult { stdout: "{cv_report}\nWrote restoration 1 to new.\n" }
-    expect read_file("new") == restored_cv and mode_of("new") == mode
-  })
-}
-
-test "whatever fails, a replaced file is all old or all new" with scenarios {
-  with_earlier_try(() => {
-    file_details.chmod("in", each(both_modes))
-    check_all_or_nothing(force_old)
-  })
-}
-
-test "a full or failing disk is an error, and leaves the old file" with scenarios {
-  with_earlier_try(() => {
-    file_details.chmod("in", each(both_modes))
-    set_disk_fault(each(:full, :error))
-    result = run_command(force_old)
-    set_disk_fault(:ok)
-    expect result.exit_code == 2 and result.stdout == cv_report
-    expect result.stderr.contains("mismatch: \"old.txt\": ")
-    expect read_file("old.txt") == earlier_try and mode_of("old.txt") == 0o644
-    expect file_names().sorted() == ["in", "old.txt"]
-  })
-}
-
-test "two runs with --force both write, and one without it replaces nothing" with scenarios {
-  with_file(ambiguous_file(), () => {
-    file_details.chmod("in", each(both_modes))
-    if each(false, true) { write_file("new", earlier_try) }
-    command = "{ambiguous_arguments} -o new"
-    check_concurrent("{command} -p 1 {each("-f", "")}", "{command} -p 2 -f")
   })
 }
 
@@ -912,22 +728,6 @@ test "a --pick past the only restoration writes nothing" with scenarios {
       """
     expect run_command("in --length 14 --checksum a9cb2502 --out new.txt --pick 2")
       == CommandResult { exit_code: 2, stdout, stderr: "mismatch: there's no restoration 2\n" }
-    expect read_file("new.txt") is none
-  })
-}
-
-test "a file that was cut off is unexplained, and nothing is written" with scenarios {
-  with_file("Ann Lee\nBaker", () => {
-    stdout = """
-      Expected: 25 bytes, CRC-32 59eeea04
-      Found:    13 bytes, CRC-32 78e121c0
-
-      Unexplained: no short chain of the known mishaps fits this file.
-      It's 12 bytes shorter, so it may have been cut off or edited.
-
-      """
-    expect run_command("in --length 25 --checksum 59eeea04 --out new.txt")
-      == CommandResult { exit_code: 1, stdout }
     expect read_file("new.txt") is none
   })
 }
