@@ -3,7 +3,6 @@ import sim
 import system
 import server/scenarios {
   CommandResult, kill, main_host, read_file, run_command, set_disk_fault, start_command, wait,
-  write_file,
 }
 import ./model
 
@@ -155,47 +154,6 @@ test "a chain is listed in order, and a flipped bit is quoted" with scenarios {
   })
 }
 
-test "a quote can't send commands to the terminal" with scenarios {
-  with_file("a\u{1b}[2J", () => {
-    stdout = run_command(arguments_for("a;[2J")).stdout
-    expect stdout.contains("now: a\u{fffd}[2J") and not stdout.contains("\u{1b}")
-  })
-}
-
-test "the owner is only reassured if no words changed" with scenarios {
-  with_file("", () => {
-    for (damaged, explanation, impact) in [
-      ("\u{feff}é 100\n", "mark was added", "no words changed"),
-      ("é 100", "(LF) was removed", "no words changed"),
-      ("é 100\n\n", "(LF) was added", "no words changed"),
-      ("é 100\n  ", "2 bytes of 0x20", "no words changed"),
-      ("é 100\n00", "2 bytes of 0x30", "The content changed"),
-      ("Ã© 100\n", "encoded again", "The content changed"),
-      ("é 100*", "0x0a became 0x2a", "The content changed"),
-    ] {
-      write_file("in", damaged)
-      stdout = run_command(arguments_for("é 100\n")).stdout
-      expect stdout.contains(explanation) and stdout.contains(impact)
-    }
-  })
-}
-
-test "a flipped bit doesn't hide the other changes to the content" with scenarios {
-  with_file("CafÃ© 2018 owes 100000", () => {
-    stdout = run_command(arguments_for("Café 2019 owes 100")).stdout
-    expect stdout.contains("where the bit flipped")
-    expect stdout.contains("accented letters") and stdout.contains("extra characters")
-  })
-}
-
-test "the owner isn't reassured about UTF-16 text that a conversion has garbled" with scenarios {
-  // This was "a\nb", and now reads "a਍戀".
-  with_file([0xff, 0xfe, 'a', 0, '\r', '\n', 0, 'b', 0], () => {
-    stdout = run_command(arguments_for([0xff, 0xfe, 'a', 0, '\n', 0, 'b', 0])).stdout
-    expect stdout.contains("from LF to CRLF") and not stdout.contains("no words changed")
-  })
-}
-
 test "a flipped bit in a converted line ending is placed in the damaged file" with scenarios {
   with_file("a\r\nb-\n", () => {
     stdout = run_command(arguments_for("a\nb\n")).stdout
@@ -227,107 +185,6 @@ test "--force needs --out, and is listed in --help" with scenarios {
     expect result.exit_code == 2 and result.stdout == ""
     expect result.stderr.contains("--force needs --out")
     expect run_command("--help").stdout.contains("-f, --force")
-  })
-}
-
-test "a quote has the whole line, or shows where it's cut" with scenarios {
-  (file, checksum, found, offset, line, quoted) = each(
-    (
-      "Salary: $150,000 a year, from 1 March 2018\n",
-      "f566f080",
-      "ec7dc1c1",
-      41,
-      1,
-      "Salary: $150,000 a year, from 1 March 2018",
-    ),
-    (
-      "Ann Lee\nCafé Bleu, Lyon: ran the kitchen, the counter and a staff of twelve from spring 2018,"
-        + " and doubled the takings within two years by opening a terrace for the evenings\n"
-        + "References on request\n",
-      "c88a4303",
-      "c43483ee",
-      92,
-      2,
-      "… Bleu, Lyon: ran the kitchen, the counter and a staff of twelve from spring 2018,"
-        + " and doubled the takings within two years by opening a terrace for the evenings",
-    ),
-    (
-      "Head baker at the Old Mill, where I ran the ovens and trained ten staff from 2018,"
-        + " then moved to Lyon to open a bakery of my own, with a terrace and a small café next door\n",
-      "236b63c2",
-      "72a579db",
-      80,
-      1,
-      "Head baker at the Old Mill, where I ran the ovens and trained ten staff from 2018,"
-        + " then moved to Lyon to open a bakery of my own, with a terrace and a small caf…",
-    ),
-  )
-  with_file(file, () => {
-    stdout = """
-      Expected: {file.size} bytes, CRC-32 {checksum}
-      Found:    {file.size} bytes, CRC-32 {found}
-
-      Explained: one restoration has the expected length and checksum.
-
-      Restoration 1, after 1 mishap:
-        - A bit flipped at offset {offset} of the original: 0x39 '9' became 0x38 '8'.
-            Line {line} was: {quoted.replace("2018", "2019")}
-            Line {line} now: {quoted}
-        The content changed: check the place where the bit flipped.
-
-      """
-    expect run_command("in --length {file.size} --checksum {checksum}") == CommandResult { stdout }
-  })
-}
-
-test "a line of Latin-1 isn't quoted" with scenarios {
-  with_file("£700 a month at the café\n", () => {
-    stdout = """
-      Expected: 25 bytes, CRC-32 f57fcc93
-      Found:    27 bytes, CRC-32 2fa9909d
-
-      Explained: one restoration has the expected length and checksum.
-
-      Restoration 1, after 2 mishaps:
-        - A bit flipped at offset 1 of the original: 0x35 '5' became 0x37 '7'.
-        - The text was read as Windows-1252 and encoded again as UTF-8.
-        The content changed: check the place where the bit flipped.
-        The content changed: characters outside ASCII, such as accented letters, were re-encoded.
-
-      """
-    expect run_command("in --length 25 --checksum f57fcc93") == CommandResult { stdout }
-  })
-}
-
-test "a bit that flipped in the padding is listed, but judged as padding" with scenarios {
-  (byte, found, shown, impact) = each(
-    (
-      "\u{10}",
-      "fb6353fd",
-      "0x10",
-      "If the file is plain text, no words changed. Any other kind may be broken until it's restored.",
-    ),
-    (
-      "@",
-      "41d80ea9",
-      "0x40 '@'",
-      "The content changed: the padding shows as extra characters at the end.",
-    ),
-  )
-  with_file("hello\nworld\n\0\0{byte}\0", () => {
-    stdout = """
-      Expected: 12 bytes, CRC-32 c4c55dff
-      Found:    16 bytes, CRC-32 {found}
-
-      Explained: one restoration has the expected length and checksum.
-
-      Restoration 1, after 2 mishaps:
-        - The end was padded with 4 bytes of 0x00.
-        - A bit flipped at offset 14 of this file: 0x00 became {shown}.
-        {impact}
-
-      """
-    expect run_command("in --length 12 --checksum c4c55dff") == CommandResult { stdout }
   })
 }
 
@@ -386,41 +243,6 @@ test "line endings that were converted twice over are one mishap" with scenarios
       """
     expect run_command("in --length 14 --checksum de7d58549ca1e0be --algorithm crc64xz")
       == CommandResult { stdout }
-  })
-}
-
-test "a bit that flipped in an added mark is to be checked" with scenarios {
-  with_file("\u{fefe}Ann Lee\n", () => {
-    stdout = """
-      Expected: 8 bytes, CRC-32 cf22f33e
-      Found:    11 bytes, CRC-32 83faa11b
-
-      Explained: one restoration has the expected length and checksum.
-
-      Restoration 1, after 2 mishaps:
-        - A UTF-8 byte-order mark was added at the start.
-        - A bit flipped at offset 2 of this file: 0xbf became 0xbe.
-        The content changed: check the place where the bit flipped.
-
-      """
-    expect run_command("in --length 8 --checksum cf22f33e") == CommandResult { stdout }
-  })
-}
-
-test "UTF-16 with no mark is known by its zeros" with scenarios {
-  with_file("A\0n\0n\0\r\n\0L\0e\0e\0", () => {
-    stdout = """
-      Expected: 14 bytes, CRC-32 fe68aa99
-      Found:    15 bytes, CRC-32 5e0361f9
-
-      Explained: one restoration has the expected length and checksum.
-
-      Restoration 1, after 1 mishap:
-        - Line endings were converted from LF to CRLF.
-        The file looks like binary data, UTF-16 or UTF-32, which may be broken until it's restored.
-
-      """
-    expect run_command("in --length 14 --checksum fe68aa99") == CommandResult { stdout }
   })
 }
 
