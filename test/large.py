@@ -1,24 +1,6 @@
 #!/usr/bin/env python3
 """Runs the built program, $PROGRAM, on large files, with checksums from zlib."""
-import os
-import subprocess
-import zlib
-
-
-def explain(damaged, length, checksum, *options):
-    with open("damaged", "wb") as file:
-        file.write(damaged)
-    command = [os.environ["PROGRAM"], "damaged", "-l", str(length), "-c", f"{checksum:08x}"]
-    return subprocess.run([*command, *options], capture_output=True, text=True, timeout=300)
-
-
-def check_restored(original, damaged, mishaps, *more_options):
-    options = ["--max-mishaps", str(mishaps), "--out", "restored", *more_options]
-    result = explain(damaged, len(original), zlib.crc32(original), *options)
-    assert result.returncode == 0, result
-    with open("restored", "rb") as file:
-        assert file.read() == original
-    os.remove("restored")
+from program import check_restored, explain
 
 
 def flipped(data, offset, mask):
@@ -44,6 +26,6 @@ check_restored(text, windows, 1, "--force")
 
 # Past 512 MiB, two different bits have the same effect on CRC-32.
 zeros = bytes(2**29 + 100)
-result = explain(flipped(zeros, 7, 0x01), len(zeros), zlib.crc32(zeros), "--max-mishaps", "1")
+result = explain(flipped(zeros, 7, 0x01), zeros, "--max-mishaps", "1")
 assert result.returncode == 3 and "Ambiguous: 2 different" in result.stdout, result
 assert "offset 7 " in result.stdout and "offset 536,870,918 " in result.stdout, result

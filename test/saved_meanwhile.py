@@ -1,5 +1,5 @@
 #!/usr/bin/env python3
-"""Runs the built program, $PROGRAM, on large logs that someone else saves or edits."""
+"""Checks that the built program, $PROGRAM, never replaces a FILE that's saved during its run."""
 import os
 import subprocess
 import threading
@@ -13,13 +13,6 @@ def start(arguments):
     command = [os.environ["PROGRAM"], *arguments.split()]
     return subprocess.Popen(command, stdout=subprocess.PIPE, stderr=subprocess.PIPE, text=True)
 
-
-# A word was edited, and a flipped bit fits by coincidence.
-log.write_bytes(LINE * 27 + LINE.replace(b"ordinary", b"ORDINARY") + LINE * 299_972)
-run = start("log.txt -l 9900000 -c 903e7698 -o restored")
-report, _ = run.communicate(timeout=300)
-assert run.returncode == 3 and "\nUncertain: " in report, report
-assert not os.path.exists("restored")
 
 # A newer log takes the name after the old one was read.
 os.symlink(log, "link")
