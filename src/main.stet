@@ -5,13 +5,13 @@ import io
 import printf
 import unix { FileInfo }
 import ./checksum { Algorithm, Expected }
-import ./coincidence { may_well_be_chance }
 import ./input { Input }
 import ./leftover
 import ./report
 import ./restore
 import ./search { search }
 import ./stream
+import ./verdict { Verdict, may_well_be_chance }
 
 // The only way that this program changes the disk is by creating a file under a name that's free,
 // or by replacing one. That also removes what an interrupted save of the same name left behind.
@@ -61,21 +61,26 @@ table Outcome | exit_code: u8 {
   settled     | 0
   unexplained | 1
   failed      | 2
-  ambiguous   | 3  // An uncertain result counts as ambiguous.
+  needs_pick  | 3
 }
 
 type NoSuchRestoration { number: Number }
 
 // Returns the position of the restoration to write. It never chooses among several by itself, nor
 // one that's uncertain.
-fn chosen(count: Size, is_uncertain: Bool, pick: Number?) -> Size? {
-  claim if pick is none { (result is not none) == (count == 1 and not is_uncertain) }
-  claim if pick is some(number) { (result is not none) == (number <= count) }
-  claim if result is some(index) { index < count and index + 1 == (pick else 1) }
+fn chosen(verdict: Verdict, pick: Number?) -> Size? {
+  claim if pick is none { (result is not none) == (verdict is :explained) }
+  claim if pick is some(number) {
+    (result is not none) == (number <= verdict.restoration_count())
+  }
+
+  claim if result is some(index) {
+    index < verdict.restoration_count() and index + 1 == (pick else 1)
+  }
 
   match pick {
-    some(number) => if number <= count { number - 1 } else { none }
-    none => if count == 1 and not is_uncertain { 0 } else { none }
+    some(number) => if number <= verdict.restoration_count() { number - 1 } else { none }
+    none => if verdict is :explained { 0 } else { none }
   }
 }
 
@@ -187,14 +192,14 @@ fn run(options: Options, expected: Expected) -> Outcome {
             and wanted == expected
             and limit == options.max_mishaps
             and any io.write_stdout(text) returned _ {
-              text == report.mismatch(file, expected, found)
+              text == report.mismatch(file, expected, found, Verdict(found, expected.algorithm))
             }
         })
     }
   }
 
   claim if succeeds {
-    (result is :ambiguous)
+    (result is :needs_pick)
       == (options.pick is none and any search(_, _, _) returned found {
         found.restorations.size > 1 or may_well_be_chance(found, expected.algorithm)
       })
@@ -226,22 +231,21 @@ fn run(options: Options, expected: Expected) -> Outcome {
   }
 
   findings = search(file, expected, options.max_mishaps)
-  restorations = findings.restorations
-  io.write_stdout(report.mismatch(file, expected, findings))
-  if restorations.is_empty() { return :unexplained }
-  is_uncertain = coincidence.is_uncertain(findings, expected.algorithm)
-  choice = chosen(restorations.size, is_uncertain, options.pick)
-  out = options.out else return if choice is none { :ambiguous } else { :settled }
+  verdict = Verdict(findings, expected.algorithm)
+  io.write_stdout(report.mismatch(file, expected, findings, verdict))
+  if verdict is :unexplained { return :unexplained }
+  choice = chosen(verdict, options.pick)
+  out = options.out else return if choice is none { :needs_pick } else { :settled }
 
   index = choice else {
     if options.pick is some(number) { fail NoSuchRestoration { number } }
     io.write_stdout("\nNothing was written. Choose a restoration with --pick.\n")
-    return :ambiguous
+    return :needs_pick
   }
 
   details = file_details.metadata_of(opened)
   input = Input { path: options.file.path(), details, contents: file }
-  written = restore.write(out.path(), restorations[index], expected, input, options.force)
+  written = restore.write(out.path(), findings.restorations[index], expected, input, options.force)
   name = printf.replace_control_chars(out.text())
   remark = if written is :replaced { ", replacing the file that was there" } else { "" }
   io.write_stdout("\nWrote restoration {index + 1} to {name}{remark}.\n")
@@ -255,7 +259,7 @@ fn main() -> u8 {
       and options.algorithm.parse(options.checksum) == expected.checksum
   }
 
-  claim (result == 3) == (run returned :ambiguous)
+  claim (result == 3) == (run returned :needs_pick)
   claim (result == 1) == (run returned :unexplained)
   claim if run called { (result == 0) == (run returned :settled) }
 

@@ -3,19 +3,21 @@ import printf
 import ./candidate { Candidate, Mishap }
 import ./charset { max_char_tail }
 import ./checksum { Algorithm, Expected }
-import ./coincidence { may_well_be_chance }
+import ./coincidence
 import ./explanation { Explanation }
 import ./layer { Wrapper }
 import ./search { Findings }
 import ./stream { Excerpt, Stuck }
 import ./syndrome { Change }
+import ./verdict { Verdict, may_well_be_chance }
 
 // How many bytes to quote on each side of a flipped bit.
 const quote_radius = 80
 
 pub fn intact(expected: Expected) -> Text { "The file is intact: {summary(expected)}.\n" }
 
-pub fn mismatch(file: [u8], expected: Expected, findings: Findings) -> Text {
+pub fn mismatch(file: [u8], expected: Expected, findings: Findings, verdict: Verdict) -> Text {
+  proved require verdict == Verdict(findings, expected.algorithm)
   claim result.contains(listing(findings.restorations))
   claim if findings.restorations.size > 1 {
     result.contains("Ambiguous: {findings.restorations.size} different restorations")
@@ -28,11 +30,11 @@ pub fn mismatch(file: [u8], expected: Expected, findings: Findings) -> Text {
   restorations = findings.restorations
   actual = Expected { ..expected, size: file.size, checksum: expected.algorithm.checksum(file) }
   var text = "Expected: {summary(expected)}\nFound:    {summary(actual)}\n\n"
-  if restorations.is_empty() {
-    return text + unexplained(file.size, expected.size) + wrapper_hint(findings.outer_wrapper)
+  text.add("{headline(verdict)}\n")
+  if verdict is :unexplained {
+    return text + length_hint(file.size, expected.size) + wrapper_hint(findings.outer_wrapper)
   }
 
-  text.add(verdict(restorations.size, coincidence.is_uncertain(findings, expected.algorithm)))
   text.add(listing(restorations))
   if restorations.any(found => found.candidate.flip is not none) {
     text.add(coincidence_warning(expected.algorithm, findings.flips_tried))
@@ -72,30 +74,22 @@ fn section(number: Int, explanation: Explanation) -> Text {
   text + "  {impact(explanation).join("\n  ")}\n"
 }
 
-// Warns if the chance of a wrong bit fitting is worse than 1 in 10,000.
 fn coincidence_warning(algorithm: Algorithm, flips_tried: Int) -> Text {
-  odds = coincidence.odds(algorithm, flips_tried) else return ""
-  if odds > 10_000 { return "" }
-  how_often = if odds < 2 {
-    "for most files"
-  } else {
-    "for up to 1 file in {Int(odds).with_commas()}"
-  }
+  odds = coincidence.odds_for_caution(algorithm, flips_tried) else return ""
+  how_often = if odds < 2 { "for most files" } else { "for up to 1 file in {odds.with_commas()}" }
 
   "\nCaution: at this size, a flipped bit can fit by coincidence {how_often}.\n"
     + "The simplest restoration is the likeliest, and a lower --max-mishaps leaves less to chance.\n"
 }
 
-fn verdict(count: Size, is_uncertain: Bool) -> Text {
-  if is_uncertain {
-    return "Uncertain: one restoration has the expected length and checksum, but it may be a coincidence.\n"
+fn headline(verdict: Verdict) -> Text {
+  match verdict {
+    :unexplained => "Unexplained: no short chain of the known mishaps fits this file."
+    :explained => "Explained: one restoration has the expected length and checksum."
+    :uncertain => "Uncertain: one restoration has the expected length and checksum, but it may be a coincidence."
+    :ambiguous(count) =>
+      "Ambiguous: {count} different restorations have the expected length and checksum."
   }
-
-  if count == 1 {
-    return "Explained: one restoration has the expected length and checksum.\n"
-  }
-
-  "Ambiguous: {count} different restorations have the expected length and checksum.\n"
 }
 
 fn summary(file: Expected) -> Text {
@@ -106,7 +100,7 @@ fn byte_count(count: Int) -> Text {
   if count == 1 { "1 byte" } else { "{count.with_commas()} bytes" }
 }
 
-fn unexplained(size: Size, expected_size: Size) -> Text {
+fn length_hint(size: Size, expected_size: Size) -> Text {
   hint = if size < expected_size {
     "It's {byte_count(expected_size - size)} shorter, so it may have been cut off or edited."
   } else if size > expected_size {
@@ -115,7 +109,7 @@ fn unexplained(size: Size, expected_size: Size) -> Text {
     "Its length is right, so it may have been edited, or the checksum may be of another --algorithm."
   }
 
-  "Unexplained: no short chain of the known mishaps fits this file.\n{hint}\n"
+  "{hint}\n"
 }
 
 fn wrapper_hint(wrapper: Wrapper?) -> Text {

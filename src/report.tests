@@ -121,7 +121,8 @@ test "a line whose ending was hit is quoted with the next" {
 fn report_on(damaged: [u8], original: [u8]) -> Text {
   algorithm = Algorithm.crc64xz
   expected = Expected { algorithm, size: original.size, checksum: algorithm.checksum(original) }
-  mismatch(damaged, expected, search.search(damaged, expected, 4))
+  findings = search.search(damaged, expected, 4)
+  mismatch(damaged, expected, findings, Verdict(findings, algorithm))
 }
 
 table Encoding | width: Size | is_big_endian: Bool {
@@ -262,11 +263,9 @@ test "a lone restoration is uncertain just when its caution gives 1 file in 100 
   flips_tried = Int.of((i128(1) << algorithm.width) / odds + each(0, 1)) else return
   candidate = Candidate { flip: if each(false, true) { :early(model.bit_at(0)) } else { none } }
   restorations: List<Explanation> = [Explanation { layer: Layer.whole("a"), candidate }]
-  text = mismatch(
-    "a",
-    Expected { algorithm, size: 1, checksum: 0 },
-    Findings { restorations, flips_tried, outer_wrapper: none },
-  )
+  findings = Findings { restorations, flips_tried, outer_wrapper: none }
+  expected = Expected { algorithm, size: 1, checksum: 0 }
+  text = mismatch("a", expected, findings, Verdict(findings, algorithm))
 
   is_doubted = text.contains("for most files.")
     or List.filled_by(100, i => i + 1).any(n => text.contains("1 file in {n}."))
