@@ -1,18 +1,15 @@
 // Puts the results into words.
 import printf
 import ./candidate { Candidate, Mishap }
-import ./charset { max_char_tail }
 import ./checksum { Algorithm, Expected }
 import ./coincidence
 import ./explanation { Explanation }
 import ./layer { Wrapper }
+import ./quote { Quote }
 import ./search { Findings }
-import ./stream { Excerpt, Stuck }
+import ./stream { Stuck }
 import ./syndrome { Change }
 import ./verdict { Verdict, may_well_be_chance }
-
-// How many bytes to quote on each side of a flipped bit.
-const quote_radius = 80
 
 pub fn intact(expected: Expected) -> Text { "The file is intact: {summary(expected)}.\n" }
 
@@ -155,56 +152,19 @@ fn describe_flip(bit: Change, place: Str, was: u8) -> Text {
 }
 
 fn describe_early_flip(bit: Change, file: [u8], candidate: Candidate) -> Text {
-  // The extra bytes show whether the line goes on, and whether the quote would split a character.
-  radius = quote_radius + max_char_tail
-  excerpt = stream.excerpt(file, candidate, bit.offset, radius) catch Stuck(_) {
+  excerpt = stream.excerpt(file, candidate, bit.offset, quote.excerpt_radius) catch Stuck(_) {
     panic("it was streamed before")
   }
 
-  describe_flip(bit, "the original", excerpt.bytes[excerpt.at]) + quotes(excerpt, bit.mask)
+  quoted = quote.of(excerpt, bit.mask).map(show_quote) else ""
+  describe_flip(bit, "the original", excerpt.bytes[excerpt.at]) + quoted
 }
 
-// Shows the line before and after the flip, or nothing if that stretch of the original isn't text.
-fn quotes(excerpt: Excerpt, mask: u8) -> Text {
-  Excerpt { bytes, at, line } = excerpt
-  (line_start, line_end) = line_around(bytes, at)
-  start = char_across(bytes, max(line_start, at - quote_radius)).1
-  end = char_across(bytes, min(line_end, at + 1 + quote_radius)).0
-  was = bytes[start..end]
-  if not is_text(was) { return "" }
-
-  now = concat([bytes[start..at], [bytes[at] ^ mask], bytes[at + 1..end]])
-  opening = if start > line_start { "…" } else { "" }
-  closing = if end < line_end { "…" } else { "" }
-  "\n      Line {line} was: {opening}{printable(was)}{closing}"
-    + "\n      Line {line} now: {opening}{printable(now)}{closing}"
-}
-
-// Returns where the line starts and ends. A line ending that was hit doesn't count as one.
-fn line_around(bytes: [u8], at: Size) -> (Size, Size) {
-  before = if bytes[..at + 1].ends_with("\r\n") { bytes[..at - 1] } else { bytes[..at] }
-  after = bytes[at + 1..]
-  (
-    before.find_last_where(is_line_break).map(found => found + 1) else 0,
-    at + 1 + (after.find_where(is_line_break) else after.size),
-  )
-}
-
-// Returns the start and end of the character that this cut would split, or else the cut for both.
-fn char_across(bytes: [u8], cut: Size) -> (Size, Size) {
-  for start in max(cut - max_char_tail, 0)..cut {
-    if bytes.decode_char(start) is some((_, size)) and start + size > cut {
-      return (start, start + size)
-    }
-  }
-
-  (cut, cut)
-}
-
-fn is_line_break(byte: u8) -> Bool { byte is '\n' | '\r' }
-
-fn is_text(bytes: [u8]) -> Bool {
-  bytes.utf8() is not none and bytes.all(byte => byte >= ' ' or byte.is_space())
+fn show_quote(quote: Quote) -> Text {
+  opening = if quote.is_start_cut { "…" } else { "" }
+  closing = if quote.is_end_cut { "…" } else { "" }
+  "\n      Line {quote.line} was: {opening}{printable(quote.was)}{closing}"
+    + "\n      Line {quote.line} now: {opening}{printable(quote.now)}{closing}"
 }
 
 // The file may be anyone's, so it mustn't be able to send commands to the terminal.
