@@ -4,6 +4,7 @@ import ./candidate { Candidate, Mishap }
 import ./checksum { Algorithm, Expected }
 import ./coincidence
 import ./explanation { Explanation }
+import ./impact { Impact }
 import ./layer { Wrapper }
 import ./quote { Quote }
 import ./search { Findings }
@@ -68,7 +69,7 @@ fn section(number: Int, explanation: Explanation) -> Text {
     text.add("  - {line}\n")
   }
 
-  text + "  {impact(explanation).join("\n  ")}\n"
+  text + "  {impact.of(explanation).map(describe_impact).join("\n  ")}\n"
 }
 
 fn coincidence_warning(algorithm: Algorithm, flips_tried: Int) -> Text {
@@ -172,55 +173,18 @@ fn printable(bytes: [u8]) -> Text {
   printf.replace_control_chars(bytes.replace("\t", " ").utf8_lossy())
 }
 
-// Answers the owner's question: did anything important change? Each kind of harm gets a line.
-fn impact(explanation: Explanation) -> List<Str> {
-  Explanation { layer, candidate } = explanation
-  if layer.wrappers.is_empty() { return unwrapped_impact(layer.bytes(), candidate) }
-  var lines: List<Str> = if candidate.mishap_count() == 0 {
-    ["No byte of the content changed."]
-  } else {
-    unwrapped_impact(layer.bytes(), candidate)
-  }
-
-  lines.push("The file is wrapped, so it may not open until it's restored.")
-  lines
-}
-
-fn unwrapped_impact(file: [u8], candidate: Candidate) -> List<Str> {
-  Candidate { conversion, edges, flip } = candidate
-  var lines = List<Str>()
-  (padding_start, padding_end) = edges.padding_span(file.size)
-  is_flip_in_padding = flip is some(:late(bit)) and padding_start <= bit.offset < padding_end
-  if flip is not none and not is_flip_in_padding {
-    lines.push("The content changed: check the place where the bit flipped.")
-  }
-
-  if conversion.doubling is not :single {
-    lines.push(
+fn describe_impact(impact: Impact) -> Str {
+  match impact {
+    :no_byte_changed => "No byte of the content changed."
+    :no_word_changed => "If the file is plain text, no words changed. Any other kind may be broken until it's restored."
+    :bit_flipped => "The content changed: check the place where the bit flipped."
+    :characters_reencoded =>
       "The content changed: characters outside ASCII, such as accented letters, were re-encoded."
-    )
-  }
-
-  if file[padding_start..padding_end].any(byte => byte > ' ') {
-    lines.push("The content changed: the padding shows as extra characters at the end.")
-  }
-
-  is_more_than_a_flip = conversion.mishap_count() + edges.mishap_count() > 0
-  if is_more_than_a_flip
-      and is_binary_or_wide(file[edges.body_start()..edges.body_end(file.size)]) {
-    lines.push(
+    :padding_shows => "The content changed: the padding shows as extra characters at the end."
+    :not_plain_text =>
       "The file looks like binary data, UTF-16 or UTF-32, which may be broken until it's restored."
-    )
+    :wrapped => "The file is wrapped, so it may not open until it's restored."
   }
-
-  if not lines.is_empty() { return lines }
-  ["If the file is plain text, no words changed. Any other kind may be broken until it's restored."]
-}
-
-// In UTF-16 and UTF-32, one byte more or less garbles all that follows. Such text starts with a
-// byte-order mark, or has zeros in each ASCII character.
-fn is_binary_or_wide(bytes: [u8]) -> Bool {
-  bytes.starts_with([0xff, 0xfe]) or bytes.starts_with([0xfe, 0xff]) or bytes.has(0)
 }
 
 fn show_byte(byte: u8) -> Text {
