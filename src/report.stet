@@ -12,7 +12,9 @@ import ./stream { Stuck }
 import ./syndrome { Change }
 import ./verdict { Verdict, may_well_be_chance }
 
-pub fn intact(expected: Expected) -> Text { "The file is intact: {summary(expected)}.\n" }
+pub fn intact(expected: Expected) -> Text {
+  "The file is intact: {summary(expected.algorithm, expected.size, expected.checksum)}.\n"
+}
 
 pub fn mismatch(file: [u8], expected: Expected, findings: Findings, verdict: Verdict) -> Text {
   proved require verdict == Verdict(findings, expected.algorithm)
@@ -26,8 +28,9 @@ pub fn mismatch(file: [u8], expected: Expected, findings: Findings, verdict: Ver
   }
 
   restorations = findings.restorations
-  actual = Expected { ..expected, size: file.size, checksum: expected.algorithm.checksum(file) }
-  var text = "Expected: {summary(expected)}\nFound:    {summary(actual)}\n\n"
+  algorithm = expected.algorithm
+  var text = "Expected: {summary(algorithm, expected.size, expected.checksum)}\n"
+    + "Found:    {summary(algorithm, file.size, algorithm.checksum(file))}\n\n"
   text.add("{headline(verdict)}\n")
   if verdict is :unexplained {
     return text + length_hint(file.size, expected.size) + wrapper_hint(findings.outer_wrapper)
@@ -35,7 +38,7 @@ pub fn mismatch(file: [u8], expected: Expected, findings: Findings, verdict: Ver
 
   text.add(listing(restorations))
   if restorations.any(found => found.candidate.flip is not none) {
-    text.add(coincidence_warning(expected.algorithm, findings.flips_tried))
+    text.add(coincidence_warning(algorithm, findings.flips_tried))
   }
 
   text
@@ -90,8 +93,8 @@ fn headline(verdict: Verdict) -> Text {
   }
 }
 
-fn summary(file: Expected) -> Text {
-  "{byte_count(file.size)}, {file.algorithm.title} {file.algorithm.format(file.checksum)}"
+fn summary(algorithm: Algorithm, size: Size, checksum: u64) -> Text {
+  "{byte_count(size)}, {algorithm.title} {algorithm.format(checksum)}"
 }
 
 fn byte_count(count: Int) -> Text {
