@@ -67,10 +67,15 @@ pub fn Candidate.mishap_count(self) -> Int {
   @conversion.mishap_count() + @edges.mishap_count() + Int(@flip is not none)
 }
 
-// Simpler candidates have lower numbers.
-pub fn Candidate.complexity(self) -> Int { 3 * @mishap_count() + @flip_rank() }
+// Simpler candidates are ranked lower, starting with the fewest mishaps. Among chains of one
+// length, those with a flipped bit come last, since they're far likelier to fit by coincidence. An
+// early flip goes before a late one, since the report can quote the line that it changed.
+pub fn Candidate.rank(self) -> (Int, Int) {
+  flip_rank = match @flip {
+    none => 0
+    some(:early(_)) => 1
+    some(:late(_)) => 2
+  }
 
-// Among chains of one length, those with a flipped bit come last, since they're far likelier to fit
-// by coincidence. An early flip goes before a late one, since the report can quote the line that it
-// changed.
-pub fn Candidate.flip_rank(self) -> Int { Int(@flip is not none) + Int(@flip is some(:late(_))) }
+  (@mishap_count(), flip_rank)
+}

@@ -10,9 +10,10 @@ pub spec fn Explanation.restored(self) -> [u8]? { restoration(@layer.bytes(), @c
 
 pub fn Explanation.mishap_count(self) -> Int { @candidate.mishap_count() + @layer.wrappers.size }
 
-// Simpler explanations are ranked lower.
+// Extends the candidate's rank. Each wrapper counts as a mishap, and the wrappers break any tie.
 pub fn Explanation.rank(self) -> (Int, Int, Size, (Size, Size)) {
-  (@mishap_count(), @candidate.flip_rank(), @layer.wrappers.size, @layer.part_numbers())
+  (mishaps, flip_rank) = @candidate.rank()
+  (mishaps + @layer.wrappers.size, flip_rank, @layer.wrappers.size, @layer.part_numbers())
 }
 
 // The order that's promised, in terms of the chains that the user is shown: fewer mishaps first,

@@ -290,8 +290,8 @@ fn without_repeats(leads: [Lead], file: [u8]) -> List<Lead> {
   kept
 }
 
-fn Lead.rank(self) -> (Int, Bool) {
-  (@candidate.complexity(), @candidate.edges.padding is not none)
+fn Lead.rank(self) -> ((Int, Int), Bool) {
+  (@candidate.rank(), @candidate.edges.padding is not none)
 }
 
 // All that decides what a lead streams, and how that's followed up.
