@@ -280,15 +280,10 @@ fn Edges.cut(self, file: [u8], conversion: Conversion, unit: [u8], run_flip: Cha
   end = @body_end(file.size)
   if @body_start() > end { return none }
 
-  newline_size = @newline.in_file.size
-  (newline_at, padding_at) = if @is_newline_last {
-    (file.size - newline_size, end)
-  } else {
-    (end, end + newline_size)
-  }
-
+  (padding_start, padding_end) = @padding_span(file.size)
+  newline_at = if @is_newline_last { padding_end } else { end }
   var flaws = differences(file, 0, @mark.in_file) + differences(file, newline_at, @newline.in_file)
-  if run_flip is some(bit) and bit.offset >= padding_at { flaws.push(bit) }
+  if run_flip is some(bit) and bit.offset >= padding_start { flaws.push(bit) }
   match flaws {
     [] => Cut { edges: self, flip: none, savings: @savings(conversion, unit) }
     [bit] if bit.mask.is_power_of_two() => {
