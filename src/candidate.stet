@@ -8,7 +8,7 @@ pub data Candidate {
   conversion: Conversion = Conversion {},
   edges: Edges = Edges {},
   flip: Flip? = none,
-} where edges.misreadings() <= conversion.doubling.count()
+} where edges.times_misread() <= conversion.misreadings.count()
 
 // An early flip is counted as the first mishap, so its offset is in the original. That also covers
 // one that came later, if it hit a byte that the other mishaps had only carried along. A late
@@ -41,13 +41,13 @@ pub fn Candidate.mishaps(self) -> List<Mishap> {
   if @conversion.line_endings is some(endings) { mishaps.push(:line_endings(endings)) }
 
   // Whatever else was added comes just before the misreadings that it went through.
-  charsets = @conversion.doubling.charsets()
+  charsets = @conversion.misreadings.charsets()
   for left in reverse 0..=charsets.size {
     // The list stays short, so claims can rely on getting it.
     invariant mishaps.size <= 5 + 5 * (charsets.size + 1 - left)
 
-    if not mark.in_file.is_empty() and mark.misreadings == left { mishaps.push(:mark_added) }
-    if (padding?.misreadings else 0) == left {
+    if not mark.in_file.is_empty() and mark.times_misread == left { mishaps.push(:mark_added) }
+    if (padding?.times_misread else 0) == left {
       is_added = not newline.in_file.is_empty()
       if is_added and not is_newline_last { mishaps.push(:final_newline(newline)) }
       if padding is some(run) and not run.is_converted { mishaps.push(:padded(run)) }

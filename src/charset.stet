@@ -1,5 +1,5 @@
-// Doubled text encoding: a program takes each byte for a character of an old one-byte character
-// set, and saves that character as UTF-8. So "é" becomes "Ã©".
+// A misreading: a program takes each byte for a character of an old one-byte character set, and
+// saves that character as UTF-8. So "é" becomes "Ã©". SPEC.md calls this doubled text encoding.
 
 pub table Charset | title: Str {
   windows_1252    | "Windows-1252"

@@ -21,42 +21,42 @@ pub table LineEndings | original: Str | damaged: Str | key: u8 | description: St
 
 // Misreading leaves CR and LF alone, so it makes no difference whether it came before or after the
 // change of line endings.
-pub data Conversion { line_endings: LineEndings? = none, doubling: Doubling = :single }
+pub data Conversion { line_endings: LineEndings? = none, misreadings: Misreadings = :not_misread }
 
 // The character sets that the text was misread as, in the order that it happened.
-pub type Doubling = single | once(Charset) | twice(Charset, Charset)
+pub type Misreadings = not_misread | once(Charset) | twice(Charset, Charset)
 
-pub fn Doubling.all() -> List<Doubling> {
-  claim every doubling: Doubling { result.has(doubling) }
+pub fn Misreadings.all() -> List<Misreadings> {
+  claim every misreadings: Misreadings { result.has(misreadings) }
 
-  var doublings: List<Doubling> = [:single]
+  var all: List<Misreadings> = [:not_misread]
   for first in Charset.all {
-    doublings.push(:once(first))
-    for second in Charset.all { doublings.push(:twice(first, second)) }
+    all.push(:once(first))
+    for second in Charset.all { all.push(:twice(first, second)) }
   }
 
-  doublings
+  all
 }
 
-pub fn Doubling.charsets(self) -> List<Charset> {
+pub fn Misreadings.charsets(self) -> List<Charset> {
   match self {
-    :single => []
+    :not_misread => []
     :once(only) => [only]
     :twice(first, second) => [first, second]
   }
 }
 
-pub fn Doubling.count(self) -> Size {
+pub fn Misreadings.count(self) -> Size {
   match self {
-    :single => 0
+    :not_misread => 0
     :once(_) => 1
     :twice(_, _) => 2
   }
 }
 
-pub inline fn Doubling.undo(self, bytes: [u8], at: Size) -> charset.Decoded? {
+pub inline fn Misreadings.undo(self, bytes: [u8], at: Size) -> charset.Decoded? {
   match self {
-    :single => charset.Decoded { byte: try bytes.get(at), width: 1 }
+    :not_misread => charset.Decoded { byte: try bytes.get(at), width: 1 }
     :once(only) => only.undo(bytes, at)
     :twice(first, second) => charset.undo_twice(first, second, bytes, at)
   }
@@ -82,13 +82,15 @@ const vector_size = 32
 pub fn Conversion.all() -> List<Conversion> {
   claim every conversion: Conversion { result.has(conversion) }
 
-  Doubling.all().flat_map(doubling => {
-    [Conversion { doubling }]
-      + LineEndings.all.map(line_endings => Conversion { line_endings, doubling })
+  Misreadings.all().flat_map(misreadings => {
+    [Conversion { misreadings }]
+      + LineEndings.all.map(line_endings => Conversion { line_endings, misreadings })
   })
 }
 
-pub fn Conversion.mishap_count(self) -> Int { Int(@line_endings is not none) + @doubling.count() }
+pub fn Conversion.mishap_count(self) -> Int {
+  Int(@line_endings is not none) + @misreadings.count()
+}
 
 // Returns how much this byte of a damaged file adds to the size of the original. That's how a
 // candidate's size is known without reading the file again. It's only meaningful in total, and
@@ -100,8 +102,8 @@ pub fn Conversion.weight(self, byte: u8) -> Int {
 
   // Each character was one byte, so count the bytes that start one. After two misreadings, count
   // those that stand for such a byte: ASCII, and 0xc3, which starts U+00C0 to U+00FF.
-  match @doubling {
-    :single => 1
+  match @misreadings {
+    :not_misread => 1
     :once(_) => Int(byte < 0x80 or byte >= 0xc0)
     :twice(_, _) => Int(byte < 0x80 or byte == 0xc3)
   }
@@ -136,9 +138,9 @@ pub fn Conversion.restored_size(self, counts: Histogram) -> Int {
   size
 }
 
-// Whether a file with these bytes could show any of the doubling.
-pub fn Doubling.has_traces(self, counts: Histogram) -> Bool {
-  self is :single or counts[0x80..].any(count => count > 0)
+// Whether a file with these bytes could show any of these misreadings.
+pub fn Misreadings.has_traces(self, counts: Histogram) -> Bool {
+  self is :not_misread or counts[0x80..].any(count => count > 0)
 }
 
 // Returns the token that starts at `at`, or none if the conversion couldn't have written this.
@@ -156,7 +158,7 @@ pub inline fn Conversion.token_at(self, bytes: [u8], at: Size) -> Token? {
     if original.size == 1 and byte == original[0] { return none }
   }
 
-  decoded = try @doubling.undo(bytes, at)
+  decoded = try @misreadings.undo(bytes, at)
   Token { width: decoded.width, first: decoded.byte }
 }
 
@@ -212,7 +214,7 @@ pub simd fn Conversion.undo(self, input: [u8], limit: Size, edit output: [u8]) -
     == Undone { bytes: output[..result.produced], end: result.consumed, is_stuck: result.is_stuck }
 
   (first, second) = @marker_bytes()
-  high_bit: u8 = if @doubling is :single { 0 } else { 0x80 }
+  high_bit: u8 = if @misreadings is :not_misread { 0 } else { 0x80 }
   var at: Size = 0, produced: Size = 0
   while at < limit and at + 2 * vector_size <= input.size {
     invariant produced <= output.size and @has_reached(input, limit, at, output[..produced])
@@ -268,7 +270,7 @@ inline fn Token.write(self, edit output: [u8], at: Size) -> Size {
   2
 }
 
-// Every byte stands for itself, apart from these two and the high bytes of doubled text.
+// Every byte stands for itself, apart from these two and the high bytes of misread text.
 fn Conversion.marker_bytes(self) -> (u8, u8) {
   endings = @line_endings else return (0x80, 0x80)
   (endings.damaged[0], endings.original[0])

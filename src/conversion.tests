@@ -12,11 +12,12 @@ test "line endings, by hand" {
   expect Conversion { line_endings: :crlf_to_lf }.undo_all("a\n\n") == "a\r\n\r\n".bytes
 }
 
-test "doubled text, by hand" {
-  expect Conversion { doubling: :once(:latin_1) }.undo_all("rÃ©sumÃ©") == "résumé".bytes
-  expect Conversion { doubling: :once(:windows_1252) }.undo_all("itâ€™s") == "it’s".bytes
-  expect Conversion { doubling: :once(:latin_1) }.undo_all("itâ€™s") is none
-  expect Conversion { doubling: :twice(:windows_1252, :windows_1252) }.undo_all("ÃƒÂ©") == "é".bytes
+test "misread text, by hand" {
+  expect Conversion { misreadings: :once(:latin_1) }.undo_all("rÃ©sumÃ©") == "résumé".bytes
+  expect Conversion { misreadings: :once(:windows_1252) }.undo_all("itâ€™s") == "it’s".bytes
+  expect Conversion { misreadings: :once(:latin_1) }.undo_all("itâ€™s") is none
+  expect Conversion { misreadings: :twice(:windows_1252, :windows_1252) }.undo_all("ÃƒÂ©")
+    == "é".bytes
 }
 
 test "a conversion that destroyed nothing is undone" (pieces: List<Piece>) {

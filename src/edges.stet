@@ -1,10 +1,10 @@
 // The mishaps at a file's start and end. Undoing them cuts bytes off the file, or puts bytes back.
-import ./conversion { Conversion, Doubling, LineEndings, max_flip_growth, max_token_size }
+import ./conversion { Conversion, LineEndings, Misreadings, max_flip_growth, max_token_size }
 import ./syndrome { Change }
 
 // What happened to the byte-order mark. One that was added before the text was misread is garbled
-// with it, `misreadings` times, and in the same way by either character set.
-pub table Mark  | in_file: Str | in_original: Str | misreadings: Size {
+// with it, and in the same way by either character set.
+pub table Mark  | in_file: Str | in_original: Str | times_misread: Size {
   kept          | ""           | ""               | 0
   added         | "\u{feff}"   | ""               | 0
   lost          | ""           | "\u{feff}"       | 0
@@ -22,12 +22,12 @@ pub table FinalNewline | in_file: Str | in_original: Str | description: Str {
   cr_lost              | ""           | "\r"             | "(CR) was removed"
 }
 
-// Copies of one byte that were added at the end. They were then misread `misreadings` times, or
-// converted as line endings, so that each takes `width` bytes of the file.
+// Copies of one byte that were added at the end. They may then have been misread, or converted as
+// line endings, so that each takes `width` bytes of the file.
 pub data Padding {
   byte: u8,
   count: Size,
-  misreadings: Size = 0,
+  times_misread: Size = 0,
   is_converted: Bool = false,
   width: Size = 1,
 }
@@ -44,7 +44,9 @@ pub fn Edges.mishap_count(self) -> Int {
 }
 
 // How many misreadings the added bytes went through, at most.
-pub fn Edges.misreadings(self) -> Size { max(@mark.misreadings, @padding?.misreadings else 0) }
+pub fn Edges.times_misread(self) -> Size {
+  max(@mark.times_misread, @padding?.times_misread else 0)
+}
 
 // The body is the part of the file that's left when the edges are cut off.
 pub fn Edges.body_start(self) -> Size { @mark.in_file.size }
@@ -99,9 +101,9 @@ fn last_units(bytes: [u8], width: Size) -> List<List<u8>> {
     units.push(unit)
   }
 
-  doublings = Doubling.all()
+  possible = Misreadings.all()
   units.filter(unit => {
-    doublings.any(doubling => doubling.undo(unit, 0)?.width == width)
+    possible.any(misreadings => misreadings.undo(unit, 0)?.width == width)
       or LineEndings.all.any(endings => endings.damaged.bytes == unit)
   })
 }
@@ -140,15 +142,15 @@ fn Run.as_padding(self, conversion: Conversion) -> Padding? {
     }
   }
 
-  doubling = conversion.doubling
-  var tails: List<Doubling> = [:single, doubling]
-  if doubling is :twice(_, last) { tails.push(:once(last)) }
+  misreadings = conversion.misreadings
+  var tails: List<Misreadings> = [:not_misread, misreadings]
+  if misreadings is :twice(_, last) { tails.push(:once(last)) }
   for tail in tails {
     if tail.undo(@unit, 0) is some(decoded) and decoded.width == @unit.size {
       return Padding {
         byte: decoded.byte,
         count: @count,
-        misreadings: tail.count(),
+        times_misread: tail.count(),
         width: @unit.size,
       }
     }
@@ -182,7 +184,7 @@ spec fn Edges.is_due(self, file: [u8], conversion: Conversion, excess: Int) -> B
   opaque
 
   @is_shown_by(file)
-    and @mark.misreadings <= conversion.doubling.count()
+    and @mark.times_misread <= conversion.misreadings.count()
     and @bare_savings(conversion) == excess
 }
 
@@ -204,7 +206,7 @@ pub fn find(file: [u8], tail_runs: [Run], conversion: Conversion, excess: Int) -
 
   var cuts = List<Cut>()
   for mark_index, mark in Mark.all {
-    if mark.misreadings > conversion.doubling.count() { continue }
+    if mark.times_misread > conversion.misreadings.count() { continue }
     for newline_index, newline in FinalNewline.all {
       invariant every edges: Edges {
         if (Int(edges.mark) < mark_index

@@ -25,7 +25,7 @@ fn of_unwrapped(file: [u8], candidate: Candidate) -> List<Impact> {
   (padding_start, padding_end) = edges.padding_span(file.size)
   is_flip_in_padding = flip is some(:late(bit)) and padding_start <= bit.offset < padding_end
   if flip is not none and not is_flip_in_padding { harms.push(:bit_flipped) }
-  if conversion.doubling is not :single { harms.push(:characters_reencoded) }
+  if conversion.misreadings is not :not_misread { harms.push(:characters_reencoded) }
   if file[padding_start..padding_end].any(byte => byte > ' ') { harms.push(:padding_shows) }
 
   is_more_than_a_flip = conversion.mishap_count() + edges.mishap_count() > 0

@@ -62,7 +62,7 @@ pub fn misread(bytes: [u8], charset: Charset) -> List<u8> {
 pub fn convert(original: [u8], conversion: Conversion) -> List<u8> {
   var bytes = copy original
   if conversion.line_endings is some(endings) { bytes = convert_line_endings(bytes, endings) }
-  for charset in conversion.doubling.charsets() { bytes = misread(bytes, charset) }
+  for charset in conversion.misreadings.charsets() { bytes = misread(bytes, charset) }
   bytes
 }
 

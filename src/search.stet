@@ -158,7 +158,7 @@ spec fn is_evident(file: [u8], candidate: Candidate, max_mishaps: Int) -> Bool {
   candidate.mishaps().size <= max_mishaps
     and flip is none
     and cut.is_shown_by(file)
-    and (conversion.doubling is :single or file.any(byte => byte >= 0x80))
+    and (conversion.misreadings is :not_misread or file.any(byte => byte >= 0x80))
     and if conversion.line_endings is some(endings) { file.has(endings.key) }
 }
 
@@ -207,13 +207,13 @@ fn find_leads(file: [u8], size: Size, max_mishaps: Int) -> List<Lead> {
 
     prove every due: Candidate {
       if is_due(file, due, size, max_mishaps) and due.conversion == conversion {
-        conversion.doubling.has_traces(counts)
+        conversion.misreadings.has_traces(counts)
       }
     } by {
       shows_in_counts(file, counts, due, max_mishaps)
     }
 
-    if not conversion.doubling.has_traces(counts) { continue }
+    if not conversion.misreadings.has_traces(counts) { continue }
     has_endings = conversion.line_endings.map(endings => counts[endings.key] > 0) else true
     excess = conversion.restored_size(counts) - size
     cuts = edges.find(file, runs, conversion, excess)

@@ -119,7 +119,7 @@ test "simpler explanations come first, whatever order they were found in" {
   file = model.colliding_text('\n').replace("\n", "\r\n")
   first = Candidate { conversion: Conversion { line_endings: :cr_to_crlf } }
   second = Candidate {
-    conversion: Conversion { line_endings: :lf_to_crlf, doubling: :once(:latin_1) },
+    conversion: Conversion { line_endings: :lf_to_crlf, misreadings: :once(:latin_1) },
   }
 
   expected = expected_of(model.colliding_text('\n'))

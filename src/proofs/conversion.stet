@@ -22,7 +22,7 @@ spec fn Conversion.has_reached(self, input: [u8], limit: Int, at: Int, done: [u8
 
 // Whether this byte stands for itself, wherever it is.
 pub spec fn Conversion.is_plain(self, byte: u8) -> Bool {
-  (@doubling is :single or byte < 0x80)
+  (@misreadings is :not_misread or byte < 0x80)
     and if @line_endings is some(endings) {
       byte != endings.damaged[0] and byte != endings.original[0]
     }

@@ -20,7 +20,7 @@ proof fn shows_in_counts(
   max_mishaps: Int,
 ) {
   require conversion.is_histogram(counts, file), is_evident(file, candidate, max_mishaps)
-  claim candidate.conversion.doubling.has_traces(counts)
+  claim candidate.conversion.misreadings.has_traces(counts)
   claim if candidate.conversion.line_endings is some(endings) { counts[endings.key] > 0 }
 
   if file.first_where(byte => byte >= 0x80) is some(high) { prove counts[0x80..][high - 0x80] > 0 }
