@@ -88,6 +88,10 @@ pub fn all(file: [u8], max_mishaps: Int) -> List<Layer> {
   layers
 }
 
+// Returns the wrapper that the whole file is, given all of its layers. Every layer but the file
+// itself is inside that wrapper, so the last will do, and a layer lists its outer wrapper last.
+pub fn outer_wrapper(layers: [Layer]) -> Wrapper? { layers.last()?.wrappers.last() }
+
 // Returns what's just inside this layer, which is nothing unless all of it is a wrapper.
 fn Layer.unwrapped(take self) -> List<Layer> {
   if form.parts(@bytes()) is some(parts) {

@@ -40,7 +40,7 @@ pub fn search(file: [u8], expected: Expected, max_mishaps: Int) -> Findings {
   claim are_different(result.restorations)
 
   // Looking inside never costs an answer that searching just the file itself would give.
-  claim every candidate in search_layer(file, expected, max_mishaps).proposals {
+  claim every candidate in search_layer(file, expected, max_mishaps).candidates {
     offers(result.restorations, Explanation { layer: Layer.whole(file), candidate })
   }
 
@@ -68,15 +68,15 @@ pub fn search(file: [u8], expected: Expected, max_mishaps: Int) -> Findings {
   }
 
   layers = layer.all(file, max_mishaps)
-  trials = parallel.map(
+  fitting = parallel.map(
     layers,
     layer => search_layer(layer.bytes(), expected, max_mishaps - layer.wrappers.size),
   )
-  outer_wrapper = layers.last()?.wrappers.last()
+  outer_wrapper = layer.outer_wrapper(layers)
   spec searched = layers
-  restorations = distinct_restorations(explanations(layers, trials), expected.algorithm)
+  restorations = distinct_restorations(explanations(layers, fitting), expected.algorithm)
   prove every i, layer in searched {
-    every candidate in trials[i].proposals {
+    every candidate in fitting[i].candidates {
       offers(restorations, Explanation { layer, candidate })
     }
   }
@@ -84,62 +84,65 @@ pub fn search(file: [u8], expected: Expected, max_mishaps: Int) -> Findings {
   prove every i, layer in searched {
     every lead in find_leads(layer.bytes(), expected.size, max_mishaps - layer.wrappers.size) {
       every candidate in follow(layer.bytes(), lead, expected).proposals {
-        if fits(layer.bytes(), candidate, expected) { trials[i].proposals.has(candidate) }
+        if fits(layer.bytes(), candidate, expected) { fitting[i].candidates.has(candidate) }
       }
     }
   }
 
-  Findings { restorations, flips_tried: trials.sum(trial => trial.flips_tried), outer_wrapper }
+  Findings { restorations, flips_tried: fitting.sum(found => found.flips_tried), outer_wrapper }
 }
 
-// Pairs each trial's proposals with the layer that they're for.
-fn explanations(take layers: List<Layer>, trials: [Trial]) -> List<Explanation> {
+// Pairs each candidate with the layer that it fits.
+fn explanations(take layers: List<Layer>, fitting: [Fitting]) -> List<Explanation> {
   from layers
-  require layers.size == trials.size
+  require layers.size == fitting.size
   claim every found in result {
     any i, layer in layers {
-      identical(found.layer, layer) and trials[i].proposals.has(found.candidate)
+      identical(found.layer, layer) and fitting[i].candidates.has(found.candidate)
     }
   }
 
   claim every i, layer in layers {
-    every candidate in trials[i].proposals {
+    every candidate in fitting[i].candidates {
       any found in result { identical(found, Explanation { layer, candidate }) }
     }
   }
 
   var all = List<Explanation>()
   for i, layer in layers {
-    all.append(trials[i].proposals.map(candidate => Explanation { layer, candidate }))
+    all.append(fitting[i].candidates.map(candidate => Explanation { layer, candidate }))
   }
 
   all
 }
 
+// The candidates for one layer that were checked, and fit.
+data Fitting { candidates: List<Candidate>, flips_tried: Int }
+
 // Returns only the proposals that fit, so that a form's many parts don't pile up the rest. From
 // here down, `file` is one layer's bytes.
-fn search_layer(file: [u8], expected: Expected, max_mishaps: Int) -> Trial {
-  claim every candidate in result.proposals { fits(file, candidate, expected) }
-  claim every candidate in result.proposals { restores(file, candidate, expected) }
+fn search_layer(file: [u8], expected: Expected, max_mishaps: Int) -> Fitting {
+  claim every candidate in result.candidates { fits(file, candidate, expected) }
+  claim every candidate in result.candidates { restores(file, candidate, expected) }
   claim every candidate: Candidate {
     if expected.algorithm.is_defined()
         and is_evident(file, candidate, max_mishaps)
         and restores(file, candidate, expected) {
-      result.proposals.has(candidate)
+      result.candidates.has(candidate)
     }
   }
 
   claim every lead in find_leads(file, expected.size, max_mishaps) {
     every candidate in follow(file, lead, expected).proposals {
-      if fits(file, candidate, expected) { result.proposals.has(candidate) }
+      if fits(file, candidate, expected) { result.candidates.has(candidate) }
     }
   }
 
   leads = find_leads(file, expected.size, max_mishaps)
   trials = parallel.map(leads, lead => follow(file, lead, expected))
   proposals = trials.flat_map(trial => copy trial.proposals)
-  Trial {
-    proposals: parallel.filter(proposals, candidate => fits(file, candidate, expected)),
+  Fitting {
+    candidates: parallel.filter(proposals, candidate => fits(file, candidate, expected)),
     flips_tried: trials.sum(trial => trial.flips_tried),
   }
 }
@@ -307,6 +310,7 @@ fn Lead.footprint(self, file_size: Size) -> Footprint {
   }
 }
 
+// What following one lead turned up. Its proposals haven't been checked, and may not fit.
 data Trial { proposals: List<Candidate> = [], flips_tried: Int = 0 }
 
 // Streams a lead once, and proposes it, or else the flipped bits that would make it fit.
