@@ -1,15 +1,22 @@
 // Looks for a bit that flipped in what a conversion had written, such as the CR of a CRLF. Such a
-// flip can change several bits of the restoration, or its length, or stop the undo altogether.
+// flip can stop the undo altogether, change a byte of the restoration, or change its length, and
+// there's a function here to find each kind.
 //
 // These functions only propose bits. Each one is then checked by streaming the whole restoration.
 import ./candidate { Candidate }
-import ./conversion { Conversion, Token, max_token_size, output_room }
+import ./checksum { Algorithm }
+import ./conversion { Conversion, LineEndings, Token, max_token_size, output_room, starts_at }
 import ./stream { default_block_size }
 import ./syndrome { Change }
 
 // Returns the flips that get the undo past `stuck_at`, and make the restoration `growth` bytes
 // longer. Only one in or next to that token can.
-pub fn near_stop(file: [u8], candidate: Candidate, stuck_at: Size, growth: Int) -> List<Change> {
+pub fn that_stop_undo(
+  file: [u8],
+  candidate: Candidate,
+  stuck_at: Size,
+  growth: Int,
+) -> List<Change> {
   conversion = candidate.conversion
   from = max(candidate.edges.body_start(), stuck_at - 2 * max_token_size)
   to = min(candidate.edges.body_end(file.size), stuck_at + 2 * max_token_size)
@@ -46,7 +53,7 @@ fn can_undo_across(conversion: Conversion, window: [u8], first: Size, last: Size
 // Returns the flips that make one of these changes to the restoration, which are in order. A flip
 // can change several bits where it makes or breaks a line ending that was swapped for another, or
 // turns one character of Windows-1252 into another.
-pub fn causing(file: [u8], candidate: Candidate, changes: [Change]) -> List<Change> {
+pub fn that_change_byte(file: [u8], candidate: Candidate, changes: [Change]) -> List<Change> {
   conversion = candidate.conversion
   if conversion.mishap_count() == 0 { return [] }
 
@@ -86,4 +93,79 @@ fn flips_in_token(conversion: Conversion, body: [u8], at: Size, mask: u8) -> Lis
   }
 
   found
+}
+
+// The flips that a sweep proposes, and how many it considered.
+pub data Sweep { flips: List<Change> = [], suspects: Int = 0 }
+
+// Returns the flips that made or broke a line ending, and whose repair adds `growth` bytes and puts
+// the checksum right. The candidate must have been streamed without getting stuck, and have left
+// this syndrome.
+//
+// Every line is a suspect, and streaming the file for each would take quadratic time. So one sweep
+// carries two registers along the restoration: the real one, and the one that would have to be
+// there for the rest of the stream to give the right checksum. A suspect is guilty if undoing its
+// flip leads from the first to the second.
+pub fn that_change_length(
+  file: [u8],
+  candidate: Candidate,
+  algorithm: Algorithm,
+  syndrome: u64,
+  growth: Int,
+) -> Sweep {
+  conversion = candidate.conversion
+  endings = conversion.line_endings else return Sweep {}
+  key_position = endings.damaged.find(endings.key) else panic("every ending has its key")
+  possible = slips(endings, growth)
+  if possible.is_empty() { return Sweep {} }
+  var is_suspect = [false; 256]
+  for slip in possible { is_suspect[slip.seen[key_position]] = true }
+
+  prefix = candidate.edges.mark.in_original
+  var actual = algorithm.update(algorithm.start(), prefix)
+  var needed = algorithm.update(algorithm.start() ^ syndrome, prefix)
+  var output = List.filled(output_room(default_block_size), u8(0)), sweep = Sweep {}
+  body = file[..candidate.edges.body_end(file.size)]
+  var at = candidate.edges.body_start()
+  for key_at in at + key_position..body.size {
+    if not is_suspect[body[key_at]] { continue }
+    start = key_at - key_position
+    if not possible.any(slip => starts_at(body, start, slip.seen)) { continue }
+    while at < start {
+      progress = conversion.undo(body[at..], min(start - at, default_block_size), edit output)
+      if progress.is_stuck { panic("it was streamed before") }
+      actual = algorithm.update(actual, output[..progress.produced])
+      needed = algorithm.update(needed, output[..progress.produced])
+      at += progress.consumed
+    }
+
+    if at > start { continue }  // The suspect is part of another token.
+    for slip in possible {
+      if not starts_at(body, start, slip.seen) { continue }
+      sweep.suspects += 1
+      if algorithm.update(actual, slip.right) == algorithm.update(needed, slip.wrong) {
+        sweep.flips.push(Change { offset: key_at, mask: slip.mask })
+      }
+    }
+  }
+
+  sweep
+}
+
+// A way for a flip to have made or broken an ending. The file has `seen`, which the undo turns into
+// `wrong`. With the key byte's `mask` flipped back, it would give `right`.
+data Slip { seen: List<u8>, mask: u8, wrong: List<u8>, right: List<u8> }
+
+// Returns the slips whose repair makes the restoration `growth` bytes longer.
+fn slips(endings: LineEndings, growth: Int) -> List<Slip> {
+  (damaged, original) = (copy endings.damaged.bytes, copy endings.original.bytes)
+  var all = List<Slip>()
+  for bit in 0..8 {
+    mask = u8(1) << bit
+    broken = damaged.map(byte => if byte == endings.key { byte ^ mask } else { byte })
+    all.push(Slip { seen: broken, mask, wrong: broken, right: original })
+    all.push(Slip { seen: damaged, mask, wrong: original, right: broken })
+  }
+
+  all.filter(slip => slip.right.size - slip.wrong.size == growth)
 }

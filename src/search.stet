@@ -9,7 +9,6 @@ import ./candidate { Candidate, Flip }
 import ./checksum { Algorithm, Expected }
 import ./conversion { Conversion, histogram }
 import ./edges
-import ./ending_flips
 import ./explanation { Explanation, is_as_simple }
 import ./late_flips
 import ./layer { Layer, Wrapper }
@@ -324,13 +323,13 @@ fn follow(file: [u8], lead: Lead, expected: Expected) -> Trial {
   Lead { candidate, shortfall, may_flip } = lead
   tally = stream.tally(file, candidate, expected.algorithm) catch Stuck(stuck) {
     if not may_flip { return Trial {} }
-    flips = late_flips.near_stop(file, candidate, stuck.offset, shortfall)
+    flips = late_flips.that_stop_undo(file, candidate, stuck.offset, shortfall)
     return Trial { proposals: with_late_flips(candidate, flips), flips_tried: flips.size }
   }
 
   error = syndrome.of(expected, tally.register, tally.size)
   if shortfall != 0 {
-    swept = ending_flips.sweep(file, candidate, expected.algorithm, error, shortfall)
+    swept = late_flips.that_change_length(file, candidate, expected.algorithm, error, shortfall)
     return Trial { proposals: with_late_flips(candidate, swept.flips), flips_tried: swept.suspects }
   }
 
@@ -339,7 +338,8 @@ fn follow(file: [u8], lead: Lead, expected: Expected) -> Trial {
 
   changes = syndrome.find_changes(expected.algorithm, error, tally.size)
   early = changes.filter(change => change.mask.is_power_of_two())
-  late = late_flips.causing(file, candidate, changes.filter(change => not early.has(change)))
+  wider = changes.filter(change => not early.has(change))
+  late = late_flips.that_change_byte(file, candidate, wider)
   Trial {
     proposals: early.map(bit => Candidate { ..candidate, flip: :early(bit) })
       + with_late_flips(candidate, late),
