@@ -57,21 +57,11 @@ pub fn that_change_byte(file: [u8], candidate: Candidate, changes: [Change]) -> 
   conversion = candidate.conversion
   if conversion.mishap_count() == 0 { return [] }
 
-  body = file[..candidate.edges.body_end(file.size)]
-  var output = List.filled(output_room(default_block_size), u8(0)), found = List<Change>()
-  var at = candidate.edges.body_start(), produced = candidate.edges.mark.in_original.size
+  var cursor = Cursor(file, candidate), found = List<Change>()
   for change in changes {
-    while produced < change.offset and at < body.size {
-      // A byte gives at most two, so this only overshoots a change in the middle of a token.
-      limit = min((change.offset - produced).ceil_div(2), min(default_block_size, body.size - at))
-      progress = conversion.undo(body[at..], limit, edit output)
-      if progress.is_stuck { panic("it was streamed before") }
-      at += progress.consumed
-      produced += progress.produced
-    }
-
-    if produced == change.offset and at < body.size {
-      found.append(flips_in_token(conversion, body, at, change.mask))
+    cursor.undo_to(:in_restoration(change.offset), _ => {})
+    if cursor.produced == change.offset and cursor.at < cursor.body.size {
+      found.append(flips_in_token(conversion, cursor.body, cursor.at, change.mask))
     }
   }
 
@@ -113,8 +103,7 @@ pub fn that_change_length(
   syndrome: u64,
   growth: Int,
 ) -> Sweep {
-  conversion = candidate.conversion
-  endings = conversion.line_endings else return Sweep {}
+  endings = candidate.conversion.line_endings else return Sweep {}
   key_position = endings.damaged.find(endings.key) else panic("every ending has its key")
   possible = slips(endings, growth)
   if possible.is_empty() { return Sweep {} }
@@ -124,22 +113,18 @@ pub fn that_change_length(
   prefix = candidate.edges.mark.in_original
   var actual = algorithm.update(algorithm.start(), prefix)
   var needed = algorithm.update(algorithm.start() ^ syndrome, prefix)
-  var output = List.filled(output_room(default_block_size), u8(0)), sweep = Sweep {}
-  body = file[..candidate.edges.body_end(file.size)]
-  var at = candidate.edges.body_start()
-  for key_at in at + key_position..body.size {
+  var cursor = Cursor(file, candidate), sweep = Sweep {}
+  body = cursor.body
+  for key_at in cursor.at + key_position..body.size {
     if not is_suspect[body[key_at]] { continue }
     start = key_at - key_position
     if not possible.any(slip => starts_at(body, start, slip.seen)) { continue }
-    while at < start {
-      progress = conversion.undo(body[at..], min(start - at, default_block_size), edit output)
-      if progress.is_stuck { panic("it was streamed before") }
-      actual = algorithm.update(actual, output[..progress.produced])
-      needed = algorithm.update(needed, output[..progress.produced])
-      at += progress.consumed
-    }
+    cursor.undo_to(:in_file(start), piece => {
+      actual = algorithm.update(actual, piece)
+      needed = algorithm.update(needed, piece)
+    })
 
-    if at > start { continue }  // The suspect is part of another token.
+    if cursor.at > start { continue }  // The suspect is part of another token.
     for slip in possible {
       if not starts_at(body, start, slip.seen) { continue }
       sweep.suspects += 1
@@ -168,4 +153,40 @@ fn slips(endings: LineEndings, growth: Int) -> List<Slip> {
   }
 
   all.filter(slip => slip.right.size - slip.wrong.size == growth)
+}
+
+// A place between two tokens of the body. It's at offset `at` of the file, and at `produced` of the
+// restoration.
+type Cursor { conversion: Conversion, body: [u8], at: Size, produced: Size, buffer: List<u8> }
+
+type Offset = in_file(Size) | in_restoration(Size)
+
+fn Cursor.new(file: [u8], candidate: Candidate) -> Cursor {
+  Candidate { conversion, edges, .. } = candidate
+  Cursor {
+    conversion,
+    body: file[..edges.body_end(file.size)],
+    at: edges.body_start(),
+    produced: edges.mark.in_original.size,
+    buffer: List.filled(output_room(default_block_size), u8(0)),
+  }
+}
+
+// Undoes the body up to this offset, or to its end, and passes on each piece of the restoration.
+// It only goes past an offset that's in the middle of a token.
+inline fn Cursor.undo_to(edit self, target: Offset, visit: fn([u8])) {
+  loop {
+    distance = match target {
+      :in_file(offset) => offset - @at
+      :in_restoration(offset) => (offset - @produced).ceil_div(2)  // A byte gives at most two.
+    }
+
+    limit = min(distance, min(default_block_size, @body.size - @at))
+    if limit <= 0 { return }
+    progress = @conversion.undo(@body[@at..], limit, edit @buffer)
+    if progress.is_stuck { panic("it was streamed before") }
+    visit(@buffer[..progress.produced])
+    @at += progress.consumed
+    @produced += progress.produced
+  }
 }
