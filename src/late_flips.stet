@@ -6,7 +6,7 @@
 import ./candidate { Candidate }
 import ./checksum { Algorithm }
 import ./conversion { Conversion, LineEndings, Token, max_token_size, output_room, starts_at }
-import ./stream { default_block_size }
+import ./stream { Stuck, default_block_size }
 import ./syndrome { Change }
 
 // Returns the flips that get the undo past `stuck_at`, and make the restoration `growth` bytes
@@ -70,7 +70,7 @@ pub fn that_change_byte(file: [u8], candidate: Candidate, changes: [Change]) -> 
 
 // Returns the flips that change the byte that the token at `at` stands for by this mask.
 fn flips_in_token(conversion: Conversion, body: [u8], at: Size, mask: u8) -> List<Change> {
-  token = conversion.token_at(body, at) else panic("it was streamed before")
+  token = conversion.token_at(body, at) else fail Stuck { offset: at }
   var window = copy body[at..at + token.width], found = List<Change>()
   for position in 0..8 * token.width {
     flip = Change { offset: at + position / 8, mask: u8(1) << (position % 8) }
@@ -184,7 +184,7 @@ inline fn Cursor.undo_to(edit self, target: Offset, visit: fn([u8])) {
     limit = min(distance, min(default_block_size, @body.size - @at))
     if limit <= 0 { return }
     progress = @conversion.undo(@body[@at..], limit, edit @buffer)
-    if progress.is_stuck { panic("it was streamed before") }
+    if progress.is_stuck { fail Stuck { offset: @at + progress.consumed } }
     visit(@buffer[..progress.produced])
     @at += progress.consumed
     @produced += progress.produced

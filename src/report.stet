@@ -8,7 +8,7 @@ import ./impact { Impact }
 import ./layer { Wrapper }
 import ./quote { Quote }
 import ./search { Findings }
-import ./stream { Stuck }
+import ./stream
 import ./syndrome { Change }
 import ./verdict { Verdict, may_well_be_chance }
 
@@ -156,10 +156,7 @@ fn describe_flip(bit: Change, place: Str, was: u8) -> Text {
 }
 
 fn describe_early_flip(bit: Change, file: [u8], candidate: Candidate) -> Text {
-  excerpt = stream.excerpt(file, candidate, bit.offset, quote.excerpt_radius) catch Stuck(_) {
-    panic("it was streamed before")
-  }
-
+  excerpt = stream.again(() => stream.excerpt(file, candidate, bit.offset, quote.excerpt_radius))
   quoted = quote.of(excerpt, bit.mask).map(show_quote) else ""
   describe_flip(bit, "the original", excerpt.bytes[excerpt.at]) + quoted
 }

@@ -7,7 +7,7 @@ import ./checksum { Expected }
 import ./explanation { Explanation }
 import ./input { Input }
 import ./leftover
-import ./stream { Stuck }
+import ./stream
 
 pub type Written = created | replaced
 pub type OutputIsInput {}
@@ -22,10 +22,7 @@ pub fn write(
   input: Input,
   force: Bool,
 ) -> Written {
-  bytes = stream.collect(explanation.layer.bytes(), explanation.candidate) catch Stuck(_) {
-    panic("it was streamed before")
-  }
-
+  bytes = stream.again(() => stream.collect(explanation.layer.bytes(), explanation.candidate))
   if not expected.matches(bytes) { panic("the search offered a restoration that doesn't fit") }
 
   if leftover.has_hidden_name(input) { fail InputIsLeftover {} }

@@ -329,7 +329,10 @@ fn follow(file: [u8], lead: Lead, expected: Expected) -> Trial {
 
   error = syndrome.of(expected, tally.register, tally.size)
   if shortfall != 0 {
-    swept = late_flips.that_change_length(file, candidate, expected.algorithm, error, shortfall)
+    swept = stream.again(() => {
+      late_flips.that_change_length(file, candidate, expected.algorithm, error, shortfall)
+    })
+
     return Trial { proposals: with_late_flips(candidate, swept.flips), flips_tried: swept.suspects }
   }
 
@@ -339,7 +342,7 @@ fn follow(file: [u8], lead: Lead, expected: Expected) -> Trial {
   changes = syndrome.find_changes(expected.algorithm, error, tally.size)
   early = changes.filter(change => change.mask.is_power_of_two())
   wider = changes.filter(change => not early.has(change))
-  late = late_flips.that_change_byte(file, candidate, wider)
+  late = stream.again(() => late_flips.that_change_byte(file, candidate, wider))
   Trial {
     proposals: early.map(bit => Candidate { ..candidate, flip: :early(bit) })
       + with_late_flips(candidate, late),
@@ -393,11 +396,7 @@ fn distinct_restorations(
 fn fingerprint(file: [u8], candidate: Candidate, algorithm: Algorithm) -> u64 {
   claim restoration(file, candidate) is some(bytes) and algorithm.leaves(bytes, result)
 
-  tally = stream.tally(file, candidate, algorithm) catch Stuck(_) {
-    panic("it was streamed before")
-  }
-
-  tally.register
+  stream.again(() => stream.tally(file, candidate, algorithm)).register
 }
 
 fn is_repeat(first: Explanation, second: Explanation) -> Bool {
@@ -405,14 +404,9 @@ fn is_repeat(first: Explanation, second: Explanation) -> Bool {
     result == is_same(first, second)
   }
 
-  stream.same_bytes(
-    first.layer.bytes(),
-    first.candidate,
-    second.layer.bytes(),
-    second.candidate,
-  ) catch Stuck(_) {
-    panic("both were streamed before")
-  }
+  stream.again(() => {
+    stream.same_bytes(first.layer.bytes(), first.candidate, second.layer.bytes(), second.candidate)
+  })
 }
 
 // Streams the whole restoration, and compares its length and checksum.

@@ -11,6 +11,11 @@ import ./restoration { early_bit, flipped, late_bit, restoration }
 // The file has bytes, at this offset, that the candidate's mishaps couldn't have written.
 pub data Stuck { offset: Size }
 
+// Does more work on a candidate that was once streamed to its end, and so can't get stuck.
+pub inline fn again<T>(work: fn() -> T fails Stuck) -> T {
+  work() catch Stuck(_) { panic("it was streamed before") }
+}
+
 // A block and its output fit in the processor's cache, where the checksum then finds them.
 pub const default_block_size = 16 * 1024
 
