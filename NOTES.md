@@ -18,7 +18,7 @@
 - Chains are certain to be found in this order: a flipped bit, a removed final newline, converted line endings, misreadings, an added final newline, a flipped bit, and up to two wrappers. A byte-order mark can come or go anywhere between the flips, and padding anywhere after the removed newline. Another order is found if one of these gives the same file.
 - About 1 in 200 random chains of up to four is in none of those orders, and is missed. Half of those have a bit that flipped between two other mishaps. In the rest, a final newline was added before a conversion made it longer, or part of one was removed afterward.
 - A byte-order mark or a CRLF that only came about by accident, from padding or an added newline, needn't be searched for. So the bytes EF BB that were padded with BF and then lost that mark are unexplained, and so may be a final CR that gained an LF and was then converted as a CRLF.
-- A file that already has the expected length and checksum is called intact. Nothing is searched for, and `--out` writes nothing.
+- If FILE is intact, nothing is searched for, and `--out` writes nothing.
 - The search goes on after the first fit, up to `--max-mishaps`, so a simple explanation can be ambiguous with a longer one.
 - Simpler means fewer mishaps. Among chains of one length, those with a flipped bit come last, and a bit in the original comes before one in the damaged file. After that, fewer wrappers come first, and then the earlier part. Of a form in a form, the outer part decides first.
 - If Windows-1252 and Latin-1 would garble a text alike, the report names Windows-1252. One extra LF or CR is called a final newline and not padding, unless it was then converted to CR CR LF.
@@ -33,9 +33,9 @@
 - A flipped bit is placed in the original if it can be without a longer chain, and otherwise in the damaged file, or in the unwrapped file if the chain has wrappers.
 - The caution about coincidence appears if a restoration has a flipped bit, and the estimated odds are 1 in 10,000 or worse. They count what was tried inside every wrapper and part.
 - The report says that no words changed only for line endings, byte-order marks, final newlines, and padding with spaces or control bytes below them. It never says so if the restoration has a zero byte or starts with a UTF-16 byte-order mark.
-- Every flipped bit gets "check the place", even one in an added final newline or byte-order mark, except for one in the padding. The padding "shows as extra characters" if any byte of it is now above 0x20.
+- Every flipped bit gets "check the place", even one in an added final newline or byte-order mark, except for one in the padding, which is only listed. The padding "shows as extra characters" if any byte of it is now above 0x20.
 - Of a chain with wrappers, the report says what it would of the unwrapped file, or that no byte changed if there's no other mishap. Then it says that the file is wrapped.
 - If nothing fits and the whole file is a wrapper, the report's last line says which kind. A data URL is called base64 there.
 
 ### Writing
-- A run that's stopped as it writes can leave a hidden file beside the output, which the next `--out` to that name removes. So `--out` is refused if FILE is itself such a file, or if FILE is a pipe and one that this `--out` could remove has exactly the piped bytes. If one of the right length can't be read, that's an error, and nothing is written.
+- A run that's stopped as it writes can leave a hidden file beside the output, which the next `--out` to that name removes. So `--out` is refused if FILE is itself such a file. If FILE is a pipe, and such a file has the right length but can't be read, that's an error, and nothing is written.
